@@ -1,0 +1,13 @@
+# Notes
+
+## Open questions
+- **Is a head start an advantage or a cost that's already spent?** It's taken at its word, as an advantage: a trip costs its distance minus the head start. A negative head start is a delay, so the other reading only needs a minus sign.
+- **Can an edge cost something other than its length?** The spec speaks of distance and length, and never of speeds, so it can't. With whole numbers going in, the only fractions that are needed are halves.
+
+## Rules that must always hold
+1. Each stretch belongs to the source that reaches it cheapest, and a tie goes to the earlier source.
+2. The pieces of an edge add up to its length exactly, with no gap and no overlap.
+3. A stretch is served exactly when it's within the budget, and it's shown in the band of its cost.
+4. Raising the budget never uncovers anything, or changes its owner or band.
+5. Nothing is reached by going the wrong way along a one-way edge.
+6. The totals, the unserved stretches and the borders agree with the pieces.

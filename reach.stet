@@ -1,0 +1,3 @@
+// Works out which stretches of a network lie within a travel budget, and which source is nearest.
+
+pub module
