@@ -1,0 +1,63 @@
+// What a caller passes in, and the checks on it.
+
+// The limit on a network's total length, and on a head start in either direction. It leaves room
+// for every cost to be counted in tenths of a unit, in 64 bits.
+pub const max_distance = 100_000_000_000_000_000
+
+// Nodes are numbered from 0. An edge's number is its index in `edges`.
+pub data Network { node_count: Size, edges: List<Edge> }
+
+// A one-way edge can only be traveled from `from` toward `to`.
+pub data Edge { from: Int, to: Int, length: Int, is_one_way: Bool = false }
+
+// An offset is measured from the edge's `from` node. Offset 0 is that node itself, and the edge's
+// length is its `to` node.
+pub type Place = node(Int) | along(edge: Int, offset: Int)
+
+// A trip from a source costs its distance minus the head start, so a negative one is a delay.
+pub data Source { place: Place, head_start: Int = 0 }
+
+pub type Problem =
+  | no_such_node(edge: Int)
+  | negative_length(edge: Int)
+  | network_too_long
+  | source_off_network(source: Int)
+  | head_start_too_large(source: Int)
+
+Problem is Shown {
+  fn text(self) -> Text {
+    match self {
+      :no_such_node(edge) => "edge {edge} ends at a node that isn't in the network"
+      :negative_length(edge) => "edge {edge} has a negative length"
+      :network_too_long => "the edges' lengths add up to more than {max_distance}"
+      :source_off_network(source) => "source {source} isn't on the network"
+      :head_start_too_large(source) => "source {source}'s head start is beyond ±{max_distance}"
+    }
+  }
+}
+
+pub fn Network.has_node(self, node: Int) -> Bool { 0 <= node < @node_count }
+
+pub fn Network.has_place(self, place: Place) -> Bool {
+  match place {
+    :node(node) => @has_node(node)
+    :along(edge, offset) => 0 <= edge < @edges.size and 0 <= offset <= @edges[edge].length
+  }
+}
+
+pub fn check_network(network: Network) fails Problem {
+  var total = 0
+  for index, edge in network.edges {
+    if not (network.has_node(edge.from) and network.has_node(edge.to)) { fail :no_such_node(index) }
+    if edge.length < 0 { fail :negative_length(index) }
+    if edge.length > max_distance - total { fail :network_too_long }
+    total += edge.length
+  }
+}
+
+pub fn check_sources(network: Network, sources: [Source]) fails Problem {
+  for index, source in sources {
+    if not network.has_place(source.place) { fail :source_off_network(index) }
+    if not -max_distance <= source.head_start <= max_distance { fail :head_start_too_large(index) }
+  }
+}
