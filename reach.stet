@@ -3,9 +3,47 @@
 pub module
 
 import ./src/input
+import ./src/origins { Origin }
+import ./src/search
 
 pub type Network = input.Network
 pub type Edge = input.Edge
 pub type Place = input.Place
 pub type Source = input.Source
 pub type Problem = input.Problem
+pub type Arrival = search.Arrival
+
+// How some sources spread over a network. It doesn't depend on a budget.
+pub type Reach {
+  pub readonly network: Network,
+  pub readonly sources: List<Source>,
+  at_nodes: List<Arrival?>,
+  on_edges: Map<Int, List<Origin>>,
+}
+
+// Grows outward from all the sources together. A source's number is its index in `sources`.
+pub fn grow(take network: Network, take sources: List<Source>) -> Reach fails Problem {
+  input.check_network(network)
+  input.check_sources(network, sources)
+  at_nodes = search.nearest_to_nodes(network, sources)
+  on_edges = origins.sources_by_edge(sources)
+  Reach { network, sources, at_nodes, on_edges }
+}
+
+// Returns the source that reaches a place cheapest, and at what cost, or none if no source can get
+// there at any cost.
+pub fn Reach.nearest(self, place: Place) -> Arrival? fails Problem {
+  if not @network.has_place(place) { fail :place_off_network }
+
+  match place {
+    :node(node) => @at_nodes[node]
+    // An edge of length 0 has both its ends at this offset, and the place is the first of them.
+    :along(edge, 0) => @at_nodes[@network.edges[edge].from]
+    :along(edge, offset) =>
+      origins.nearest_at(@origins_of(edge), @network.edges[edge].is_one_way, offset)
+  }
+}
+
+fn Reach.origins_of(self, edge: Int) -> List<Origin> {
+  origins.with_ends(@on_edges.get(edge) else [], @network.edges[edge], @at_nodes)
+}

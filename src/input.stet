@@ -23,6 +23,7 @@ pub type Problem =
   | network_too_long
   | source_off_network(source: Int)
   | head_start_too_large(source: Int)
+  | place_off_network
 
 Problem is Shown {
   fn text(self) -> Text {
@@ -32,6 +33,7 @@ Problem is Shown {
       :network_too_long => "the edges' lengths add up to more than {max_distance}"
       :source_off_network(source) => "source {source} isn't on the network"
       :head_start_too_large(source) => "source {source}'s head start is beyond ±{max_distance}"
+      :place_off_network => "that place isn't on the network"
     }
   }
 }

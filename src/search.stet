@@ -15,6 +15,10 @@ pub fn Arrival.plus(self, distance: Int) -> Arrival {
   Arrival { cost: @cost + distance, source: @source }
 }
 
+pub fn better(best: Arrival?, arrival: Arrival) -> Arrival {
+  if best is some(other) and other.beats(arrival) { other } else { arrival }
+}
+
 // One way to leave a node.
 data Exit { to: Int, length: Int }
 

@@ -1,0 +1,29 @@
+import reach { Arrival, Edge, Network, Source }
+import ./model
+import ./worlds { World }
+
+test "the nearest source to every place is the model's" (seed: u32) {
+  World { network, sources } = worlds.world_of(seed)
+  grown = reach.grow(network, sources)
+  winners = model.winners(network, sources)
+  for place in worlds.whole_places(network) {
+    winner = winners.get(model.mark_at(network, place))
+    expect grown.nearest(place)
+      == winner.map(it => Arrival { cost: it.quarters / 4, source: it.source })
+  }
+}
+
+test "the part of a one-way ring that's behind a source is reached by going around" {
+  ring = Network { node_count: 1, edges: [Edge { from: 0, to: 0, length: 10, is_one_way: true }] }
+  grown = reach.grow(ring, [Source { place: :along(0, 4) }])
+  expect grown.nearest(:along(0, 5))?.cost == 1
+  expect grown.nearest(:along(0, 3))?.cost == 9
+}
+
+test "bad input is refused" {
+  lone = Network { node_count: 1, edges: [] }
+  dangling = Network { node_count: 1, edges: [Edge { from: 0, to: 1, length: 1 }] }
+  expect reach.grow(dangling, []) fails :no_such_node(0)
+  expect reach.grow(lone, [Source { place: :node(1) }]) fails :source_off_network(0)
+  expect reach.grow(lone, []).nearest(:along(0, 0)) fails :place_off_network
+}
