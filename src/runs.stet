@@ -1,0 +1,60 @@
+// Splits an edge by who reaches it first, whatever the budget.
+//
+// Positions here are in tenths of a unit, as in a Length. "Tenth t" is the stretch from t to t + 1.
+
+import ./origins { Origin }
+import ./search { Arrival, better }
+
+// A source spreading along an edge in one direction. `base` is the arrival that it would have at
+// offset 0, which makes fronts that move the same way comparable wherever they began.
+pub type Front = forward(base: Arrival) | backward(base: Arrival)
+
+// A stretch that one front wins, or that nothing reaches.
+pub data Run { start: Int, end: Int, front: Front? }
+
+// Returns runs that cover the edge from end to end. The origins have to be in order along it.
+pub fn split(origins: [Origin], length: Int, is_one_way: Bool) -> List<Run> {
+  ahead = best_backward(origins, is_one_way)
+  var runs = List<Run>(), behind: Arrival? = none, start = 0
+  for index, origin in origins {
+    split_gap(edit runs, start, 10 * origin.offset, behind, ahead[index])
+    behind = better(behind, origin.arrival.plus(-origin.offset))
+    start = 10 * origin.offset
+  }
+
+  split_gap(edit runs, start, 10 * length, behind, none)
+  runs
+}
+
+// For each origin, the base of the best front that comes backward from it or from a later one.
+fn best_backward(origins: [Origin], is_one_way: Bool) -> List<Arrival?> {
+  var bases = List<Arrival?>.filled(origins.size, none)
+  if is_one_way { return bases }
+
+  var best: Arrival? = none
+  for index, origin in reverse origins {
+    best = better(best, origin.arrival.plus(origin.offset))
+    bases[index] = best
+  }
+
+  bases
+}
+
+// Shares the gap between two neighboring origins between the best front from each side.
+fn split_gap(edit runs: List<Run>, start: Int, end: Int, behind: Arrival?, ahead: Arrival?) {
+  middle = match (behind, ahead) {
+    (_, none) => end
+    (none, _) => start
+    // The costs are equal where forward + x = backward - x. If that's outside the gap, one front
+    // wins all of it.
+    (some(forward), some(backward)) => (5 * (backward.cost - forward.cost)).clamp(start, end)
+  }
+
+  if start < middle {
+    runs.push(Run { start, end: middle, front: behind.map(base => Front.forward(base)) })
+  }
+
+  if middle < end {
+    runs.push(Run { start: middle, end, front: ahead.map(base => Front.backward(base)) })
+  }
+}

@@ -1,0 +1,38 @@
+fn origin(offset: Int, cost: Int, source: Int) -> Origin {
+  Origin { offset, arrival: Arrival { cost, source } }
+}
+
+// Each run's end, in tenths, and its source.
+fn owners(runs: [Run]) -> List<(Int, Int?)> {
+  runs.map(
+    run => (
+      run.end,
+      run.front.map(front => match front {
+        :forward(base) | :backward(base) => base.source
+      }),
+    )
+  )
+}
+
+test "two fronts meet where their costs are equal, which may be at a half" {
+  expect owners(split([origin(0, 0, 0), origin(7, 0, 1)], 7, false)) == [(35, 0), (70, 1)]
+  expect owners(split([origin(0, 3, 0), origin(7, 0, 1)], 7, false)) == [(20, 0), (70, 1)]
+}
+
+test "a front sweeps past a source that starts too late" {
+  expect owners(split([origin(0, 0, 1), origin(2, 3, 0)], 7, false)) == [(20, 1), (70, 1)]
+}
+
+test "a source that ties with a passing front wins the rest only if it's earlier" {
+  expect owners(split([origin(0, 0, 1), origin(2, 2, 0)], 7, false)) == [(20, 1), (70, 0)]
+  expect owners(split([origin(0, 0, 0), origin(2, 2, 1)], 7, false)) == [(20, 0), (70, 0)]
+}
+
+test "nothing spreads backward along a one-way edge" {
+  expect owners(split([origin(2, 0, 0), origin(7, -9, 1)], 7, true)) == [(20, none), (70, 0)]
+}
+
+test "an edge with no origins is one run, unless it has no length" {
+  expect owners(split([], 7, false)) == [(70, none)]
+  expect split([origin(0, 0, 0)], 0, false).is_empty()
+}
