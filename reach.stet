@@ -4,7 +4,11 @@ pub module
 
 import ./src/input
 import ./src/origins { Origin }
+import ./src/pieces
+import ./src/runs
 import ./src/search
+
+pub const max_distance = input.max_distance
 
 pub type Network = input.Network
 pub type Edge = input.Edge
@@ -12,6 +16,9 @@ pub type Place = input.Place
 pub type Source = input.Source
 pub type Problem = input.Problem
 pub type Arrival = search.Arrival
+pub type Length = pieces.Length
+pub type Service = pieces.Service
+pub type Piece = pieces.Piece
 
 // How some sources spread over a network. It doesn't depend on a budget.
 pub type Reach {
@@ -19,6 +26,12 @@ pub type Reach {
   pub readonly sources: List<Source>,
   at_nodes: List<Arrival?>,
   on_edges: Map<Int, List<Origin>>,
+}
+
+// What the sources serve within one budget.
+pub data Coverage {
+  // For each edge, its pieces in order from its `from` node.
+  pieces: List<List<Piece>>,
 }
 
 // Grows outward from all the sources together. A source's number is its index in `sources`.
@@ -42,6 +55,19 @@ pub fn Reach.nearest(self, place: Place) -> Arrival? fails Problem {
     :along(edge, offset) =>
       origins.nearest_at(@origins_of(edge), @network.edges[edge].is_one_way, offset)
   }
+}
+
+// Maps out what can be reached at a cost of at most `budget`. The band limits have to rise, and
+// there's one more band than there are limits.
+pub fn Reach.within(self, budget: Int, band_limits: [Int] = []) -> Coverage fails Problem {
+  input.check_band_limits(band_limits)
+  by_edge = List.filled_by(@network.edges.size, edge => @pieces_of(edge, budget, band_limits))
+  Coverage { pieces: by_edge }
+}
+
+fn Reach.pieces_of(self, number: Int, budget: Int, band_limits: [Int]) -> List<Piece> {
+  edge = @network.edges[number]
+  pieces.cut(runs.split(@origins_of(number), edge.length, edge.is_one_way), budget, band_limits)
 }
 
 fn Reach.origins_of(self, edge: Int) -> List<Origin> {

@@ -24,6 +24,7 @@ pub type Problem =
   | source_off_network(source: Int)
   | head_start_too_large(source: Int)
   | place_off_network
+  | limit_out_of_order(index: Int)
 
 Problem is Shown {
   fn text(self) -> Text {
@@ -34,6 +35,8 @@ Problem is Shown {
       :source_off_network(source) => "source {source} isn't on the network"
       :head_start_too_large(source) => "source {source}'s head start is beyond ±{max_distance}"
       :place_off_network => "that place isn't on the network"
+      :limit_out_of_order(index) =>
+        "the band limit at index {index} isn't greater than the one before it"
     }
   }
 }
@@ -61,5 +64,11 @@ pub fn check_sources(network: Network, sources: [Source]) fails Problem {
   for index, source in sources {
     if not network.has_place(source.place) { fail :source_off_network(index) }
     if not -max_distance <= source.head_start <= max_distance { fail :head_start_too_large(index) }
+  }
+}
+
+pub fn check_band_limits(limits: [Int]) fails Problem {
+  for index in 1..limits.size {
+    if limits[index] <= limits[index - 1] { fail :limit_out_of_order(index) }
   }
 }

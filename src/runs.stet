@@ -9,6 +9,20 @@ import ./search { Arrival, better }
 // offset 0, which makes fronts that move the same way comparable wherever they began.
 pub type Front = forward(base: Arrival) | backward(base: Arrival)
 
+pub fn Front.source(self) -> Int {
+  match self {
+    :forward(base) | :backward(base) => base.source
+  }
+}
+
+// The cost, in tenths, of traveling to the far end of a tenth.
+pub fn Front.cost_of_tenth(self, tenth: Int) -> Int {
+  match self {
+    :forward(base) => 10 * base.cost + tenth + 1
+    :backward(base) => 10 * base.cost - tenth
+  }
+}
+
 // A stretch that one front wins, or that nothing reaches.
 pub data Run { start: Int, end: Int, front: Front? }
 

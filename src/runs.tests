@@ -3,16 +3,7 @@ fn origin(offset: Int, cost: Int, source: Int) -> Origin {
 }
 
 // Each run's end, in tenths, and its source.
-fn owners(runs: [Run]) -> List<(Int, Int?)> {
-  runs.map(
-    run => (
-      run.end,
-      run.front.map(front => match front {
-        :forward(base) | :backward(base) => base.source
-      }),
-    )
-  )
-}
+fn owners(runs: [Run]) -> List<(Int, Int?)> { runs.map(run => (run.end, run.front?.source())) }
 
 test "two fronts meet where their costs are equal, which may be at a half" {
   expect owners(split([origin(0, 0, 0), origin(7, 0, 1)], 7, false)) == [(35, 0), (70, 1)]

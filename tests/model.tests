@@ -3,7 +3,7 @@
 //
 // An answer can only change at a whole or a half, so the odd marks stand for the stretches between.
 
-import reach { Network, Place, Source }
+import reach { Length, Network, Piece, Place, Service, Source }
 
 // A node, or a point that's strictly inside an edge.
 pub type Mark = node(Int) | inside(edge: Int, quarters: Int)
@@ -36,6 +36,36 @@ pub fn winners(network: Network, sources: [Source]) -> Map<Mark, Winner> {
   }
 
   best
+}
+
+// Returns the answer for each half unit of each edge.
+pub fn halves(
+  network: Network,
+  sources: [Source],
+  budget: Int,
+  limits: [Int],
+) -> List<List<Service?>> {
+  best = winners(network, sources)
+  List.filled_by(
+    network.edges.size,
+    edge => List.filled_by(2 * network.edges[edge].length, half => {
+      winner = try best.get(:inside(edge, 2 * half + 1))
+      if winner.quarters > 4 * budget { return none }
+      Service { source: winner.source, band: limits.count(limit => winner.quarters > 4 * limit) }
+    }),
+  )
+}
+
+// Joins the neighboring halves of one edge that have the same answer.
+pub fn pieces(services: [Service?]) -> List<Piece> {
+  var joined = List<Piece>(), start: Length = 0
+  for same in services.chunks_by(service => service) {
+    end = start + Length.units(5 * same.size)
+    joined.push(Piece { start, end, service: same[0] })
+    start = end
+  }
+
+  joined
 }
 
 // For each mark, the marks that are one step on, and the step's length in quarters.

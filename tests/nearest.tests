@@ -3,7 +3,7 @@ import ./model
 import ./worlds { World }
 
 test "the nearest source to every place is the model's" (seed: u32) {
-  World { network, sources } = worlds.world_of(seed)
+  World { network, sources, .. } = worlds.world_of(seed)
   grown = reach.grow(network, sources)
   winners = model.winners(network, sources)
   for place in worlds.whole_places(network) {

@@ -4,7 +4,7 @@
 import random
 import reach { Edge, Network, Place, Source }
 
-pub data World { network: Network, sources: List<Source> }
+pub data World { network: Network, sources: List<Source>, budget: Int, limits: List<Int> }
 
 pub fn world_of(seed: u32) -> World {
   var rng = random.new(seed)
@@ -25,7 +25,8 @@ pub fn world_of(seed: u32) -> World {
     sources.push(Source { place: places[rng.below(places.size)], head_start: rng.between(-3, 3) })
   }
 
-  World { network, sources }
+  limits = List.filled_by(16, index => index - 3).filter(_ => rng.chance(0.2))
+  World { network, sources, budget: rng.between(-2, 12), limits }
 }
 
 // Every place where a source could sit.

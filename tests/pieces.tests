@@ -1,0 +1,70 @@
+import reach { Coverage, Edge, Length, Network, Piece, Service, Source }
+import ./model
+import ./worlds { World }
+
+fn street(length: Int, is_one_way: Bool = false) -> Network {
+  Network { node_count: 2, edges: [Edge { from: 0, to: 1, length, is_one_way }] }
+}
+
+fn served(start: Length, end: Length, source: Int, band: Int) -> Piece {
+  Piece { start, end, service: Service { source, band } }
+}
+
+fn unserved(start: Length, end: Length) -> Piece { Piece { start, end, service: none } }
+
+test "an edge is cut at each band, and where two territories meet" {
+  grown = reach.grow(street(9), [Source { place: :node(0) }, Source { place: :node(1) }])
+  expect grown.within(5, [2]).pieces[0]
+    == [served(0, 2, 0, 0), served(2, 4.5, 0, 1), served(4.5, 7, 1, 1), served(7, 9, 1, 0)]
+  expect grown.within(4).pieces[0] == [served(0, 4, 0, 0), unserved(4, 5), served(5, 9, 1, 0)]
+}
+
+test "a source partway along spreads both ways, unless the edge is one-way" {
+  sources = [Source { place: :along(0, 4), head_start: 1 }]
+  expect reach.grow(street(9), sources).within(2).pieces[0]
+    == [unserved(0, 1), served(1, 7, 0, 0), unserved(7, 9)]
+  expect reach.grow(street(9, is_one_way: true), sources).within(2).pieces[0]
+    == [unserved(0, 4), served(4, 7, 0, 0), unserved(7, 9)]
+}
+
+test "band limits have to rise" {
+  expect reach.grow(street(9), []).within(5, [1, 3, each(2, 3)]) fails :limit_out_of_order(2)
+}
+
+test "the largest numbers still give exact answers" {
+  length = reach.max_distance - 1
+  head_start = each(-reach.max_distance, reach.max_distance)
+  sources = [Source { place: :node(0), head_start }, Source { place: :node(1), head_start }]
+  grown = reach.grow(street(length), sources)
+  (middle, end) = (Length.units(5 * length), Length(length))
+  expect grown.within(Int.max_value(), [Int.min_value(), Int.max_value()]).pieces[0]
+    == [served(0, middle, 0, 1), served(middle, end, 1, 1)]
+  expect grown.within(Int.min_value()).pieces[0] == [unserved(0, end)]
+}
+
+test "the largest difference in head starts leaves the late source nothing" {
+  most = reach.max_distance
+  late = Source { place: :along(0, each(0, 1, most)), head_start: -most }
+  early = Source { place: :node(each(0, 1)), head_start: most }
+  expect reach.grow(street(most), [late, early]).within(0).pieces[0]
+    == [served(0, Length(most), 1, 0)]
+}
+
+test "every edge's pieces are the model's" (seed: u32) {
+  World { network, sources, budget, limits } = worlds.world_of(seed)
+  expected = model.halves(network, sources, budget, limits).map(model.pieces)
+  expect reach.grow(network, sources).within(budget, limits).pieces == expected
+}
+
+test "raising the budget keeps every served piece's owner and band" (seed: u32, raise: u8) {
+  World { network, sources, budget, limits } = worlds.world_of(seed)
+  grown = reach.grow(network, sources)
+  raised = grown.within(budget + Int(raise), limits)
+  for edge, pieces in grown.within(budget, limits).pieces {
+    for piece in pieces.filter(piece => piece.service is not none) {
+      expect raised.pieces[edge].any(wider => {
+        wider.start <= piece.start and piece.end <= wider.end and wider.service == piece.service
+      })
+    }
+  }
+}
