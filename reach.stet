@@ -7,6 +7,7 @@ import ./src/origins { Origin }
 import ./src/pieces
 import ./src/runs
 import ./src/search
+import ./src/totals
 
 pub const max_distance = input.max_distance
 
@@ -19,6 +20,8 @@ pub type Arrival = search.Arrival
 pub type Length = pieces.Length
 pub type Service = pieces.Service
 pub type Piece = pieces.Piece
+pub type Territory = totals.Territory
+pub type Stretch = totals.Stretch
 
 // How some sources spread over a network. It doesn't depend on a budget.
 pub type Reach {
@@ -32,6 +35,11 @@ pub type Reach {
 pub data Coverage {
   // For each edge, its pieces in order from its `from` node.
   pieces: List<List<Piece>>,
+  // One for each source.
+  territories: List<Territory>,
+  // The pieces that no source serves, in order of their edges.
+  unserved: List<Stretch>,
+  unserved_length: Length,
 }
 
 // Grows outward from all the sources together. A source's number is its index in `sources`.
@@ -62,7 +70,10 @@ pub fn Reach.nearest(self, place: Place) -> Arrival? fails Problem {
 pub fn Reach.within(self, budget: Int, band_limits: [Int] = []) -> Coverage fails Problem {
   input.check_band_limits(band_limits)
   by_edge = List.filled_by(@network.edges.size, edge => @pieces_of(edge, budget, band_limits))
-  Coverage { pieces: by_edge }
+  territories = totals.territories(by_edge, @sources.size, band_limits.size + 1)
+  unserved = totals.unserved(by_edge)
+  unserved_length = unserved.sum(stretch => stretch.end - stretch.start)
+  Coverage { pieces: by_edge, territories, unserved, unserved_length }
 }
 
 fn Reach.pieces_of(self, number: Int, budget: Int, band_limits: [Int]) -> List<Piece> {
