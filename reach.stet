@@ -2,6 +2,7 @@
 
 pub module
 
+import ./src/borders
 import ./src/input
 import ./src/origins { Origin }
 import ./src/pieces
@@ -22,6 +23,8 @@ pub type Service = pieces.Service
 pub type Piece = pieces.Piece
 pub type Territory = totals.Territory
 pub type Stretch = totals.Stretch
+pub type Point = borders.Point
+pub type Border = borders.Border
 
 // How some sources spread over a network. It doesn't depend on a budget.
 pub type Reach {
@@ -40,6 +43,8 @@ pub data Coverage {
   // The pieces that no source serves, in order of their edges.
   unserved: List<Stretch>,
   unserved_length: Length,
+  // The points where territories touch: first those at nodes, and then those inside edges.
+  borders: List<Border>,
 }
 
 // Grows outward from all the sources together. A source's number is its index in `sources`.
@@ -73,7 +78,8 @@ pub fn Reach.within(self, budget: Int, band_limits: [Int] = []) -> Coverage fail
   territories = totals.territories(by_edge, @sources.size, band_limits.size + 1)
   unserved = totals.unserved(by_edge)
   unserved_length = unserved.sum(stretch => stretch.end - stretch.start)
-  Coverage { pieces: by_edge, territories, unserved, unserved_length }
+  found_borders = borders.find(@network, by_edge)
+  Coverage { pieces: by_edge, territories, unserved, unserved_length, borders: found_borders }
 }
 
 fn Reach.pieces_of(self, number: Int, budget: Int, band_limits: [Int]) -> List<Piece> {

@@ -3,7 +3,7 @@
 //
 // An answer can only change at a whole or a half, so the odd marks stand for the stretches between.
 
-import reach { Length, Network, Piece, Place, Service, Source }
+import reach { Border, Length, Network, Piece, Place, Service, Source }
 
 // A node, or a point that's strictly inside an edge.
 pub type Mark = node(Int) | inside(edge: Int, quarters: Int)
@@ -66,6 +66,47 @@ pub fn pieces(services: [Service?]) -> List<Piece> {
   }
 
   joined
+}
+
+// Lists the owners of the halves that touch each point, and keeps the points that have several.
+pub fn borders(network: Network, by_edge: [List<Service?>]) -> List<Border> {
+  var owners = Map<Mark, Set<Int>>()
+  for node in 0..network.node_count { owners[:node(node)] = Set() }
+  for edge, services in by_edge {
+    for half, service in services {
+      source = service?.source else continue
+      for quarters in [2 * half, 2 * half + 2] {
+        mark = lowest_at_same_point(network, mark_on(network, edge, quarters))
+        owners.get_or_insert(mark, Set()).add(source)
+      }
+    }
+  }
+
+  owners.filter_map((mark, sources) => {
+    if sources.size < 2 { return none }
+    Border {
+      point: match mark {
+        :node(node) => :node(node)
+        :inside(edge, quarters) => :along(edge, Length.units(10 * quarters / 4))
+      },
+      sources: sources.keys().sorted(),
+    }
+  })
+}
+
+fn lowest_at_same_point(network: Network, mark: Mark) -> Mark {
+  :node(node) = mark else return mark
+  var same = Set.of([node]), lowest = node
+  for _ in 0..network.node_count {
+    for edge in network.edges {
+      if edge.length == 0 and (same.has(edge.from) or same.has(edge.to)) {
+        same.extend([edge.from, edge.to])
+        lowest = min(lowest, min(edge.from, edge.to))
+      }
+    }
+  }
+
+  :node(lowest)
 }
 
 // For each mark, the marks that are one step on, and the step's length in quarters.
