@@ -1,0 +1,73 @@
+// Runs large networks of several shapes, checks that their totals add up, and prints their times.
+
+import random
+import reach { Coverage, Edge, Length, Network, Source }
+
+// Maps a network, and panics unless every bit of its length is accounted for.
+fn timed(name: Str, network: Network, sources: [Source], budget: Int, limits: [Int]) -> Coverage {
+  start = Clock.monotonic()
+  grown = reach.grow(network, sources)
+  middle = Clock.monotonic()
+  coverage = grown.within(budget, limits)
+  Console.print(
+    "{name}: grow {(middle - start).ms()} ms, within {(Clock.monotonic() - middle).ms()} ms"
+  )
+
+  served = coverage.territories.sum(territory => territory.length)
+  whole = Length(network.edges.sum(edge => edge.length))
+  if served + coverage.unserved_length != whole { panic("the totals don't add up") }
+  coverage
+}
+
+fn city() {
+  side = 1000
+  var rng = random.new(1), edges = List<Edge>()
+  for from in 0..side * side {
+    for to in [if (from + 1) % side == 0 { -1 } else { from + 1 }, from - side] {
+      if to < 0 { continue }
+      edges.push(Edge { from, to, length: rng.between(50, 250), is_one_way: rng.chance(0.2) })
+    }
+  }
+
+  sources = List.filled_by(1000, _ => Source {
+    place: :along(rng.below(edges.size), rng.below(50)),
+    head_start: rng.below(500),
+  })
+
+  network = Network { node_count: side * side, edges }
+  _ = timed("a grid of 2 million edges", network, sources, 3000, [500, 1000, 2000])
+}
+
+fn crowded_edge() {
+  count = 1_000_000
+  network = Network { node_count: 2, edges: [Edge { from: 0, to: 1, length: 3 * count }] }
+  sources = List.filled_by(count, index => Source { place: :along(0, 3 * (count - index)) })
+  coverage = timed("a million sources on one edge", network, sources, 3, [])
+  if coverage.borders.size != count - 1 { panic("a border is missing") }
+}
+
+fn star() {
+  count = 1_000_000
+  edges = List.filled_by(count, index => Edge { from: index + 1, to: 0, length: 5 })
+  sources = List.filled_by(count, index => Source { place: :node(count - index) })
+  network = Network { node_count: count + 1, edges }
+  coverage = timed("a million territories at one node", network, sources, 5, [])
+  if coverage.borders[0].sources.size != count { panic("a territory is missing") }
+}
+
+fn banded_chain() {
+  count = 1_000_000
+  edges = List.filled_by(count, from => Edge { from, to: from + 1, length: from % 2 * 2 })
+  network = Network { node_count: count + 1, edges }
+  limits = List.filled_by(count - 1, index => index + 1)
+  coverage =
+    timed("a million bands along a chain", network, [Source { place: :node(0) }], count, limits)
+  if coverage.territories[0].by_band.any(length => length != 1) { panic("a band is wrong") }
+}
+
+fn main() {
+  city()
+  crowded_edge()
+  star()
+  banded_chain()
+}
