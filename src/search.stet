@@ -1,7 +1,10 @@
 // Finds the nearest source to every node, by growing outward from all the sources together
 // (Dijkstra's algorithm).
 
-import ./input { Network, Source }
+part proofs/search
+
+import ./input { Edge, Network, Source }
+import ./rules { Trip, gets_to_node, holds_off, is_real, is_sound, sets_out_to, wins_node }
 
 // A source reaching a point. The cost is the distance traveled minus the source's head start.
 pub data Arrival { cost: Int, source: Int }
@@ -31,22 +34,48 @@ type Search { best: List<Arrival?>, queue: Heap<Visit> }
 
 // Returns the winning arrival at each node, or none where no source can get to.
 pub fn nearest_to_nodes(network: Network, sources: [Source]) -> List<Arrival?> {
+  proved require is_sound(network, sources)
+  claim result.size == network.node_count
+  claim every node, best in result { wins_node(network, sources, node, best) }
+
   exits = exits_by_node(network)
   var search = Search { best: List.filled(network.node_count, none), queue: Heap() }
-  for index, source in sources { search.set_out(network, source, index) }
+  for index, source in sources {
+    invariant search.best.size == network.node_count and are_real(network, sources, search.best)
+    invariant have_set_out(network, sources, index, search.best)
+    invariant every node in 0..exits.size { search.is_in_hand(node, exits[node]) }
 
-  while search.queue.pop(is_sooner) is some(visit) {
-    // A better arrival has replaced this one since it was queued.
-    if search.best[visit.node] != visit.arrival { continue }
-    for exit in exits[visit.node] { search.offer(exit.to, visit.arrival.plus(exit.length)) }
+    search.set_out(network, source, index)
   }
 
+  while search.queue.pop(is_sooner) is some(visit) {
+    invariant search.best.size == network.node_count and are_real(network, sources, search.best)
+    invariant have_set_out(network, sources, sources.size, search.best)
+    invariant every node in 0..exits.size { search.is_in_hand(node, exits[node]) }
+
+    // A better arrival has replaced this one since it was queued.
+    if search.best[visit.node] != visit.arrival { continue }
+    search.pass_on(visit.arrival, exits[visit.node])
+    prove every node, best in search.best {
+      if came_through(visit.arrival, exits[visit.node], node, best) {
+        is_real(network, sources, node, best)
+      }
+    } by {
+      one_more_hop(network, sources, exits, visit, node, best)
+    }
+  }
+
+  proof settled_wins(network, sources, exits, search.best)
   search.best
 }
 
 fn exits_by_node(network: Network) -> List<List<Exit>> {
+  claim lists_exits(network.edges, result) and result.size == network.node_count
+
   var exits = List.filled(network.node_count, List<Exit>())
-  for edge in network.edges {
+  for index, edge in network.edges {
+    invariant lists_exits(network.edges[..index], exits) and exits.size == network.node_count
+
     exits[edge.from].push(Exit { to: edge.to, length: edge.length })
     if not edge.is_one_way {
       exits[edge.to].push(Exit { to: edge.from, length: edge.length })
@@ -58,6 +87,15 @@ fn exits_by_node(network: Network) -> List<List<Exit>> {
 
 // Takes a source to the first nodes that it can get to.
 fn Search.set_out(edit self, network: Network, source: Source, index: Int) {
+  claim @improves_on(old self)
+  claim has_set_out(network, source, index, @best)
+  claim every node, best in @best {
+    best == (old @best)[node]
+      or (best is some(arrival)
+        and arrival.source == index
+        and sets_out_to(network, source, node, arrival.cost))
+  }
+
   start = Arrival { cost: -source.head_start, source: index }
   match source.place {
     :node(node) => @offer(node, start)
@@ -69,7 +107,30 @@ fn Search.set_out(edit self, network: Network, source: Source, index: Int) {
   }
 }
 
+// Takes a node's arrival on to each of its neighbors.
+fn Search.pass_on(edit self, arrival: Arrival, exits: [Exit]) {
+  claim @improves_on(old self) and is_passed_on(arrival, exits, @best)
+  claim every node, best in @best {
+    best == (old @best)[node] or came_through(arrival, exits, node, best)
+  }
+
+  for index, exit in exits {
+    invariant @improves_on(old self) and is_passed_on(arrival, exits[..index], @best)
+    invariant every node, best in @best {
+      best == (old @best)[node] or came_through(arrival, exits, node, best)
+    }
+
+    @offer(exit.to, arrival.plus(exit.length))
+  }
+}
+
 fn Search.offer(edit self, node: Int, arrival: Arrival) {
+  claim @improves_on(old self)
+  claim 0 <= node < @best.size and holds_off(@best[node], arrival.cost, arrival.source)
+  claim every other, best in @best {
+    best == (old @best)[other] or (other == node and best == arrival)
+  }
+
   if @best[node] is some(best) and not arrival.beats(best) { return }
   @best[node] = arrival
   @queue.push(Visit { node, arrival }, is_sooner)

@@ -1,5 +1,3 @@
-import ./input { Edge }
-
 // 0 --4-- 1 --6-- 2, and node 3 by itself.
 fn street(is_one_way: Bool = false) -> Network {
   Network {

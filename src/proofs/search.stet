@@ -1,0 +1,203 @@
+// Why the search finds the winner at every node. Each arrival that it keeps is that of a real trip.
+// Once the queue is empty, each has been passed on along every exit, so no trip can beat one.
+
+part of search
+
+// Whether an exit from this node follows the edge, in a direction that's allowed.
+spec fn follows(edge: Edge, node: Int, exit: Exit) -> Bool {
+  exit.length == edge.length
+    and ((node == edge.from and exit.to == edge.to)
+      or (not edge.is_one_way and node == edge.to and exit.to == edge.from))
+}
+
+spec fn has_exit(exits: [List<Exit>], node: Int, to: Int, length: Int) -> Bool {
+  0 <= node < exits.size and any exit in exits[node] { exit.to == to and exit.length == length }
+}
+
+// The exits are exactly the ways to follow these edges.
+spec fn lists_exits(edges: [Edge], exits: [List<Exit>]) -> Bool {
+  (every edge in edges {
+    has_exit(exits, edge.from, edge.to, edge.length)
+      and (edge.is_one_way or has_exit(exits, edge.to, edge.from, edge.length))
+  })
+    and every node in 0..exits.size {
+      every exit in exits[node] {
+        any edge in edges { follows(edge, node, exit) }
+      }
+    }
+}
+
+spec fn are_real(network: Network, sources: [Source], best: [Arrival?]) -> Bool {
+  every node, arrival in best { is_real(network, sources, node, arrival) }
+}
+
+spec fn has_set_out(network: Network, source: Source, index: Int, best: [Arrival?]) -> Bool {
+  every node in 0..best.size {
+    every trip: Trip {
+      if sets_out_to(network, source, node, trip.cost) { holds_off(best[node], trip.cost, index) }
+    }
+  }
+}
+
+spec fn have_set_out(network: Network, sources: [Source], count: Int, best: [Arrival?]) -> Bool {
+  every index, source in sources { index >= count or has_set_out(network, source, index, best) }
+}
+
+spec fn is_passed_on(arrival: Arrival, exits: [Exit], best: [Arrival?]) -> Bool {
+  every exit in exits {
+    0 <= exit.to < best.size
+      and holds_off(best[exit.to], arrival.cost + exit.length, arrival.source)
+  }
+}
+
+spec fn came_through(from: Arrival, exits: [Exit], node: Int, best: Arrival?) -> Bool {
+  best is some(arrival)
+    and arrival.source == from.source
+    and any exit in exits { exit.to == node and arrival.cost == from.cost + exit.length }
+}
+
+spec fn Search.is_queued(self, node: Int, arrival: Arrival) -> Bool {
+  any visit in @queue.items() { visit.node == node and visit.arrival == arrival }
+}
+
+// A node's arrival has been passed on, or is waiting in the queue to be.
+spec fn Search.is_in_hand(self, node: Int, exits: [Exit]) -> Bool {
+  if 0 <= node < @best.size and @best[node] is some(arrival) {
+    @is_queued(node, arrival) or is_passed_on(arrival, exits, @best)
+  } else {
+    true
+  }
+}
+
+// No arrival has got worse, each new one is in the queue, and nothing has left the queue.
+spec fn Search.improves_on(self, before: Search) -> Bool {
+  @best.size == before.best.size
+    and (every visit in before.queue.items() { @is_queued(visit.node, visit.arrival) })
+    and every node, best in @best {
+      best == before.best[node]
+        or (best is some(arrival)
+          and @is_queued(node, arrival)
+          and not holds_off(before.best[node], arrival.cost, arrival.source))
+    }
+}
+
+spec fn is_settled(
+  network: Network,
+  sources: [Source],
+  exits: [List<Exit>],
+  best: [Arrival?],
+) -> Bool {
+  is_sound(network, sources)
+    and best.size == network.node_count
+    and exits.size == best.size
+    and lists_exits(network.edges, exits)
+    and have_set_out(network, sources, sources.size, best)
+    and every node in 0..best.size {
+      if best[node] is some(arrival) { is_passed_on(arrival, exits[node], best) }
+    }
+}
+
+proof fn no_trip_beats(
+  network: Network,
+  sources: [Source],
+  exits: [List<Exit>],
+  best: [Arrival?],
+  node: Int,
+  trip: Trip,
+) {
+  require is_settled(network, sources, exits, best), 0 <= node < best.size
+  require gets_to_node(network, sources, node, trip.source, trip.cost, trip.hops)
+  claim holds_off(best[node], trip.cost, trip.source)
+  decreases trip.hops
+
+  if trip.hops > 0 {
+    prove every edge in network.edges {
+      if edge.to == node
+          and gets_to_node(
+            network,
+            sources,
+            edge.from,
+            trip.source,
+            trip.cost - edge.length,
+            trip.hops - 1,
+          ) {
+        holds_off(best[node], trip.cost, trip.source)
+      }
+    } by {
+      no_trip_beats(network, sources, exits, best, edge.from, Trip {
+        source: trip.source,
+        cost: trip.cost - edge.length,
+        hops: trip.hops - 1,
+      })
+    }
+
+    prove every edge in network.edges {
+      if edge.from == node
+          and not edge.is_one_way
+          and gets_to_node(
+            network,
+            sources,
+            edge.to,
+            trip.source,
+            trip.cost - edge.length,
+            trip.hops - 1,
+          ) {
+        holds_off(best[node], trip.cost, trip.source)
+      }
+    } by {
+      no_trip_beats(network, sources, exits, best, edge.to, Trip {
+        source: trip.source,
+        cost: trip.cost - edge.length,
+        hops: trip.hops - 1,
+      })
+    }
+  }
+}
+
+proof fn settled_wins(network: Network, sources: [Source], exits: [List<Exit>], best: [Arrival?]) {
+  require is_settled(network, sources, exits, best), are_real(network, sources, best)
+  claim every node, arrival in best { wins_node(network, sources, node, arrival) }
+
+  prove every node in 0..best.size { wins_node(network, sources, node, best[node]) } by {
+    prove every trip: Trip {
+      if gets_to_node(network, sources, node, trip.source, trip.cost, trip.hops) {
+        holds_off(best[node], trip.cost, trip.source)
+      }
+    } by {
+      no_trip_beats(network, sources, exits, best, node, trip)
+    }
+  }
+}
+
+proof fn names_trip(network: Network, sources: [Source], node: Int, arrival: Arrival, trip: Trip) {
+  require trip.hops >= 0,
+    gets_to_node(network, sources, node, arrival.source, arrival.cost, trip.hops)
+  claim is_real(network, sources, node, arrival)
+}
+
+// Following an exit makes a real trip one hop longer.
+proof fn one_more_hop(
+  network: Network,
+  sources: [Source],
+  exits: [List<Exit>],
+  visit: Visit,
+  node: Int,
+  best: Arrival?,
+) {
+  require lists_exits(network.edges, exits), 0 <= visit.node < exits.size
+  require is_real(network, sources, visit.node, visit.arrival)
+  require came_through(visit.arrival, exits[visit.node], node, best)
+  claim is_real(network, sources, node, best)
+
+  arrival = best else return
+  prove every trip: Trip {
+    if trip.hops >= 0
+        and gets_to_node(
+          network, sources, visit.node, visit.arrival.source, visit.arrival.cost, trip.hops,
+        ) {
+      is_real(network, sources, node, best)
+    }
+  } by {
+    names_trip(network, sources, node, arrival, Trip { ..trip, hops: trip.hops + 1 })
+  }
+}

@@ -1,0 +1,90 @@
+// The spec's rules, for claims to use. They describe trips over the network, and share no logic
+// with the code that they judge.
+
+import ./input { Edge, Network, Place, Source }
+import ./search { Arrival }
+
+// Every edge joins two nodes, and every source is at a node or on an edge.
+pub spec fn is_sound(network: Network, sources: [Source]) -> Bool {
+  (every edge in network.edges {
+    is_node(network, edge.from) and is_node(network, edge.to) and edge.length >= 0
+  }) and every source in sources { is_place(network, source.place) }
+}
+
+pub spec fn is_node(network: Network, node: Int) -> Bool { 0 <= node < network.node_count }
+
+pub spec fn is_place(network: Network, place: Place) -> Bool {
+  match place {
+    :node(node) => is_node(network, node)
+    :along(edge, offset) =>
+      0 <= edge < network.edges.size and 0 <= offset <= network.edges[edge].length
+  }
+}
+
+// A trip from a source. `hops` counts the whole edges that it follows.
+pub spec data Trip { source: Int, cost: Int, hops: Int }
+
+// Whether a source gets to a node at this cost, without passing through another node.
+pub spec fn sets_out_to(network: Network, source: Source, node: Int, cost: Int) -> Bool {
+  distance = cost + source.head_start
+  match source.place {
+    :node(home) => node == home and distance == 0
+    :along(number, offset) => network.edges.get(number) is some(edge)
+      and ((node == edge.to and distance == edge.length - offset)
+        or (node == edge.from and distance == offset and (offset == 0 or not edge.is_one_way)))
+  }
+}
+
+// Whether such a trip can end at a node. It only follows an edge backward if that's two-way.
+pub spec fn gets_to_node(
+  network: Network,
+  sources: [Source],
+  node: Int,
+  source: Int,
+  cost: Int,
+  hops: Int,
+) -> Bool {
+  decreases hops
+
+  if hops <= 0 {
+    return 0 <= source < sources.size and sets_out_to(network, sources[source], node, cost)
+  }
+
+  any edge in network.edges {
+    (edge.to == node
+        and gets_to_node(network, sources, edge.from, source, cost - edge.length, hops - 1))
+      or (edge.from == node
+        and not edge.is_one_way
+        and gets_to_node(network, sources, edge.to, source, cost - edge.length, hops - 1))
+  }
+}
+
+// The cheaper trip wins, and a tie goes to the earlier source.
+pub spec fn is_no_worse(cost: Int, source: Int, other_cost: Int, other_source: Int) -> Bool {
+  cost < other_cost or (cost == other_cost and source <= other_source)
+}
+
+// Whether there's an arrival, and a trip with this cost and source wouldn't beat it.
+pub spec fn holds_off(best: Arrival?, cost: Int, source: Int) -> Bool {
+  best is some(arrival) and is_no_worse(arrival.cost, arrival.source, cost, source)
+}
+
+pub spec fn is_real(network: Network, sources: [Source], node: Int, best: Arrival?) -> Bool {
+  if best is some(arrival) {
+    any trip: Trip {
+      trip.hops >= 0
+        and gets_to_node(network, sources, node, arrival.source, arrival.cost, trip.hops)
+    }
+  } else {
+    true
+  }
+}
+
+// The arrival is that of a real trip, and no trip beats it. If it's none, there's no trip at all.
+pub spec fn wins_node(network: Network, sources: [Source], node: Int, best: Arrival?) -> Bool {
+  is_real(network, sources, node, best) and every trip: Trip {
+    if gets_to_node(network, sources, node, trip.source, trip.cost, trip.hops) {
+      holds_off(best, trip.cost, trip.source)
+    }
+  }
+}
