@@ -6,6 +6,7 @@ import ./src/borders
 import ./src/input
 import ./src/origins { Origin }
 import ./src/pieces
+import ./src/rules
 import ./src/runs
 import ./src/search
 import ./src/totals
@@ -33,6 +34,7 @@ pub type Reach {
   at_nodes: List<Arrival?>,
   on_edges: Map<Int, List<Origin>>,
 }
+  claim origins.describes(@network, @sources, @at_nodes, @on_edges)
 
 // What the sources serve within one budget.
 pub data Coverage {
@@ -49,6 +51,12 @@ pub data Coverage {
 
 // Grows outward from all the sources together. A source's number is its index in `sources`.
 pub fn grow(take network: Network, take sources: List<Source>) -> Reach fails Problem {
+  claim succeeds
+    == (rules.is_sound(old network, old sources) and rules.is_in_range(old network, old sources))
+  claim if succeeds {
+    result.network == old network and result.sources == old sources
+  }
+
   input.check_network(network)
   input.check_sources(network, sources)
   at_nodes = search.nearest_to_nodes(network, sources)
@@ -59,6 +67,9 @@ pub fn grow(take network: Network, take sources: List<Source>) -> Reach fails Pr
 // Returns the source that reaches a place cheapest, and at what cost, or none if no source can get
 // there at any cost.
 pub fn Reach.nearest(self, place: Place) -> Arrival? fails Problem {
+  claim succeeds == rules.is_place(@network, place)
+  claim if succeeds { rules.wins_place(@network, @sources, place, result) }
+
   if not @network.has_place(place) { fail :place_off_network }
 
   match place {
@@ -88,5 +99,10 @@ fn Reach.pieces_of(self, number: Int, budget: Int, band_limits: [Int]) -> List<P
 }
 
 fn Reach.origins_of(self, edge: Int) -> List<Origin> {
-  origins.with_ends(@on_edges.get(edge) else [], @network.edges[edge], @at_nodes)
+  claim origins.stand_for_entries(@network, @sources, edge, result)
+  claim origins.is_in_order(result)
+
+  found = origins.with_ends(@on_edges.get(edge) else [], @network.edges[edge], @at_nodes)
+  proof origins.ends_and_sources_suffice(@network, @sources, @at_nodes, @on_edges, edge, found)
+  found
 }

@@ -1,5 +1,7 @@
 // What a caller passes in, and the checks on it.
 
+import ./rules
+
 // The limit on a network's total length, and on a head start in either direction. It leaves room
 // for every cost to be counted in tenths of a unit, in 64 bits.
 pub const max_distance = 100_000_000_000_000_000
@@ -51,8 +53,14 @@ pub fn Network.has_place(self, place: Place) -> Bool {
 }
 
 pub fn check_network(network: Network) fails Problem {
+  claim succeeds
+    == (network.edges.all(edge => rules.joins_nodes(network, edge))
+      and network.edges.sum(edge => edge.length) <= max_distance)
+
   var total = 0
   for index, edge in network.edges {
+    invariant total == network.edges[..index].sum(other => other.length) and total <= max_distance
+
     if not (network.has_node(edge.from) and network.has_node(edge.to)) { fail :no_such_node(index) }
     if edge.length < 0 { fail :negative_length(index) }
     if edge.length > max_distance - total { fail :network_too_long }

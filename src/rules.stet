@@ -4,11 +4,20 @@
 import ./input { Edge, Network, Place, Source }
 import ./search { Arrival }
 
+pub spec fn joins_nodes(network: Network, edge: Edge) -> Bool {
+  is_node(network, edge.from) and is_node(network, edge.to) and edge.length >= 0
+}
+
 // Every edge joins two nodes, and every source is at a node or on an edge.
 pub spec fn is_sound(network: Network, sources: [Source]) -> Bool {
-  (every edge in network.edges {
-    is_node(network, edge.from) and is_node(network, edge.to) and edge.length >= 0
-  }) and every source in sources { is_place(network, source.place) }
+  (every edge in network.edges { joins_nodes(network, edge) })
+    and every source in sources { is_place(network, source.place) }
+}
+
+// The limits that README.md gives.
+pub spec fn is_in_range(network: Network, sources: [Source]) -> Bool {
+  network.edges.sum(edge => edge.length) <= 100_000_000_000_000_000
+    and every source in sources { distance(0, source.head_start) <= 100_000_000_000_000_000 }
 }
 
 pub spec fn is_node(network: Network, node: Int) -> Bool { 0 <= node < network.node_count }
@@ -26,12 +35,12 @@ pub spec data Trip { source: Int, cost: Int, hops: Int }
 
 // Whether a source gets to a node at this cost, without passing through another node.
 pub spec fn sets_out_to(network: Network, source: Source, node: Int, cost: Int) -> Bool {
-  distance = cost + source.head_start
+  traveled = cost + source.head_start
   match source.place {
-    :node(home) => node == home and distance == 0
+    :node(home) => node == home and traveled == 0
     :along(number, offset) => network.edges.get(number) is some(edge)
-      and ((node == edge.to and distance == edge.length - offset)
-        or (node == edge.from and distance == offset and (offset == 0 or not edge.is_one_way)))
+      and ((node == edge.to and traveled == edge.length - offset)
+        or (node == edge.from and traveled == offset and (offset == 0 or not edge.is_one_way)))
   }
 }
 
@@ -86,5 +95,68 @@ pub spec fn wins_node(network: Network, sources: [Source], node: Int, best: Arri
     if gets_to_node(network, sources, node, trip.source, trip.cost, trip.hops) {
       holds_off(best, trip.cost, trip.source)
     }
+  }
+}
+
+// A trip that has got onto an edge, at this offset.
+pub spec data Entry { offset: Int, source: Int, cost: Int, hops: Int }
+
+// A trip gets onto an edge at one of its ends, or by starting on it.
+pub spec fn enters(network: Network, sources: [Source], number: Int, entry: Entry) -> Bool {
+  edge = network.edges.get(number) else return false
+  (entry.offset == 0
+      and gets_to_node(network, sources, edge.from, entry.source, entry.cost, entry.hops))
+    or (entry.offset == edge.length
+      and gets_to_node(network, sources, edge.to, entry.source, entry.cost, entry.hops))
+    or starts_on(sources, number, entry.offset, entry.source, entry.cost)
+}
+
+pub spec fn starts_on(sources: [Source], number: Int, offset: Int, source: Int, cost: Int) -> Bool {
+  0 <= source < sources.size
+    and cost == -sources[source].head_start
+    and sources[source].place is :along(edge, at)
+    and edge == number
+    and at == offset
+}
+
+// Whether a trip that's on an edge at `from` may go on to `to`.
+pub spec fn may_go(is_one_way: Bool, from: Int, to: Int) -> Bool { from <= to or not is_one_way }
+
+pub spec fn distance(from: Int, to: Int) -> Int {
+  if from <= to { to - from } else { from - to }
+}
+
+// Like `wins_node`, for a point on an edge.
+pub spec fn wins_offset(
+  network: Network,
+  sources: [Source],
+  number: Int,
+  offset: Int,
+  best: Arrival?,
+) -> Bool {
+  edge = network.edges.get(number) else return false
+  (if best is some(arrival) {
+    any entry: Entry {
+      enters(network, sources, number, entry)
+        and may_go(edge.is_one_way, entry.offset, offset)
+        and arrival.source == entry.source
+        and arrival.cost == entry.cost + distance(entry.offset, offset)
+    }
+  } else {
+    true
+  })
+    and every entry: Entry {
+      if enters(network, sources, number, entry) and may_go(edge.is_one_way, entry.offset, offset) {
+        holds_off(best, entry.cost + distance(entry.offset, offset), entry.source)
+      }
+    }
+}
+
+pub spec fn wins_place(network: Network, sources: [Source], place: Place, best: Arrival?) -> Bool {
+  match place {
+    :node(node) => wins_node(network, sources, node, best)
+    :along(number, 0) =>
+      network.edges.get(number) is some(edge) and wins_node(network, sources, edge.from, best)
+    :along(number, offset) => wins_offset(network, sources, number, offset, best)
   }
 }

@@ -1,0 +1,196 @@
+// Why an edge's origins can stand for all the trips that get onto it.
+
+part of origins
+
+pub spec fn listed_on(by_edge: Map<Int, List<Origin>>, number: Int) -> [Origin] {
+  by_edge.get(number) else []
+}
+
+// The map has exactly those of the first `count` sources that sit along edges.
+pub spec fn lists_sources(sources: [Source], count: Int, by_edge: Map<Int, List<Origin>>) -> Bool {
+  (every number: Int {
+    every origin in listed_on(by_edge, number) {
+      starts_on(sources, number, origin.offset, origin.arrival.source, origin.arrival.cost)
+    }
+  })
+    and every index, source in sources {
+      if index < count and source.place is :along(number, offset) {
+        any origin in listed_on(by_edge, number) {
+          origin.offset == offset
+            and origin.arrival.source == index
+            and origin.arrival.cost == -source.head_start
+        }
+      }
+    }
+}
+
+// What a Reach knows about its fields.
+pub spec fn describes(
+  network: Network,
+  sources: [Source],
+  at_nodes: [Arrival?],
+  on_edges: Map<Int, List<Origin>>,
+) -> Bool {
+  is_sound(network, sources)
+    and at_nodes.size == network.node_count
+    and (every node, best in at_nodes { wins_node(network, sources, node, best) })
+    and lists_sources(sources, sources.size, on_edges)
+}
+
+pub spec fn is_in_order(origins: [Origin]) -> Bool {
+  every later in 0..origins.size {
+    every earlier in 0..later { origins[earlier].offset <= origins[later].offset }
+  }
+}
+
+pub spec fn is_end(origin: Origin, edge: Edge, at_nodes: [Arrival?]) -> Bool {
+  (origin.offset == 0 and 0 <= edge.from < at_nodes.size and at_nodes[edge.from] == origin.arrival)
+    or (origin.offset == edge.length
+      and 0 <= edge.to < at_nodes.size
+      and at_nodes[edge.to] == origin.arrival)
+}
+
+pub spec fn has_end(origins: [Origin], offset: Int, best: Arrival?) -> Bool {
+  best is none or any origin in origins { origin.offset == offset and best == origin.arrival }
+}
+
+// The origins are the ones that were given, and those of the edge's ends that anything reaches.
+pub spec fn has_ends(origins: [Origin], given: [Origin], edge: Edge, at_nodes: [Arrival?]) -> Bool {
+  (every origin in origins { given.has(origin) or is_end(origin, edge, at_nodes) })
+    and (every origin in given { origins.has(origin) })
+    and 0 <= edge.from < at_nodes.size
+    and has_end(origins, 0, at_nodes[edge.from])
+    and 0 <= edge.to < at_nodes.size
+    and has_end(origins, edge.length, at_nodes[edge.to])
+}
+
+pub spec fn is_entry(network: Network, sources: [Source], number: Int, origin: Origin) -> Bool {
+  any entry: Entry {
+    enters(network, sources, number, entry)
+      and entry.offset == origin.offset
+      and entry.source == origin.arrival.source
+      and entry.cost == origin.arrival.cost
+  }
+}
+
+pub spec fn is_stood_for(origins: [Origin], entry: Entry) -> Bool {
+  any origin in origins {
+    origin.offset == entry.offset and holds_off(origin.arrival, entry.cost, entry.source)
+  }
+}
+
+// Each origin is a real entry, and each entry is matched or beaten by an origin at its offset.
+pub spec fn stand_for_entries(
+  network: Network,
+  sources: [Source],
+  number: Int,
+  origins: [Origin],
+) -> Bool {
+  (every origin in origins { is_entry(network, sources, number, origin) }) and every entry: Entry {
+    if enters(network, sources, number, entry) { is_stood_for(origins, entry) }
+  }
+}
+
+pub spec fn is_best_at(origins: [Origin], is_one_way: Bool, offset: Int, best: Arrival?) -> Bool {
+  (if best is some(arrival) {
+    any origin in origins {
+      may_go(is_one_way, origin.offset, offset)
+        and arrival.source == origin.arrival.source
+        and arrival.cost == origin.arrival.cost + distance(origin.offset, offset)
+    }
+  } else {
+    true
+  })
+    and every origin in origins {
+      if may_go(is_one_way, origin.offset, offset) {
+        holds_off(
+          best,
+          origin.arrival.cost + distance(origin.offset, offset),
+          origin.arrival.source,
+        )
+      }
+    }
+}
+
+proof fn names_entry(
+  network: Network,
+  sources: [Source],
+  number: Int,
+  origin: Origin,
+  entry: Entry,
+) {
+  require enters(network, sources, number, entry), entry.offset == origin.offset
+  require entry.source == origin.arrival.source, entry.cost == origin.arrival.cost
+  claim is_entry(network, sources, number, origin)
+}
+
+proof fn origin_is_entry(
+  network: Network,
+  sources: [Source],
+  at_nodes: [Arrival?],
+  on_edges: Map<Int, List<Origin>>,
+  number: Int,
+  origin: Origin,
+) {
+  require describes(network, sources, at_nodes, on_edges), 0 <= number < network.edges.size
+  require listed_on(on_edges, number).has(origin) or is_end(origin, network.edges[number], at_nodes)
+  claim is_entry(network, sources, number, origin)
+
+  entry = Entry {
+    offset: origin.offset,
+    source: origin.arrival.source,
+    cost: origin.arrival.cost,
+    hops: 0,
+  }
+
+  if listed_on(on_edges, number).has(origin) {
+    names_entry(network, sources, number, origin, entry)
+  }
+
+  prove every trip: Trip {
+    if enters(network, sources, number, Entry { ..entry, hops: trip.hops }) {
+      is_entry(network, sources, number, origin)
+    }
+  } by {
+    names_entry(network, sources, number, origin, Entry { ..entry, hops: trip.hops })
+  }
+}
+
+proof fn trip_is_held_off(
+  network: Network,
+  sources: [Source],
+  node: Int,
+  best: Arrival?,
+  trip: Trip,
+) {
+  require wins_node(network, sources, node, best)
+  claim if gets_to_node(network, sources, node, trip.source, trip.cost, trip.hops) {
+    holds_off(best, trip.cost, trip.source)
+  }
+}
+
+pub proof fn ends_and_sources_suffice(
+  network: Network,
+  sources: [Source],
+  at_nodes: [Arrival?],
+  on_edges: Map<Int, List<Origin>>,
+  number: Int,
+  origins: [Origin],
+) {
+  require describes(network, sources, at_nodes, on_edges), 0 <= number < network.edges.size
+  require has_ends(origins, listed_on(on_edges, number), network.edges[number], at_nodes)
+  claim stand_for_entries(network, sources, number, origins)
+
+  edge = network.edges[number]
+  prove every origin in origins { is_entry(network, sources, number, origin) } by {
+    origin_is_entry(network, sources, at_nodes, on_edges, number, origin)
+  }
+
+  prove every entry: Entry {
+    if enters(network, sources, number, entry) { is_stood_for(origins, entry) }
+  } by {
+    trip = Trip { source: entry.source, cost: entry.cost, hops: entry.hops }
+    trip_is_held_off(network, sources, edge.from, at_nodes[edge.from], trip)
+    trip_is_held_off(network, sources, edge.to, at_nodes[edge.to], trip)
+  }
+}
