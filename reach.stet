@@ -84,6 +84,15 @@ pub fn Reach.nearest(self, place: Place) -> Arrival? fails Problem {
 // Maps out what can be reached at a cost of at most `budget`. The band limits have to rise, and
 // there's one more band than there are limits.
 pub fn Reach.within(self, budget: Int, band_limits: [Int] = []) -> Coverage fails Problem {
+  claim succeeds == rules.is_rising(band_limits)
+  claim if succeeds { result.pieces.size == @network.edges.size }
+  claim if succeeds {
+    every number, edge in @network.edges {
+      rules.tile(result.pieces[number], 10 * edge.length)
+        and rules.are_right(@network, @sources, budget, band_limits, number, result.pieces[number])
+    }
+  }
+
   input.check_band_limits(band_limits)
   by_edge = List.filled_by(@network.edges.size, edge => @pieces_of(edge, budget, band_limits))
   territories = totals.territories(by_edge, @sources.size, band_limits.size + 1)
@@ -94,8 +103,18 @@ pub fn Reach.within(self, budget: Int, band_limits: [Int] = []) -> Coverage fail
 }
 
 fn Reach.pieces_of(self, number: Int, budget: Int, band_limits: [Int]) -> List<Piece> {
+  proved require rules.is_rising(band_limits)
+  claim rules.tile(result, 10 * @network.edges[number].length)
+  claim rules.are_right(@network, @sources, budget, band_limits, number, result)
+
   edge = @network.edges[number]
-  pieces.cut(runs.split(@origins_of(number), edge.length, edge.is_one_way), budget, band_limits)
+  edge_origins = @origins_of(number)
+  edge_runs = runs.split(edge_origins, edge.length, edge.is_one_way)
+  cut = pieces.cut(edge_runs, budget, band_limits)
+  proof pieces.pieces_are_right(
+    @network, @sources, budget, band_limits, number, edge_origins, edge_runs, cut,
+  )
+  cut
 }
 
 fn Reach.origins_of(self, edge: Int) -> List<Origin> {

@@ -76,6 +76,8 @@ pub fn check_sources(network: Network, sources: [Source]) fails Problem {
 }
 
 pub fn check_band_limits(limits: [Int]) fails Problem {
+  claim succeeds == rules.is_rising(limits)
+
   for index in 1..limits.size {
     if limits[index] <= limits[index - 1] { fail :limit_out_of_order(index) }
   }

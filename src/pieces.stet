@@ -1,6 +1,13 @@
 // Cuts an edge's runs where they cross a band's limit or the budget.
 
-import ./runs { Front, Run }
+part proofs/pieces
+
+import ./input { Network, Source }
+import ./origins { Origin, stand_for_entries }
+import ./rules {
+  Entry, are_right, cost_to_cover, covers, is_band, is_right, is_rising, is_unbeaten, tile,
+}
+import ./runs { Front, Run, all_win, chain, front_cost, wins_tenth }
 
 // An exact length or offset. Whole numbers go in, so it's always a whole number or a half.
 pub type Length = Decimal(1)
@@ -16,10 +23,20 @@ pub fn Piece.length(self) -> Length { @end - @start }
 
 // Returns the longest pieces that each have one answer. `limits` has to be in rising order.
 pub fn cut(edge_runs: [Run], budget: Int, limits: [Int]) -> List<Piece> {
+  proved require is_rising(limits), chain(edge_runs, end_of(edge_runs))
+  claim tile(result, end_of(edge_runs)) and follow_runs(edge_runs, budget, limits, result)
+
   var pieces = List<Piece>()
-  for run in edge_runs {
+  for index, run in edge_runs {
+    invariant tile(pieces, end_of(edge_runs[..index]))
+      and follow_runs(edge_runs, budget, limits, pieces)
+
     var start = run.start
     while start < run.end {
+      invariant run.start <= start <= run.end
+      invariant tile(pieces, start) and follow_runs(edge_runs, budget, limits, pieces)
+      decreases run.end - start
+
       (service, end) = service_from(run, start, budget, limits)
       extend(edit pieces, Piece { start: Length.units(start), end: Length.units(end), service })
       start = end
@@ -31,6 +48,10 @@ pub fn cut(edge_runs: [Run], budget: Int, limits: [Int]) -> List<Piece> {
 
 // Returns the answer for tenth `start` of a run, and where in the run that answer stops holding.
 fn service_from(run: Run, start: Int, budget: Int, limits: [Int]) -> (Service?, Int) {
+  proved require is_rising(limits), start < run.end
+  claim start < result.1 <= run.end
+  claim every tenth in start..result.1 { follows_from(run.front, budget, limits, tenth, result.0) }
+
   front = run.front else return (none, run.end)
   cost = front.cost_of_tenth(start)
   band = limits.partition_point(limit => in_tenths(limit) < cost)
@@ -59,6 +80,9 @@ fn service_from(run: Run, start: Int, budget: Int, limits: [Int]) -> (Service?, 
 fn in_tenths(cost: Int) -> i128 { 10 * i128(cost) }
 
 fn extend(edit pieces: List<Piece>, piece: Piece) {
+  proved require tile(pieces, piece.start.units), piece.start < piece.end
+  claim tile(pieces, piece.end.units)
+
   if edit pieces.last() is some(last) and last.service == piece.service {
     last.end = piece.end
   } else {

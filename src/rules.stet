@@ -2,6 +2,7 @@
 // with the code that they judge.
 
 import ./input { Edge, Network, Place, Source }
+import ./pieces { Piece, Service }
 import ./search { Arrival }
 
 pub spec fn joins_nodes(network: Network, edge: Edge) -> Bool {
@@ -158,5 +159,121 @@ pub spec fn wins_place(network: Network, sources: [Source], place: Place, best: 
     :along(number, 0) =>
       network.edges.get(number) is some(edge) and wins_node(network, sources, edge.from, best)
     :along(number, offset) => wins_offset(network, sources, number, offset, best)
+  }
+}
+
+// Pieces end at whole tenths of a unit, so the rules judge them a tenth at a time. Tenth t is the
+// stretch from t to t + 1, and a trip covers it by traveling its whole length.
+pub spec fn may_cover(is_one_way: Bool, from: Int, tenth: Int) -> Bool {
+  may_go(is_one_way, 10 * from, tenth)
+}
+
+// The cost, in tenths, of covering a tenth after being at offset `from` for `cost`.
+pub spec fn cost_to_cover(cost: Int, from: Int, tenth: Int) -> Int {
+  10 * cost + max(distance(10 * from, tenth), distance(10 * from, tenth + 1))
+}
+
+pub spec fn covers(
+  network: Network,
+  sources: [Source],
+  number: Int,
+  tenth: Int,
+  entry: Entry,
+) -> Bool {
+  enters(network, sources, number, entry)
+    and network.edges.get(number) is some(edge)
+    and may_cover(edge.is_one_way, entry.offset, tenth)
+}
+
+// A band is above all the limits before it, and within all the rest.
+pub spec fn is_band(limits: [Int], cost: Int, band: Int) -> Bool {
+  0 <= band <= limits.size
+    and every index, limit in limits { (10 * limit < cost) == (index < band) }
+}
+
+// A tenth is served by the source of the winning trip, in the band of that trip's cost. It's
+// unserved only if every trip that covers it is over the budget.
+pub spec fn is_right(
+  network: Network,
+  sources: [Source],
+  budget: Int,
+  limits: [Int],
+  number: Int,
+  tenth: Int,
+  answer: Service?,
+) -> Bool {
+  if answer is some(service) {
+    any winner: Entry {
+      covers(network, sources, number, tenth, winner)
+        and winner.source == service.source
+        and cost_to_cover(winner.cost, winner.offset, tenth) <= 10 * budget
+        and is_band(limits, cost_to_cover(winner.cost, winner.offset, tenth), service.band)
+        and is_unbeaten(
+          network,
+          sources,
+          number,
+          tenth,
+          cost_to_cover(winner.cost, winner.offset, tenth),
+          winner.source,
+        )
+    }
+  } else {
+    every entry: Entry {
+      if covers(network, sources, number, tenth, entry) {
+        cost_to_cover(entry.cost, entry.offset, tenth) > 10 * budget
+      }
+    }
+  }
+}
+
+pub spec fn is_unbeaten(
+  network: Network,
+  sources: [Source],
+  number: Int,
+  tenth: Int,
+  cost: Int,
+  source: Int,
+) -> Bool {
+  every rival: Entry {
+    if covers(network, sources, number, tenth, rival) {
+      is_no_worse(cost, source, cost_to_cover(rival.cost, rival.offset, tenth), rival.source)
+    }
+  }
+}
+
+pub spec fn are_right(
+  network: Network,
+  sources: [Source],
+  budget: Int,
+  limits: [Int],
+  number: Int,
+  pieces: [Piece],
+) -> Bool {
+  every piece in pieces {
+    every tenth in piece.start.units..piece.end.units {
+      is_right(network, sources, budget, limits, number, tenth, piece.service)
+    }
+  }
+}
+
+// The pieces run from 0 to `tenths` with no gap or overlap, and add up to it. None is empty, and
+// there's a cut only where the answer changes.
+pub spec fn tile(pieces: [Piece], tenths: Int) -> Bool {
+  (if pieces.size == 0 {
+    tenths == 0
+  } else {
+    pieces[0].start.units == 0 and pieces[pieces.size - 1].end.units == tenths
+  })
+    and pieces.sum(piece => piece.end.units - piece.start.units) == tenths
+    and (every piece in pieces { piece.start < piece.end })
+    and every index in 1..pieces.size {
+      pieces[index - 1].end == pieces[index].start
+        and pieces[index - 1].service != pieces[index].service
+    }
+}
+
+pub spec fn is_rising(limits: [Int]) -> Bool {
+  every later in 0..limits.size {
+    every earlier in 0..later { limits[earlier] < limits[later] }
   }
 }

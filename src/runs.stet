@@ -2,7 +2,10 @@
 //
 // Positions here are in tenths of a unit, as in a Length. "Tenth t" is the stretch from t to t + 1.
 
-import ./origins { Origin }
+part proofs/runs
+
+import ./origins { Origin, is_in_order }
+import ./rules { cost_to_cover, holds_off, is_no_worse, may_cover }
 import ./search { Arrival, better }
 
 // A source spreading along an edge in one direction. `base` is the arrival that it would have at
@@ -28,25 +31,50 @@ pub data Run { start: Int, end: Int, front: Front? }
 
 // Returns runs that cover the edge from end to end. The origins have to be in order along it.
 pub fn split(origins: [Origin], length: Int, is_one_way: Bool) -> List<Run> {
+  proved require is_in_order(origins),
+    length >= 0,
+    every origin in origins { 0 <= origin.offset <= length }
+  claim chain(result, 10 * length) and all_win(origins, is_one_way, result)
+
   ahead = best_backward(origins, is_one_way)
   var runs = List<Run>(), behind: Arrival? = none, start = 0
   for index, origin in origins {
+    invariant start == if index == 0 { 0 } else { 10 * origins[index - 1].offset }
+    invariant is_best_behind(origins, index, behind)
+    invariant chain(runs, start) and all_win(origins, is_one_way, runs)
+
+    proof cheaper_side_wins(
+      origins,
+      is_one_way,
+      index,
+      start,
+      10 * origin.offset,
+      behind,
+      ahead[index],
+    )
     split_gap(edit runs, start, 10 * origin.offset, behind, ahead[index])
     behind = better(behind, origin.arrival.plus(-origin.offset))
     start = 10 * origin.offset
   }
 
+  proof cheaper_side_wins(origins, is_one_way, origins.size, start, 10 * length, behind, none)
   split_gap(edit runs, start, 10 * length, behind, none)
   runs
 }
 
 // For each origin, the base of the best front that comes backward from it or from a later one.
 fn best_backward(origins: [Origin], is_one_way: Bool) -> List<Arrival?> {
+  claim result.size == origins.size
+  claim every index, base in result { is_best_ahead(origins, is_one_way, index, base) }
+
   var bases = List<Arrival?>.filled(origins.size, none)
   if is_one_way { return bases }
 
   var best: Arrival? = none
   for index, origin in reverse origins {
+    invariant bases.size == origins.size and is_best_ahead(origins, is_one_way, index, best)
+    invariant every at in index..bases.size { is_best_ahead(origins, is_one_way, at, bases[at]) }
+
     best = better(best, origin.arrival.plus(origin.offset))
     bases[index] = best
   }
@@ -56,6 +84,16 @@ fn best_backward(origins: [Origin], is_one_way: Bool) -> List<Arrival?> {
 
 // Shares the gap between two neighboring origins between the best front from each side.
 fn split_gap(edit runs: List<Run>, start: Int, end: Int, behind: Arrival?, ahead: Arrival?) {
+  proved require chain(runs, start), start <= end
+  claim chain(runs, end)
+  claim every index, run in runs {
+    if index < (old runs).size {
+      run == (old runs)[index]
+    } else {
+      shares_gap(run, start, end, behind, ahead)
+    }
+  }
+
   middle = match (behind, ahead) {
     (_, none) => end
     (none, _) => start

@@ -1,0 +1,104 @@
+// Why each piece has the right answer on every tenth of it.
+
+part of pieces
+
+// The answer is what the budget and the bands make of this front's cost.
+spec fn follows_from(
+  best: Front?,
+  budget: Int,
+  limits: [Int],
+  tenth: Int,
+  answer: Service?,
+) -> Bool {
+  front = best else return answer is none
+  if answer is some(service) {
+    front_cost(front, tenth) <= 10 * budget
+      and service.source == front.source()
+      and is_band(limits, front_cost(front, tenth), service.band)
+  } else {
+    front_cost(front, tenth) > 10 * budget
+  }
+}
+
+spec fn follows_a_run(
+  edge_runs: [Run],
+  budget: Int,
+  limits: [Int],
+  tenth: Int,
+  answer: Service?,
+) -> Bool {
+  any run in edge_runs {
+    run.start <= tenth < run.end and follows_from(run.front, budget, limits, tenth, answer)
+  }
+}
+
+pub spec fn follow_runs(edge_runs: [Run], budget: Int, limits: [Int], pieces: [Piece]) -> Bool {
+  every piece in pieces {
+    every tenth in piece.start.units..piece.end.units {
+      follows_a_run(edge_runs, budget, limits, tenth, piece.service)
+    }
+  }
+}
+
+pub spec fn end_of(edge_runs: [Run]) -> Int { edge_runs.last()?.end else 0 }
+
+proof fn tenth_is_right(
+  network: Network,
+  sources: [Source],
+  budget: Int,
+  limits: [Int],
+  number: Int,
+  origins: [Origin],
+  tenth: Int,
+  best: Front?,
+  answer: Service?,
+) {
+  require 0 <= number < network.edges.size, stand_for_entries(network, sources, number, origins)
+  require wins_tenth(origins, network.edges[number].is_one_way, tenth, best)
+  require follows_from(best, budget, limits, tenth, answer)
+  claim is_right(network, sources, budget, limits, number, tenth, answer)
+
+  if best is some(front) {
+    prove is_unbeaten(network, sources, number, tenth, front_cost(front, tenth), front.source())
+    prove any winner: Entry {
+      covers(network, sources, number, tenth, winner)
+        and winner.source == front.source()
+        and cost_to_cover(winner.cost, winner.offset, tenth) == front_cost(front, tenth)
+    }
+  }
+}
+
+// Joins up the three steps: trips to origins, origins to runs, and runs to pieces.
+pub proof fn pieces_are_right(
+  network: Network,
+  sources: [Source],
+  budget: Int,
+  limits: [Int],
+  number: Int,
+  origins: [Origin],
+  edge_runs: [Run],
+  pieces: [Piece],
+) {
+  require 0 <= number < network.edges.size, stand_for_entries(network, sources, number, origins)
+  require all_win(origins, network.edges[number].is_one_way, edge_runs)
+  require follow_runs(edge_runs, budget, limits, pieces)
+  claim are_right(network, sources, budget, limits, number, pieces)
+
+  prove every piece in pieces {
+    every tenth in piece.start.units..piece.end.units {
+      is_right(network, sources, budget, limits, number, tenth, piece.service)
+    }
+  } by {
+    prove follows_a_run(edge_runs, budget, limits, tenth, piece.service)
+    prove every run in edge_runs {
+      if run.start <= tenth < run.end
+          and follows_from(run.front, budget, limits, tenth, piece.service) {
+        is_right(network, sources, budget, limits, number, tenth, piece.service)
+      }
+    } by {
+      tenth_is_right(
+        network, sources, budget, limits, number, origins, tenth, run.front, piece.service,
+      )
+    }
+  }
+}
