@@ -93,6 +93,13 @@ pub fn Reach.within(self, budget: Int, band_limits: [Int] = []) -> Coverage fail
     }
   }
 
+  claim if succeeds {
+    result.territories.size == @sources.size
+      and result.territories.all(territory => territory.by_band.size == band_limits.size + 1)
+      and rules.add_up(result.territories, result.pieces)
+      and result.unserved_length.units == rules.tenths_with(result.pieces, none)
+  }
+
   input.check_band_limits(band_limits)
   by_edge = List.filled_by(@network.edges.size, edge => @pieces_of(edge, budget, band_limits))
   territories = totals.territories(by_edge, @sources.size, band_limits.size + 1)

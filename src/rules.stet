@@ -4,6 +4,7 @@
 import ./input { Edge, Network, Place, Source }
 import ./pieces { Piece, Service }
 import ./search { Arrival }
+import ./totals { Territory }
 
 pub spec fn joins_nodes(network: Network, edge: Edge) -> Bool {
   is_node(network, edge.from) and is_node(network, edge.to) and edge.length >= 0
@@ -275,5 +276,24 @@ pub spec fn tile(pieces: [Piece], tenths: Int) -> Bool {
 pub spec fn is_rising(limits: [Int]) -> Bool {
   every later in 0..limits.size {
     every earlier in 0..later { limits[earlier] < limits[later] }
+  }
+}
+
+// The total length, in tenths, of the pieces that have this answer.
+pub spec fn tenths_with(by_edge: [List<Piece>], answer: Service?) -> Int {
+  by_edge.sum(pieces => edge_tenths_with(pieces, answer))
+}
+
+pub spec fn edge_tenths_with(pieces: [Piece], answer: Service?) -> Int {
+  pieces.sum(piece => if piece.service == answer { piece.end.units - piece.start.units } else { 0 })
+}
+
+// Each territory has the length of its pieces in each band, and the sum of those.
+pub spec fn add_up(territories: [Territory], by_edge: [List<Piece>]) -> Bool {
+  every source, territory in territories {
+    territory.length.units == territory.by_band.sum(length => length.units)
+      and every band, length in territory.by_band {
+        length.units == tenths_with(by_edge, Service { source, band })
+      }
   }
 }
