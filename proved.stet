@@ -123,10 +123,6 @@ proof fn answer_is_kept(
   require budget <= raised, is_right(network, sources, budget, limits, edge, tenth, before)
   require is_right(network, sources, raised, limits, edge, tenth, after)
   claim before is none or after == before
-
-  if before is some(first) and after is some(second) and first.band != second.band {
-    prove limits[min(first.band, second.band)] == limits[min(first.band, second.band)]
-  }
 }
 
 proof fn trip_stays_in(

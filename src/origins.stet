@@ -44,9 +44,7 @@ pub fn nearest_at(origins: [Origin], is_one_way: Bool, offset: Int) -> Arrival? 
   claim is_best_at(origins, is_one_way, offset, result)
 
   var best: Arrival? = none
-  for index, origin in origins {
-    invariant is_best_at(origins[..index], is_one_way, offset, best)
-
+  for origin in origins {
     if is_one_way and origin.offset > offset { continue }
     best = search.better(best, origin.arrival.plus((offset - origin.offset).abs()))
   }

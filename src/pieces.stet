@@ -4,10 +4,8 @@ part proofs/pieces
 
 import ./input { Network, Source }
 import ./origins { Origin, stand_for_entries }
-import ./rules {
-  Entry, are_right, cost_to_cover, covers, is_band, is_right, is_rising, is_unbeaten, tile,
-}
-import ./runs { Front, Run, all_win, chain, front_cost, wins_tenth }
+import ./rules { are_right, is_band, is_right, is_rising, tile }
+import ./runs { Front, Run, all_win, chain, front_cost }
 
 // An exact length or offset. Whole numbers go in, so it's always a whole number or a half.
 pub type Length = Decimal(1)

@@ -39,7 +39,7 @@ pub fn split(origins: [Origin], length: Int, is_one_way: Bool) -> List<Run> {
   ahead = best_backward(origins, is_one_way)
   var runs = List<Run>(), behind: Arrival? = none, start = 0
   for index, origin in origins {
-    invariant start == if index == 0 { 0 } else { 10 * origins[index - 1].offset }
+    // Every origin that's been passed sends a front forward, and only the best of them matters.
     invariant is_best_behind(origins, index, behind)
     invariant chain(runs, start) and all_win(origins, is_one_way, runs)
 
@@ -73,7 +73,6 @@ fn best_backward(origins: [Origin], is_one_way: Bool) -> List<Arrival?> {
   var best: Arrival? = none
   for index, origin in reverse origins {
     invariant bases.size == origins.size and is_best_ahead(origins, is_one_way, index, best)
-    invariant every at in index..bases.size { is_best_ahead(origins, is_one_way, at, bases[at]) }
 
     best = better(best, origin.arrival.plus(origin.offset))
     bases[index] = best

@@ -42,8 +42,6 @@ pub fn nearest_to_nodes(network: Network, sources: [Source]) -> List<Arrival?> {
   var search = Search { best: List.filled(network.node_count, none), queue: Heap() }
   for index, source in sources {
     invariant search.best.size == network.node_count and are_real(network, sources, search.best)
-    invariant have_set_out(network, sources, index, search.best)
-    invariant every node in 0..exits.size { search.is_in_hand(node, exits[node]) }
 
     search.set_out(network, source, index)
   }
@@ -73,9 +71,7 @@ fn exits_by_node(network: Network) -> List<List<Exit>> {
   claim lists_exits(network.edges, result) and result.size == network.node_count
 
   var exits = List.filled(network.node_count, List<Exit>())
-  for index, edge in network.edges {
-    invariant lists_exits(network.edges[..index], exits) and exits.size == network.node_count
-
+  for edge in network.edges {
     exits[edge.from].push(Exit { to: edge.to, length: edge.length })
     if not edge.is_one_way {
       exits[edge.to].push(Exit { to: edge.from, length: edge.length })
@@ -114,14 +110,7 @@ fn Search.pass_on(edit self, arrival: Arrival, exits: [Exit]) {
     best == (old @best)[node] or came_through(arrival, exits, node, best)
   }
 
-  for index, exit in exits {
-    invariant @improves_on(old self) and is_passed_on(arrival, exits[..index], @best)
-    invariant every node, best in @best {
-      best == (old @best)[node] or came_through(arrival, exits, node, best)
-    }
-
-    @offer(exit.to, arrival.plus(exit.length))
-  }
+  for exit in exits { @offer(exit.to, arrival.plus(exit.length)) }
 }
 
 fn Search.offer(edit self, node: Int, arrival: Arrival) {

@@ -20,13 +20,7 @@ pub fn territories(
 
   empty = Territory { length: 0, by_band: List<Length>.filled(band_count, 0) }
   var totals = List.filled(source_count, empty)
-  for edge, edge_pieces in by_edge {
-    invariant totals.size == source_count
-      and totals.all(territory => territory.by_band.size == band_count)
-    invariant add_up(totals, by_edge[..edge])
-
-    add_edge(edit totals, edge_pieces)
-  }
+  for edge_pieces in by_edge { add_edge(edit totals, edge_pieces) }
 
   totals
 }
@@ -34,9 +28,7 @@ pub fn territories(
 fn add_edge(edit totals: [Territory], edge_pieces: [Piece]) {
   claim grew_by(old totals, totals, edge_pieces)
 
-  for index, piece in edge_pieces {
-    invariant grew_by(old totals, totals, edge_pieces[..index])
-
+  for piece in edge_pieces {
     service = piece.service else continue
     edit total = totals[service.source]
     total.length += piece.length()

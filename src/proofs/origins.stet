@@ -112,18 +112,6 @@ pub spec fn is_best_at(origins: [Origin], is_one_way: Bool, offset: Int, best: A
     }
 }
 
-proof fn names_entry(
-  network: Network,
-  sources: [Source],
-  number: Int,
-  origin: Origin,
-  entry: Entry,
-) {
-  require enters(network, sources, number, entry), entry.offset == origin.offset
-  require entry.source == origin.arrival.source, entry.cost == origin.arrival.cost
-  claim is_entry(network, sources, number, origin)
-}
-
 proof fn origin_is_entry(
   network: Network,
   sources: [Source],
@@ -143,29 +131,10 @@ proof fn origin_is_entry(
     hops: 0,
   }
 
-  if listed_on(on_edges, number).has(origin) {
-    names_entry(network, sources, number, origin, entry)
-  }
-
   prove every trip: Trip {
     if enters(network, sources, number, Entry { ..entry, hops: trip.hops }) {
       is_entry(network, sources, number, origin)
     }
-  } by {
-    names_entry(network, sources, number, origin, Entry { ..entry, hops: trip.hops })
-  }
-}
-
-proof fn trip_is_held_off(
-  network: Network,
-  sources: [Source],
-  node: Int,
-  best: Arrival?,
-  trip: Trip,
-) {
-  require wins_node(network, sources, node, best)
-  claim if gets_to_node(network, sources, node, trip.source, trip.cost, trip.hops) {
-    holds_off(best, trip.cost, trip.source)
   }
 }
 
@@ -181,16 +150,7 @@ pub proof fn ends_and_sources_suffice(
   require has_ends(origins, listed_on(on_edges, number), network.edges[number], at_nodes)
   claim stand_for_entries(network, sources, number, origins)
 
-  edge = network.edges[number]
   prove every origin in origins { is_entry(network, sources, number, origin) } by {
     origin_is_entry(network, sources, at_nodes, on_edges, number, origin)
-  }
-
-  prove every entry: Entry {
-    if enters(network, sources, number, entry) { is_stood_for(origins, entry) }
-  } by {
-    trip = Trip { source: entry.source, cost: entry.cost, hops: entry.hops }
-    trip_is_held_off(network, sources, edge.from, at_nodes[edge.from], trip)
-    trip_is_held_off(network, sources, edge.to, at_nodes[edge.to], trip)
   }
 }

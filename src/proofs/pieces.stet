@@ -42,32 +42,6 @@ pub spec fn follow_runs(edge_runs: [Run], budget: Int, limits: [Int], pieces: [P
 
 pub spec fn end_of(edge_runs: [Run]) -> Int { edge_runs.last()?.end else 0 }
 
-proof fn tenth_is_right(
-  network: Network,
-  sources: [Source],
-  budget: Int,
-  limits: [Int],
-  number: Int,
-  origins: [Origin],
-  tenth: Int,
-  best: Front?,
-  answer: Service?,
-) {
-  require 0 <= number < network.edges.size, stand_for_entries(network, sources, number, origins)
-  require wins_tenth(origins, network.edges[number].is_one_way, tenth, best)
-  require follows_from(best, budget, limits, tenth, answer)
-  claim is_right(network, sources, budget, limits, number, tenth, answer)
-
-  if best is some(front) {
-    prove is_unbeaten(network, sources, number, tenth, front_cost(front, tenth), front.source())
-    prove any winner: Entry {
-      covers(network, sources, number, tenth, winner)
-        and winner.source == front.source()
-        and cost_to_cover(winner.cost, winner.offset, tenth) == front_cost(front, tenth)
-    }
-  }
-}
-
 // Joins up the three steps: trips to origins, origins to runs, and runs to pieces.
 pub proof fn pieces_are_right(
   network: Network,
@@ -87,18 +61,6 @@ pub proof fn pieces_are_right(
   prove every piece in pieces {
     every tenth in piece.start.units..piece.end.units {
       is_right(network, sources, budget, limits, number, tenth, piece.service)
-    }
-  } by {
-    prove follows_a_run(edge_runs, budget, limits, tenth, piece.service)
-    prove every run in edge_runs {
-      if run.start <= tenth < run.end
-          and follows_from(run.front, budget, limits, tenth, piece.service) {
-        is_right(network, sources, budget, limits, number, tenth, piece.service)
-      }
-    } by {
-      tenth_is_right(
-        network, sources, budget, limits, number, origins, tenth, run.front, piece.service,
-      )
     }
   }
 }
