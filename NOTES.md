@@ -11,3 +11,10 @@
 4. Raising the budget never uncovers anything, or changes its owner or band.
 5. Nothing is reached by going the wrong way along a one-way edge.
 6. The totals, the unserved stretches and the borders agree with the pieces.
+
+## Other rules
+- Pieces always have some length. An edge of length 0 has none, and a source that only wins a single point has no territory and is on no border, though `nearest` names it.
+- Nodes that are joined by edges of length 0 count as one point for borders, which is reported at the lowest of them.
+- Where a territory ends at an unserved stretch, there's no border.
+- On an edge of length 0, offset 0 is the `from` node.
+- A budget or a band limit can be any Int, even a negative one, since a head start makes costs negative. A band that's beyond the budget is empty.
