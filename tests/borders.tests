@@ -1,6 +1,6 @@
 import reach { Border, Edge, Network, Source }
 import ./model
-import ./worlds { World }
+import ./worlds { Shape, World }
 
 // Puts a source at each of these nodes.
 fn borders_of(edges: [Edge], nodes: [Int], budget: Int) -> List<Border> {
@@ -30,7 +30,7 @@ test "an edge of length 0 doesn't hide a border" {
 }
 
 test "the borders are the model's" (seed: u32) {
-  World { network, sources, budget, limits } = worlds.world_of(seed)
+  World { network, sources, budget, limits } = worlds.world_of(each(Shape.all), seed)
   expected = model.borders(network, model.halves(network, sources, budget, limits))
   expect reach.grow(network, sources).within(budget, limits).borders == expected
 }

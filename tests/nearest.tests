@@ -1,9 +1,9 @@
 import reach { Arrival, Edge, Network, Source }
 import ./model
-import ./worlds { World }
+import ./worlds { Shape, World }
 
 test "the nearest source to every place is the model's" (seed: u32) {
-  World { network, sources, .. } = worlds.world_of(seed)
+  World { network, sources, .. } = worlds.world_of(each(Shape.all), seed)
   grown = reach.grow(network, sources)
   winners = model.winners(network, sources)
   for place in worlds.whole_places(network) {

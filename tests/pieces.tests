@@ -1,6 +1,6 @@
 import reach { Coverage, Edge, Length, Network, Piece, Service, Source }
 import ./model
-import ./worlds { World }
+import ./worlds { Shape, World }
 
 fn street(length: Int, is_one_way: Bool = false) -> Network {
   Network { node_count: 2, edges: [Edge { from: 0, to: 1, length, is_one_way }] }
@@ -51,13 +51,13 @@ test "the largest difference in head starts leaves the late source nothing" {
 }
 
 test "every edge's pieces are the model's" (seed: u32) {
-  World { network, sources, budget, limits } = worlds.world_of(seed)
+  World { network, sources, budget, limits } = worlds.world_of(each(Shape.all), seed)
   expected = model.halves(network, sources, budget, limits).map(model.pieces)
   expect reach.grow(network, sources).within(budget, limits).pieces == expected
 }
 
 test "raising the budget keeps every served piece's owner and band" (seed: u32, raise: u8) {
-  World { network, sources, budget, limits } = worlds.world_of(seed)
+  World { network, sources, budget, limits } = worlds.world_of(each(Shape.all), seed)
   grown = reach.grow(network, sources)
   raised = grown.within(budget + Int(raise), limits)
   for edge, pieces in grown.within(budget, limits).pieces {
@@ -71,7 +71,7 @@ test "raising the budget keeps every served piece's owner and band" (seed: u32, 
 
 // The proofs don't rule out an overflow, so this blows small worlds up to the largest size allowed.
 test "a world that's scaled up to the limits has the same map, scaled up" (seed: u32) {
-  World { network, sources, budget, limits } = worlds.world_of(seed)
+  World { network, sources, budget, limits } = worlds.world_of(:tiny, seed)
   scale = reach.max_distance / max(network.edges.sum(edge => edge.length), 3)
   edges = network.edges.map(edge => Edge { ..edge, length: edge.length * scale })
   scaled_sources = sources.map(source => Source {

@@ -1,6 +1,6 @@
 import reach { Edge, Length, Network, Service, Source, Stretch, Territory }
 import ./model
-import ./worlds { World }
+import ./worlds { Shape, World }
 
 test "each source has a total, and what's left over is unserved" {
   edges = [Edge { from: 0, to: 1, length: 9 }, Edge { from: 1, to: 2, length: 8 }]
@@ -17,7 +17,7 @@ test "each source has a total, and what's left over is unserved" {
 }
 
 test "the totals and the unserved stretches are the model's" (seed: u32) {
-  World { network, sources, budget, limits } = worlds.world_of(seed)
+  World { network, sources, budget, limits } = worlds.world_of(each(Shape.all), seed)
   coverage = reach.grow(network, sources).within(budget, limits)
   by_edge = model.halves(network, sources, budget, limits)
   halves = by_edge.flat_map(services => services)
