@@ -68,24 +68,3 @@ test "raising the budget keeps every served piece's owner and band" (seed: u32, 
     }
   }
 }
-
-// The proofs don't rule out an overflow, so this blows small worlds up to the largest size allowed.
-test "a world that's scaled up to the limits has the same map, scaled up" (seed: u32) {
-  World { network, sources, budget, limits } = worlds.world_of(:tiny, seed)
-  scale = reach.max_distance / max(network.edges.sum(edge => edge.length), 3)
-  edges = network.edges.map(edge => Edge { ..edge, length: edge.length * scale })
-  scaled_sources = sources.map(source => Source {
-    place: match source.place {
-      :node(node) => :node(node)
-      :along(edge, offset) => :along(edge, offset * scale)
-    },
-    head_start: source.head_start * scale,
-  })
-
-  small = reach.grow(network, sources).within(budget, limits)
-  large = reach.grow(Network { ..network, edges }, scaled_sources)
-    .within(budget * scale, limits.map(limit => limit * scale))
-  expect large.pieces == small.pieces.map(pieces => pieces.map(piece => {
-    Piece { ..piece, start: piece.start * scale, end: piece.end * scale }
-  }))
-}

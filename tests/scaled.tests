@@ -1,0 +1,71 @@
+// The model can't walk long edges, so these tests blow its worlds up to the largest size allowed.
+
+import reach {
+  Arrival, Border, Coverage, Edge, Network, Piece, Place, Source, Stretch, Territory, max_distance,
+}
+import ./worlds { Shape, World }
+
+test "a world that's scaled up to the limits has the same answers, scaled up" (seed: u32) {
+  shape = each(Shape.all)
+  World { network, sources, budget, limits } = worlds.world_of(shape, seed)
+  scale = max_distance / max(network.edges.sum(edge => edge.length), shape.head_start)
+
+  // Delaying every source alike takes the head starts to either of their limits too.
+  delay = each(-1, 0, 1) * (max_distance - shape.head_start * scale)
+  edges = network.edges.map(edge => Edge { ..edge, length: edge.length * scale })
+  scaled_sources = sources.map(source => Source {
+    place: scaled_place(source.place, scale),
+    head_start: source.head_start * scale - delay,
+  })
+
+  small = reach.grow(network, sources)
+  large = reach.grow(Network { ..network, edges }, scaled_sources)
+  expect large.within(budget * scale + delay, limits.map(limit => limit * scale + delay))
+    == scaled_coverage(small.within(budget, limits), scale)
+  for place in worlds.whole_places(network) {
+    expect large.nearest(scaled_place(place, scale))
+      == small.nearest(place)
+        .map(arrival => Arrival { ..arrival, cost: arrival.cost * scale + delay })
+  }
+}
+
+test "the dearest trip there can be has an exact cost" {
+  ring = Network {
+    node_count: 1,
+    edges: [Edge { from: 0, to: 0, length: max_distance, is_one_way: true }],
+  }
+
+  grown = reach.grow(ring, [Source { place: :along(0, 2), head_start: -max_distance }])
+  expect grown.nearest(:along(0, 1))?.cost == 2 * max_distance - 1
+  expect grown.within(2 * max_distance - 1).unserved == [Stretch { edge: 0, start: 1, end: 2 }]
+}
+
+fn scaled_place(place: Place, scale: Int) -> Place {
+  match place {
+    :node(node) => :node(node)
+    :along(edge, offset) => :along(edge, offset * scale)
+  }
+}
+
+fn scaled_coverage(coverage: Coverage, scale: Int) -> Coverage {
+  Coverage {
+    pieces: coverage.pieces.map(pieces => pieces.map(piece => {
+      Piece { ..piece, start: piece.start * scale, end: piece.end * scale }
+    })),
+    territories: coverage.territories.map(territory => Territory {
+      length: territory.length * scale,
+      by_band: territory.by_band.map(length => length * scale),
+    }),
+    unserved: coverage.unserved.map(stretch => {
+      Stretch { ..stretch, start: stretch.start * scale, end: stretch.end * scale }
+    }),
+    unserved_length: coverage.unserved_length * scale,
+    borders: coverage.borders.map(border => Border {
+      point: match border.point {
+        :node(node) => :node(node)
+        :along(edge, offset) => :along(edge, offset * scale)
+      },
+      sources: border.sources,
+    }),
+  }
+}
