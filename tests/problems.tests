@@ -1,0 +1,134 @@
+import random
+import reach { Edge, Network, Place, Problem, Source, max_distance }
+import ./worlds { World }
+
+// Numbers on both sides of each limit.
+const odd_numbers: List<Int> = [
+  Int.min_value(),
+  -max_distance - 1,
+  -max_distance,
+  -1,
+  0,
+  1,
+  2,
+  3,
+  4,
+  5,
+  6,
+  7,
+  8,
+  max_distance / 2,
+  max_distance,
+  max_distance + 1,
+  Int.max_value(),
+]
+
+fn odd_number(edit rng: random.Rng) -> Int { odd_numbers[rng.below(odd_numbers.size)] }
+
+// Overwrites a few of a tiny world's numbers, which may or may not leave it valid.
+fn damaged_world(edit rng: random.Rng) -> World {
+  var world = worlds.world_of(:tiny, u32(rng.below(1 << 32)))
+  for edit edge in world.network.edges {
+    if rng.chance(0.05) { edge.from = odd_number(edit rng) }
+    if rng.chance(0.05) { edge.to = odd_number(edit rng) }
+    if rng.chance(0.15) { edge.length = odd_number(edit rng) }
+  }
+
+  for edit source in world.sources {
+    if rng.chance(0.1) { source.place = :node(odd_number(edit rng)) }
+    if rng.chance(0.1) {
+      source.place = :along(odd_number(edit rng), odd_number(edit rng))
+    }
+
+    if rng.chance(0.3) { source.head_start = odd_number(edit rng) }
+  }
+
+  world
+}
+
+fn is_on(network: Network, place: Place) -> Bool {
+  match place {
+    :node(node) => 0 <= node < network.node_count
+    :along(number, offset) => network.edges.get(number) is some(edge) and 0 <= offset <= edge.length
+  }
+}
+
+// Everything that's wrong, in the order of the input.
+fn problems_of(network: Network, sources: [Source]) -> List<Problem> {
+  var problems = List<Problem>(), total: i128 = 0
+  for number, edge in network.edges {
+    if [edge.from, edge.to].any(node => not is_on(network, :node(node))) {
+      problems.push(:no_such_node(number))
+    }
+
+    if edge.length < 0 { problems.push(:negative_length(number)) }
+    total += edge.length
+    if total > max_distance { problems.push(:network_too_long) }
+  }
+
+  for number, source in sources {
+    if not is_on(network, source.place) { problems.push(:source_off_network(number)) }
+    if source.head_start < -max_distance or source.head_start > max_distance {
+      problems.push(:head_start_too_large(number))
+    }
+  }
+
+  problems
+}
+
+test "a damaged world is refused for its first problem, or else mapped in full" (seed: u32) {
+  var rng = random.new(seed)
+  for _ in 0..20 {
+    World { network, sources, limits, .. } = damaged_world(edit rng)
+    if problems_of(network, sources).first() is some(first) {
+      expect reach.grow(network, sources) fails problem and problem == first
+    } else {
+      coverage = reach.grow(network, sources).within(odd_number(edit rng), limits)
+      expect coverage.territories.sum(territory => territory.length) + coverage.unserved_length
+        == reach.Length(network.edges.sum(edge => edge.length))
+    }
+  }
+}
+
+test "nearest refuses just the places that are off the network" (seed: u32) {
+  World { network, sources, .. } = worlds.world_of(:tiny, seed)
+  grown = reach.grow(network, sources)
+  for number in odd_numbers {
+    for place in odd_numbers.map(offset => Place.along(number, offset)) + [Place.node(number)] {
+      if is_on(network, place) {
+        expect grown.nearest(place) succeeds
+      } else {
+        expect grown.nearest(place) fails :place_off_network
+      }
+    }
+  }
+}
+
+test "within names the first band limit that doesn't rise" (seed: u32) {
+  World { network, sources, budget, .. } = worlds.world_of(:tiny, seed)
+  grown = reach.grow(network, sources)
+  var rng = random.new(seed)
+  var limits = odd_numbers.filter(_ => rng.chance(0.4))
+  for _ in 0..each(0..3) {
+    limits.insert(rng.between(0, limits.size), odd_number(edit rng))
+  }
+
+  var rising = min(limits.size, 1)
+  while rising < limits.size and limits[rising - 1] < limits[rising] { rising += 1 }
+  if rising == limits.size {
+    expect grown.within(budget, limits) succeeds
+  } else {
+    expect grown.within(budget, limits) fails :limit_out_of_order(index) and index == rising
+  }
+}
+
+test "each problem's message names its item" {
+  expect "{Problem.no_such_node(3)}" == "edge 3 ends at a node that isn't in the network"
+  expect "{Problem.network_too_long}" == "the edges' lengths add up to more than 100000000000000000"
+  expect "{Problem.source_off_network(3)}" == "source 3 isn't on the network"
+  expect "{Problem.head_start_too_large(3)}"
+    == "source 3's head start is beyond ±100000000000000000"
+  expect "{Problem.place_off_network}" == "that place isn't on the network"
+  expect "{Problem.limit_out_of_order(3)}"
+    == "the band limit at index 3 isn't greater than the one before it"
+}
