@@ -57,6 +57,8 @@ pub fn grow(take network: Network, take sources: List<Source>) -> Reach fails Pr
     result.network == old network and result.sources == old sources
   }
 
+  claim if fails problem { rules.has_problem(old network, old sources, problem) }
+
   input.check_network(network)
   input.check_sources(network, sources)
   at_nodes = search.nearest_to_nodes(network, sources)
@@ -69,6 +71,7 @@ pub fn grow(take network: Network, take sources: List<Source>) -> Reach fails Pr
 pub fn Reach.nearest(self, place: Place) -> Arrival? fails Problem {
   claim succeeds == rules.is_place(@network, place)
   claim if succeeds { rules.wins_place(@network, @sources, place, result) }
+  claim if fails problem { problem is :place_off_network }
 
   if not @network.has_place(place) { fail :place_off_network }
 
@@ -85,6 +88,12 @@ pub fn Reach.nearest(self, place: Place) -> Arrival? fails Problem {
 // there's one more band than there are limits.
 pub fn Reach.within(self, budget: Int, band_limits: [Int] = []) -> Coverage fails Problem {
   claim succeeds == rules.is_rising(band_limits)
+  claim if fails problem {
+    problem is :limit_out_of_order(index)
+      and 0 < index < band_limits.size
+      and band_limits[index] <= band_limits[index - 1]
+  }
+
   claim if succeeds { result.pieces.size == @network.edges.size }
   claim if succeeds {
     every number, edge in @network.edges {

@@ -1,7 +1,7 @@
 // The spec's rules, for claims to use. They describe trips over the network, and share no logic
 // with the code that they judge.
 
-import ./input { Edge, Network, Place, Source }
+import ./input { Edge, Network, Place, Problem, Source }
 import ./pieces { Piece, Service }
 import ./search { Arrival }
 import ./totals { Territory }
@@ -20,6 +20,22 @@ pub spec fn is_sound(network: Network, sources: [Source]) -> Bool {
 pub spec fn is_in_range(network: Network, sources: [Source]) -> Bool {
   network.edges.sum(edge => edge.length) <= 100_000_000_000_000_000
     and every source in sources { distance(0, source.head_start) <= 100_000_000_000_000_000 }
+}
+
+// The problem is a real one, and the item that it names is wrong in the way that it says.
+pub spec fn has_problem(network: Network, sources: [Source], problem: Problem) -> Bool {
+  match problem {
+    :no_such_node(number) => network.edges.get(number) is some(edge)
+      and not (is_node(network, edge.from) and is_node(network, edge.to))
+    :negative_length(number) => network.edges.get(number) is some(edge) and edge.length < 0
+    // A negative length further on is another problem, and doesn't make up for this one.
+    :network_too_long => network.edges.sum(edge => max(edge.length, 0)) > 100_000_000_000_000_000
+    :source_off_network(number) =>
+      sources.get(number) is some(source) and not is_place(network, source.place)
+    :head_start_too_large(number) => sources.get(number) is some(source)
+      and distance(0, source.head_start) > 100_000_000_000_000_000
+    :place_off_network | :limit_out_of_order(_) => false
+  }
 }
 
 pub spec fn is_node(network: Network, node: Int) -> Bool { 0 <= node < network.node_count }
