@@ -64,7 +64,7 @@ demo/main.stet is a longer example, with totals and borders.
 - **Offsets** are measured from an edge's `from` node. A source at either end of an edge is at that node.
 - **Cost** is the distance traveled from a source, minus its head start. So a head start of 100 reaches 100 further. For a delay, make it negative.
 - **Bands.** With limits `[400, 800]`, band 0 has the costs up to 400, band 1 those up to 800, and band 2 the rest of the budget.
-- **Bad input** fails with a `Problem` that says which item is wrong: a missing node, a negative length, a place that's off the network, or band limits that don't rise. The network's total length can be at most 10^17, and so can a head start or a delay. Loops, parallel edges and edges of length 0 are fine.
+- **Bad input** fails with a `Problem` that says which item is wrong: a missing node, a negative length, a place that's off the network, or band limits that don't rise. The network's total length can be at most 10^17, and so can a head start or a delay. It can have at most 2^32 nodes, and each takes memory even if no edge uses it. Loops, parallel edges and edges of length 0 are fine.
 
 On a grid of 2 million edges with 1,000 sources, `grow` takes about 0.7 s and `within` about 0.4 s.
 

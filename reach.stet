@@ -12,6 +12,7 @@ import ./src/search
 import ./src/totals
 
 pub const max_distance = input.max_distance
+pub const max_nodes = input.max_nodes
 
 pub type Network = input.Network
 pub type Edge = input.Edge

@@ -6,6 +6,9 @@ import ./rules
 // for every cost to be counted in tenths of a unit, in 64 bits.
 pub const max_distance = 100_000_000_000_000_000
 
+// The limit on a network's nodes. It's the most that the UnionFind in borders.stet can number.
+pub const max_nodes = 1 << 32
+
 // Nodes are numbered from 0. An edge's number is its index in `edges`.
 pub data Network { node_count: Size, edges: List<Edge> }
 
@@ -27,6 +30,7 @@ pub type Problem =
   | head_start_too_large(source: Int)
   | place_off_network
   | limit_out_of_order(index: Int)
+  | too_many_nodes
 
 Problem is Shown {
   fn text(self) -> Text {
@@ -39,6 +43,7 @@ Problem is Shown {
       :place_off_network => "that place isn't on the network"
       :limit_out_of_order(index) =>
         "the band limit at index {index} isn't greater than the one before it"
+      :too_many_nodes => "the network has more than {max_nodes} nodes"
     }
   }
 }
@@ -54,8 +59,11 @@ pub fn Network.has_place(self, place: Place) -> Bool {
 
 pub fn check_network(network: Network) fails Problem {
   claim succeeds
-    == (network.edges.all(edge => rules.joins_nodes(network, edge))
+    == (network.node_count <= max_nodes
+      and network.edges.all(edge => rules.joins_nodes(network, edge))
       and network.edges.sum(edge => edge.length) <= max_distance)
+
+  if network.node_count > max_nodes { fail :too_many_nodes }
 
   var total = 0
   for index, edge in network.edges {

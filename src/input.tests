@@ -19,6 +19,11 @@ test "the total length has a limit" {
   expect check_network(two_nodes([edge_of(1), too_long])) fails :network_too_long
 }
 
+test "the number of nodes has a limit" {
+  check_network(Network { node_count: max_nodes, edges: [] })
+  expect check_network(Network { node_count: max_nodes + 1, edges: [] }) fails :too_many_nodes
+}
+
 test "a source has to be on the network" {
   network = two_nodes([edge_of(5)])
   check_sources(network, [Source { place: :along(0, 0) }, Source { place: :along(0, 5) }])

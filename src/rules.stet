@@ -18,13 +18,15 @@ pub spec fn is_sound(network: Network, sources: [Source]) -> Bool {
 
 // The limits that README.md gives.
 pub spec fn is_in_range(network: Network, sources: [Source]) -> Bool {
-  network.edges.sum(edge => edge.length) <= 100_000_000_000_000_000
+  network.node_count <= 4_294_967_296
+    and network.edges.sum(edge => edge.length) <= 100_000_000_000_000_000
     and every source in sources { distance(0, source.head_start) <= 100_000_000_000_000_000 }
 }
 
 // The problem is a real one, and the item that it names is wrong in the way that it says.
 pub spec fn has_problem(network: Network, sources: [Source], problem: Problem) -> Bool {
   match problem {
+    :too_many_nodes => network.node_count > 4_294_967_296
     :no_such_node(number) => network.edges.get(number) is some(edge)
       and not (is_node(network, edge.from) and is_node(network, edge.to))
     :negative_length(number) => network.edges.get(number) is some(edge) and edge.length < 0

@@ -90,6 +90,12 @@ test "a damaged world is refused for its first problem, or else mapped in full" 
   }
 }
 
+test "64-bit ids that are used as node numbers are refused, and don't crash the caller" {
+  id = each(1 << 32, 1 << 55)
+  network = Network { node_count: id + 1, edges: [Edge { from: 0, to: id, length: 0 }] }
+  expect reach.grow(network, []) fails :too_many_nodes
+}
+
 test "nearest refuses just the places that are off the network" (seed: u32) {
   World { network, sources, .. } = worlds.world_of(:tiny, seed)
   grown = reach.grow(network, sources)
@@ -128,6 +134,7 @@ test "each problem's message names its item" {
   expect "{Problem.source_off_network(3)}" == "source 3 isn't on the network"
   expect "{Problem.head_start_too_large(3)}"
     == "source 3's head start is beyond ±100000000000000000"
+  expect "{Problem.too_many_nodes}" == "the network has more than 4294967296 nodes"
   expect "{Problem.place_off_network}" == "that place isn't on the network"
   expect "{Problem.limit_out_of_order(3)}"
     == "the band limit at index 3 isn't greater than the one before it"
