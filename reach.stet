@@ -110,6 +110,8 @@ pub fn Reach.within(self, budget: Int, band_limits: [Int] = []) -> Coverage fail
       and result.unserved_length.units == rules.tenths_with(result.pieces, none)
   }
 
+  claim if succeeds { result.unserved == rules.unserved_stretches(result.pieces) }
+
   input.check_band_limits(band_limits)
   by_edge = List.filled_by(@network.edges.size, edge => @pieces_of(edge, budget, band_limits))
   territories = totals.territories(by_edge, @sources.size, band_limits.size + 1)

@@ -4,7 +4,7 @@
 import ./input { Edge, Network, Place, Problem, Source }
 import ./pieces { Piece, Service }
 import ./search { Arrival }
-import ./totals { Territory }
+import ./totals { Stretch, Territory }
 
 pub spec fn joins_nodes(network: Network, edge: Edge) -> Bool {
   is_node(network, edge.from) and is_node(network, edge.to) and edge.length >= 0
@@ -314,4 +314,14 @@ pub spec fn add_up(territories: [Territory], by_edge: [List<Piece>]) -> Bool {
         length.units == tenths_with(by_edge, Service { source, band })
       }
   }
+}
+
+// The unserved pieces and nothing else, edge by edge and in order along each.
+pub spec fn unserved_stretches(by_edge: [List<Piece>]) -> [Stretch] {
+  require by_edge.size <= 1 << 48  // No real list is longer.
+
+  range_list(0, by_edge.size)
+    .flat_map(edge => by_edge[edge]
+      .filter(piece => piece.service is none)
+      .map(piece => Stretch { edge, start: piece.start, end: piece.end }))
 }

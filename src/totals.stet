@@ -1,7 +1,7 @@
 // Adds up the pieces: how much each source serves, and what nobody does.
 
 import ./pieces { Length, Piece, Service }
-import ./rules { add_up, edge_tenths_with, tenths_with }
+import ./rules { add_up, edge_tenths_with, tenths_with, unserved_stretches }
 
 // How much one source serves, in all and in each band.
 pub data Territory { length: Length, by_band: List<Length> }
@@ -37,6 +37,7 @@ fn add_edge(edit totals: [Territory], edge_pieces: [Piece]) {
 }
 
 pub fn unserved(by_edge: [List<Piece>]) -> List<Stretch> {
+  claim result == unserved_stretches(by_edge)
   claim result.sum(stretch => stretch.end.units - stretch.start.units) == tenths_with(by_edge, none)
 
   var stretches = List<Stretch>()
