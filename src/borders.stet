@@ -1,6 +1,7 @@
 // Finds the points where the served pieces of different sources touch.
 
 import graph
+import ./border_rules { is_junction_of, is_same_point }
 import ./input { Network }
 import ./pieces { Length, Piece }
 
@@ -45,8 +46,23 @@ fn at_nodes(network: Network, by_edge: [List<Piece>]) -> List<Border> {
 // Nodes that are joined by edges of length 0 are one point, or a border could hide between them.
 // This returns, for each node, the lowest node at its point.
 fn junctions(network: Network) -> List<Size> {
+  claim result.size == network.node_count
+  claim every node, junction in result { is_junction_of(network.edges, node, junction) }
+
   var joined = graph.UnionFind.new()
-  for edge in network.edges {
+  for number, edge in network.edges {
+    invariant every a: Int {
+      every b: Int {
+        is_same_point(network.edges[..number], a, b)
+          == (joined.smallest_in_set(a) == joined.smallest_in_set(b))
+      }
+    }
+
+    invariant every a: Int {
+      joined.smallest_in_set(a) <= a
+        and joined.smallest_in_set(joined.smallest_in_set(a)) == joined.smallest_in_set(a)
+    }
+
     if edge.length == 0 { _ = joined.union(edge.from, edge.to) }
   }
 
