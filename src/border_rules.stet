@@ -1,7 +1,10 @@
 // What it means for the borders to agree with the pieces. Like rules.stet, this is for claims to
 // use, and shares no logic with the code that it judges.
 
+import ./borders { Border, Point }
 import ./input { Edge }
+import ./pieces { Piece }
+import ./rules { is_rising }
 
 // Whether two nodes are joined by edges of length 0, in either direction. Such a path either does
 // without the last edge, or crosses it once.
@@ -19,4 +22,64 @@ pub spec fn is_junction_of(edges: [Edge], node: Int, junction: Int) -> Bool {
   is_same_point(edges, node, junction) and every other: Int {
     if is_same_point(edges, node, other) { junction <= other }
   }
+}
+
+pub spec fn owns(source: Int, pieces: [Piece], index: Int) -> Bool {
+  pieces.get(index) is some(piece) and piece.service is some(service) and service.source == source
+}
+
+// Whether one of a source's pieces touches a point. An edge's ends only count as nodes.
+pub spec fn touches(edges: [Edge], by_edge: [List<Piece>], source: Int, point: Point) -> Bool {
+  match point {
+    :node(junction) => any number, edge in edges {
+      by_edge.get(number) is some(pieces)
+        and ((is_junction_of(edges, edge.from, junction) and owns(source, pieces, 0))
+          or (is_junction_of(edges, edge.to, junction) and owns(source, pieces, pieces.size - 1)))
+    }
+    :along(number, offset) => edges.get(number) is some(edge)
+      and 0 < offset.units < 10 * edge.length
+      and by_edge.get(number) is some(pieces)
+      and any index, piece in pieces {
+        piece.start <= offset <= piece.end and owns(source, pieces, index)
+      }
+  }
+}
+
+// A border lists exactly the sources that touch its point, and there are two or more.
+pub spec fn is_border(edges: [Edge], by_edge: [List<Piece>], border: Border) -> Bool {
+  border.sources.size >= 2
+    and is_rising(border.sources)
+    and (every source in border.sources { touches(edges, by_edge, source, border.point) })
+    and every source: Int {
+      if touches(edges, by_edge, source, border.point) { border.sources.has(source) }
+    }
+}
+
+pub spec fn is_shared(edges: [Edge], by_edge: [List<Piece>], point: Point) -> Bool {
+  any one: Int {
+    any other: Int {
+      one != other and touches(edges, by_edge, one, point) and touches(edges, by_edge, other, point)
+    }
+  }
+}
+
+pub spec fn comes_before(a: Point, b: Point) -> Bool {
+  match (a, b) {
+    (:node(node), :node(other)) => node < other
+    (:node(_), :along(_, _)) => true
+    (:along(_, _), :node(_)) => false
+    (:along(edge, offset), :along(other, other_offset)) =>
+      edge < other or (edge == other and offset < other_offset)
+  }
+}
+
+// The order is strict, so no point is listed twice.
+pub spec fn are_in_order(borders: [Border]) -> Bool {
+  every later in 0..borders.size {
+    every earlier in 0..later { comes_before(borders[earlier].point, borders[later].point) }
+  }
+}
+
+pub spec fn is_listed(borders: [Border], point: Point) -> Bool {
+  any border in borders { border.point == point }
 }

@@ -291,6 +291,11 @@ pub spec fn tile(pieces: [Piece], tenths: Int) -> Bool {
     }
 }
 
+pub spec fn all_tile(edges: [Edge], by_edge: [List<Piece>]) -> Bool {
+  by_edge.size == edges.size
+    and every number, pieces in by_edge { tile(pieces, 10 * edges[number].length) }
+}
+
 pub spec fn is_rising(limits: [Int]) -> Bool {
   every later in 0..limits.size {
     every earlier in 0..later { limits[earlier] < limits[later] }
