@@ -2,6 +2,7 @@
 
 pub module
 
+import ./src/border_rules
 import ./src/borders
 import ./src/input
 import ./src/origins { Origin }
@@ -111,6 +112,9 @@ pub fn Reach.within(self, budget: Int, band_limits: [Int] = []) -> Coverage fail
   }
 
   claim if succeeds { result.unserved == rules.unserved_stretches(result.pieces) }
+  claim if succeeds {
+    border_rules.are_the_borders(@network.edges, result.pieces, result.borders)
+  }
 
   input.check_band_limits(band_limits)
   by_edge = List.filled_by(@network.edges.size, edge => @pieces_of(edge, budget, band_limits))

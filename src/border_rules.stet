@@ -83,3 +83,12 @@ pub spec fn are_in_order(borders: [Border]) -> Bool {
 pub spec fn is_listed(borders: [Border], point: Point) -> Bool {
   any border in borders { border.point == point }
 }
+
+// There's one border for each point that several sources touch, and no others.
+pub spec fn are_the_borders(edges: [Edge], by_edge: [List<Piece>], borders: [Border]) -> Bool {
+  are_in_order(borders)
+    and (every border in borders { is_border(edges, by_edge, border) })
+    and every point: Point {
+      if is_shared(edges, by_edge, point) { is_listed(borders, point) }
+    }
+}

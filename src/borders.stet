@@ -4,11 +4,12 @@ part proofs/borders
 
 import graph
 import ./border_rules {
-  are_in_order, is_border, is_junction_of, is_listed, is_same_point, is_shared, owns, touches,
+  are_in_order, are_the_borders, is_border, is_junction_of, is_listed, is_same_point, is_shared,
+  owns, touches,
 }
 import ./input { Edge, Network }
 import ./pieces { Length, Piece }
-import ./rules { all_tile, tile }
+import ./rules { all_tile, is_rising, joins_nodes, tile }
 
 // Like a Place, but it can be at a half, and one along an edge is never at either end.
 pub type Point = node(Int) | along(edge: Int, offset: Length)
@@ -18,36 +19,75 @@ pub data Border { point: Point, sources: List<Int> }
 
 // Returns the borders at nodes in order of their nodes, and then the rest in order of their edges.
 pub fn find(network: Network, by_edge: [List<Piece>]) -> List<Border> {
+  proved require every edge in network.edges { joins_nodes(network, edge) }
   proved require all_tile(network.edges, by_edge)
+  claim are_the_borders(network.edges, by_edge, result)
 
   at_nodes(network, by_edge) + inside_edges(proof_only(network.edges), by_edge)
 }
 
 fn at_nodes(network: Network, by_edge: [List<Piece>]) -> List<Border> {
-  junction_of = junctions(network)
+  proved require every edge in network.edges { joins_nodes(network, edge) }
+  claim are_in_order(result)
+  claim every border in result {
+    border.point is :node(_) and is_border(network.edges, by_edge, border)
+  }
 
-  // Most junctions touch only one territory, so only the others get a set.
-  var first_owners = List<Int?>.filled(network.node_count, none), shared = Map<Int, Set<Int>>()
+  claim every point: Point {
+    if point is :node(_) and is_shared(network.edges, by_edge, point) { is_listed(result, point) }
+  }
+
+  junction_of = junctions(network)
+  var owners = Owners { first: List.filled(network.node_count, none), shared: Map() }
   for number, edge in network.edges {
-    ends = [
-      (edge.from, by_edge[number].first()?.service),
-      (edge.to, by_edge[number].last()?.service),
-    ]
-    for (node, service) in ends {
-      owner = service?.source else continue
-      junction = junction_of[node]
-      match first_owners[junction] {
-        none => first_owners[junction] = owner
-        some(first) => if first != owner {
-          shared.get_or_insert(junction, Set()).extend([first, owner])
-        }
-      }
+    invariant owners.first.size == network.node_count
+    invariant owners.lists_ends(network.edges, by_edge, junction_of, number)
+
+    owners.add(junction_of[edge.from], by_edge[number].first()?.service?.source)
+    owners.add(junction_of[edge.to], by_edge[number].last()?.service?.source)
+  }
+
+  proof owners_touch(network, by_edge, junction_of, owners)
+  owners.borders()
+}
+
+// The sources that touch each junction. Most junctions have only one, so only the others get a set.
+type Owners { first: List<Int?>, shared: Map<Int, Set<Int>> }
+  claim every junction, sources in @shared {
+    sources.size >= 2
+      and 0 <= junction < @first.size
+      and @first[junction] is some(first)
+      and sources.has(first)
+  }
+
+fn Owners.add(edit self, junction: Int, owner: Int?) {
+  claim every at: Int {
+    every other: Int {
+      @has(at, other) == ((old self).has(at, other) or (at == junction and owner == other))
     }
   }
 
-  shared.keys()
-    .sorted()
-    .map(node => Border { point: :node(node), sources: shared[node].keys().sorted() })
+  source = owner else return
+  match @first[junction] {
+    none => @first[junction] = source
+    some(first) => if first != source {
+      @shared.get_or_insert(junction, Set()).extend([first, source])
+    }
+  }
+}
+
+fn Owners.borders(self) -> List<Border> {
+  claim are_in_order(result) and every border in result { @agrees_with(border) }
+  claim every junction, _ in @shared { is_listed(result, :node(junction)) }
+
+  @shared.keys().sorted().map(junction => @border_at(junction))
+}
+
+fn Owners.border_at(self, junction: Int) -> Border {
+  require @shared.has(junction)
+  claim result.point == :node(junction) and @agrees_with(result)
+
+  Border { point: :node(junction), sources: @shared[junction].keys().sorted() }
 }
 
 // Nodes that are joined by edges of length 0 are one point, or a border could hide between them.

@@ -2,6 +2,79 @@
 
 part of borders
 
+spec fn Owners.has(self, junction: Int, source: Int) -> Bool {
+  (0 <= junction < @first.size and @first[junction] == source)
+    or (@shared.get(junction) is some(sources) and sources.has(source))
+}
+
+// Like `touches`, but with the junctions that the code has found.
+spec fn owns_end(
+  source: Int,
+  edge: Edge,
+  pieces: [Piece],
+  junction_of: [Size],
+  junction: Int,
+) -> Bool {
+  (0 <= edge.from < junction_of.size
+      and junction_of[edge.from] == junction
+      and owns(source, pieces, 0))
+    or (0 <= edge.to < junction_of.size
+      and junction_of[edge.to] == junction
+      and owns(source, pieces, pieces.size - 1))
+}
+
+// The owners are exactly those of the ends of the first `count` edges.
+spec fn Owners.lists_ends(
+  self,
+  edges: [Edge],
+  by_edge: [List<Piece>],
+  junction_of: [Size],
+  count: Int,
+) -> Bool {
+  every junction: Int {
+    every source: Int {
+      @has(junction, source) == any number, edge in edges {
+        number < count
+          and by_edge.get(number) is some(pieces)
+          and owns_end(source, edge, pieces, junction_of, junction)
+      }
+    }
+  }
+}
+
+spec fn Owners.agrees_with(self, border: Border) -> Bool {
+  border.point is :node(junction)
+    and border.sources.size >= 2
+    and is_rising(border.sources)
+    and (every source in border.sources { @has(junction, source) })
+    and every source: Int {
+      if @has(junction, source) { border.sources.has(source) }
+    }
+}
+
+proof fn owners_touch(
+  network: Network,
+  by_edge: [List<Piece>],
+  junction_of: [Size],
+  owners: Owners,
+) {
+  require junction_of.size == network.node_count,
+    every edge in network.edges { joins_nodes(network, edge) }
+  require every node, junction in junction_of { is_junction_of(network.edges, node, junction) }
+  require owners.lists_ends(network.edges, by_edge, junction_of, network.edges.size)
+  claim every junction: Int {
+    every source: Int {
+      owners.has(junction, source) == touches(network.edges, by_edge, source, :node(junction))
+    }
+  }
+
+  prove every node, found in junction_of {
+    every junction: Int {
+      is_junction_of(network.edges, node, junction) == (junction == found)
+    }
+  }
+}
+
 // Each border is along an earlier edge, or before this tenth of this one.
 spec fn are_before(borders: [Border], edge: Int, tenth: Int) -> Bool {
   every border in borders {
