@@ -2,6 +2,8 @@
 
 pub module
 
+must terminate
+
 import ./src/border_rules
 import ./src/borders
 import ./src/input

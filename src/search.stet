@@ -50,6 +50,7 @@ pub fn nearest_to_nodes(network: Network, sources: [Source]) -> List<Arrival?> {
     invariant search.best.size == network.node_count and are_real(network, sources, search.best)
     invariant have_set_out(network, sources, sources.size, search.best)
     invariant every node in 0..exits.size { search.is_in_hand(node, exits[node]) }
+    decreases search.work_left()
 
     // A better arrival has replaced this one since it was queued.
     if search.best[visit.node] != visit.arrival { continue }
@@ -105,6 +106,7 @@ fn Search.set_out(edit self, network: Network, source: Source, index: Int) {
 
 // Takes a node's arrival on to each of its neighbors.
 fn Search.pass_on(edit self, arrival: Arrival, exits: [Exit]) {
+  claim @work_left() <= (old self).work_left()
   claim @improves_on(old self) and is_passed_on(arrival, exits, @best)
   claim every node, best in @best {
     best == (old @best)[node] or came_through(arrival, exits, node, best)
@@ -114,6 +116,7 @@ fn Search.pass_on(edit self, arrival: Arrival, exits: [Exit]) {
 }
 
 fn Search.offer(edit self, node: Int, arrival: Arrival) {
+  claim @work_left() <= (old self).work_left()
   claim @improves_on(old self)
   claim 0 <= node < @best.size and holds_off(@best[node], arrival.cost, arrival.source)
   claim every other, best in @best {

@@ -201,3 +201,19 @@ proof fn one_more_hop(
     names_trip(network, sources, node, arrival, Trip { ..trip, hops: trip.hops + 1 })
   }
 }
+
+// Why the search ends. A node only joins the queue when its arrival improves, and it can't do that
+// forever.
+spec fn Search.work_left(self) -> Int {
+  claim result >= 0
+
+  @queue.size + @best.sum(best => rank(best))
+}
+
+// Numbers all the arrivals that 64 bits can hold, from the best one up.
+spec fn rank(best: Arrival?) -> Int {
+  claim result >= 0
+
+  arrival = best else return 1 << 128
+  (arrival.cost + (1 << 63)) * (1 << 64) + arrival.source + (1 << 63)
+}
