@@ -2,6 +2,7 @@
 
 pub module
 
+must not panic
 must terminate
 
 import ./src/border_rules
@@ -39,6 +40,7 @@ pub type Reach {
   on_edges: Map<Int, List<Origin>>,
 }
   claim origins.describes(@network, @sources, @at_nodes, @on_edges)
+  claim rules.is_in_range(@network, @sources) and search.cost_at_most(@at_nodes, search.max_cost)
 
 // What the sources serve within one budget.
 pub data Coverage {
@@ -120,6 +122,7 @@ pub fn Reach.within(self, budget: Int, band_limits: [Int] = []) -> Coverage fail
 
   input.check_band_limits(band_limits)
   by_edge = List.filled_by(@network.edges.size, edge => @pieces_of(edge, budget, band_limits))
+  proof totals.pieces_fit(@network, @sources, budget, band_limits, by_edge)
   territories = totals.territories(by_edge, @sources.size, band_limits.size + 1)
   unserved = totals.unserved(by_edge)
   unserved_length = unserved.sum(stretch => stretch.end - stretch.start)
@@ -128,7 +131,7 @@ pub fn Reach.within(self, budget: Int, band_limits: [Int] = []) -> Coverage fail
 }
 
 fn Reach.pieces_of(self, number: Int, budget: Int, band_limits: [Int]) -> List<Piece> {
-  proved require rules.is_rising(band_limits)
+  proved require 0 <= number < @network.edges.size, rules.is_rising(band_limits)
   claim rules.tile(result, 10 * @network.edges[number].length)
   claim rules.are_right(@network, @sources, budget, band_limits, number, result)
 
@@ -143,10 +146,12 @@ fn Reach.pieces_of(self, number: Int, budget: Int, band_limits: [Int]) -> List<P
 }
 
 fn Reach.origins_of(self, edge: Int) -> List<Origin> {
+  proved require 0 <= edge < @network.edges.size
   claim origins.stand_for_entries(@network, @sources, edge, result)
-  claim origins.is_in_order(result)
+  claim origins.is_in_order(result) and origins.are_bounded(result, @network.edges[edge].length)
 
   found = origins.with_ends(@on_edges.get(edge) else [], @network.edges[edge], @at_nodes)
   proof origins.ends_and_sources_suffice(@network, @sources, @at_nodes, @on_edges, edge, found)
+  proof search.edges_are_short(@network, @sources)
   found
 }

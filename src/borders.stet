@@ -7,7 +7,7 @@ import ./border_rules {
   are_in_order, are_the_borders, is_border, is_junction_of, is_listed, is_same_point, is_shared,
   owns, touches,
 }
-import ./input { Edge, Network }
+import ./input { Edge, Network, max_nodes }
 import ./pieces { Length, Piece }
 import ./rules { all_tile, is_rising, joins_nodes, tile }
 
@@ -19,15 +19,14 @@ pub data Border { point: Point, sources: List<Int> }
 
 // Returns the borders at nodes in order of their nodes, and then the rest in order of their edges.
 pub fn find(network: Network, by_edge: [List<Piece>]) -> List<Border> {
-  proved require every edge in network.edges { joins_nodes(network, edge) }
-  proved require all_tile(network.edges, by_edge)
+  proved require is_numbered(network), all_tile(network.edges, by_edge)
   claim are_the_borders(network.edges, by_edge, result)
 
   at_nodes(network, by_edge) + inside_edges(proof_only(network.edges), by_edge)
 }
 
 fn at_nodes(network: Network, by_edge: [List<Piece>]) -> List<Border> {
-  proved require every edge in network.edges { joins_nodes(network, edge) }
+  proved require is_numbered(network), by_edge.size == network.edges.size
   claim are_in_order(result)
   claim every border in result {
     border.point is :node(_) and is_border(network.edges, by_edge, border)
@@ -61,6 +60,7 @@ type Owners { first: List<Int?>, shared: Map<Int, Set<Int>> }
   }
 
 fn Owners.add(edit self, junction: Int, owner: Int?) {
+  proved require 0 <= junction < @first.size
   claim every at: Int {
     every other: Int {
       @has(at, other) == ((old self).has(at, other) or (at == junction and owner == other))
@@ -93,8 +93,11 @@ fn Owners.border_at(self, junction: Int) -> Border {
 // Nodes that are joined by edges of length 0 are one point, or a border could hide between them.
 // This returns, for each node, the lowest node at its point.
 fn junctions(network: Network) -> List<Size> {
+  proved require is_numbered(network)
   claim result.size == network.node_count
-  claim every node, junction in result { is_junction_of(network.edges, node, junction) }
+  claim every node, junction in result {
+    junction <= node and is_junction_of(network.edges, node, junction)
+  }
 
   var joined = graph.UnionFind.new()
   for number, edge in network.edges {

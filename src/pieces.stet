@@ -17,11 +17,17 @@ pub data Service { source: Int, band: Int }
 // the edge's `from` node.
 pub data Piece { start: Length, end: Length, service: Service? }
 
-pub fn Piece.length(self) -> Length { @end - @start }
+pub fn Piece.length(self) -> Length {
+  // Only a piece that a caller has made up could be too long for a Length.
+  require @end.units.checked_sub(@start.units) is not none
+
+  @end - @start
+}
 
 // Returns the longest pieces that each have one answer. `limits` has to be in rising order.
 pub fn cut(edge_runs: [Run], budget: Int, limits: [Int]) -> List<Piece> {
   proved require is_rising(limits), chain(edge_runs, end_of(edge_runs))
+  proved require every run in edge_runs { run.is_bounded() }
   claim tile(result, end_of(edge_runs)) and follow_runs(edge_runs, budget, limits, result)
 
   var pieces = List<Piece>()
@@ -46,7 +52,7 @@ pub fn cut(edge_runs: [Run], budget: Int, limits: [Int]) -> List<Piece> {
 
 // Returns the answer for tenth `start` of a run, and where in the run that answer stops holding.
 fn service_from(run: Run, start: Int, budget: Int, limits: [Int]) -> (Service?, Int) {
-  proved require is_rising(limits), start < run.end
+  proved require is_rising(limits), run.is_bounded(), run.start <= start < run.end
   claim start < result.1 <= run.end
   claim every tenth in start..result.1 { follows_from(run.front, budget, limits, tenth, result.0) }
 

@@ -4,9 +4,10 @@
 
 part proofs/runs
 
-import ./origins { Origin, is_in_order }
+import ./input { max_distance }
+import ./origins { Origin, are_bounded, is_in_order }
 import ./rules { cost_to_cover, holds_off, is_no_worse, may_cover }
-import ./search { Arrival, better }
+import ./search { Arrival, better, max_cost }
 
 // A source spreading along an edge in one direction. `base` is the arrival that it would have at
 // offset 0, which makes fronts that move the same way comparable wherever they began.
@@ -20,6 +21,8 @@ pub fn Front.source(self) -> Int {
 
 // The cost, in tenths, of traveling to the far end of a tenth.
 pub fn Front.cost_of_tenth(self, tenth: Int) -> Int {
+  proved require @is_bounded(), 0 <= tenth < 10 * max_distance
+
   match self {
     :forward(base) => 10 * base.cost + tenth + 1
     :backward(base) => 10 * base.cost - tenth
@@ -31,9 +34,8 @@ pub data Run { start: Int, end: Int, front: Front? }
 
 // Returns runs that cover the edge from end to end. The origins have to be in order along it.
 pub fn split(origins: [Origin], length: Int, is_one_way: Bool) -> List<Run> {
-  proved require is_in_order(origins),
-    length >= 0,
-    every origin in origins { 0 <= origin.offset <= length }
+  proved require is_in_order(origins), are_bounded(origins, length)
+  claim every run in result { run.is_bounded() }
   claim chain(result, 10 * length) and all_win(origins, is_one_way, result)
 
   ahead = best_backward(origins, is_one_way)
@@ -42,6 +44,7 @@ pub fn split(origins: [Origin], length: Int, is_one_way: Bool) -> List<Run> {
     // Every origin that's been passed sends a front forward, and only the best of them matters.
     invariant is_best_behind(origins, index, behind)
     invariant chain(runs, start) and all_win(origins, is_one_way, runs)
+    invariant every run in runs { run.is_bounded() }
 
     proof cheaper_side_wins(
       origins,
@@ -64,6 +67,7 @@ pub fn split(origins: [Origin], length: Int, is_one_way: Bool) -> List<Run> {
 
 // For each origin, the base of the best front that comes backward from it or from a later one.
 fn best_backward(origins: [Origin], is_one_way: Bool) -> List<Arrival?> {
+  proved require are_bounded(origins, max_distance)
   claim result.size == origins.size
   claim every index, base in result { is_best_ahead(origins, is_one_way, index, base) }
 
@@ -83,7 +87,7 @@ fn best_backward(origins: [Origin], is_one_way: Bool) -> List<Arrival?> {
 
 // Shares the gap between two neighboring origins between the best front from each side.
 fn split_gap(edit runs: List<Run>, start: Int, end: Int, behind: Arrival?, ahead: Arrival?) {
-  proved require chain(runs, start), start <= end
+  proved require chain(runs, start), start <= end, is_base(behind), is_base(ahead)
   claim chain(runs, end)
   claim every index, run in runs {
     if index < (old runs).size {

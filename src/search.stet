@@ -1,10 +1,13 @@
 // Finds the nearest source to every node, by growing outward from all the sources together
 // (Dijkstra's algorithm).
 
-part proofs/search
+part proofs/costs, proofs/search
 
-import ./input { Edge, Network, Source }
-import ./rules { Trip, gets_to_node, holds_off, is_real, is_sound, sets_out_to, wins_node }
+import ./input { Edge, Network, Source, max_distance }
+import ./rules {
+  Trip, gets_to_node, holds_off, is_in_range, is_place, is_real, is_sound, joins_nodes, sets_out_to,
+  wins_node,
+}
 
 // A source reaching a point. The cost is the distance traveled minus the source's head start.
 pub data Arrival { cost: Int, source: Int }
@@ -15,6 +18,8 @@ pub fn Arrival.beats(self, other: Arrival) -> Bool {
 }
 
 pub fn Arrival.plus(self, distance: Int) -> Arrival {
+  proved require @is_bounded(), -max_distance <= distance <= max_distance
+
   Arrival { cost: @cost + distance, source: @source }
 }
 
@@ -31,17 +36,20 @@ fn is_sooner(a: Visit, b: Visit) -> Bool { a.arrival.beats(b.arrival) }
 
 // `queue` has the nodes whose best arrival hasn't been passed on to their neighbors yet.
 type Search { best: List<Arrival?>, queue: Heap<Visit> }
+  claim every visit in @queue.items() { 0 <= visit.node < @best.size }
 
 // Returns the winning arrival at each node, or none where no source can get to.
 pub fn nearest_to_nodes(network: Network, sources: [Source]) -> List<Arrival?> {
-  proved require is_sound(network, sources)
-  claim result.size == network.node_count
+  proved require is_sound(network, sources), is_in_range(network, sources)
+  claim result.size == network.node_count and cost_at_most(result, max_cost)
   claim every node, best in result { wins_node(network, sources, node, best) }
 
+  proof edges_are_short(network, sources)
   exits = exits_by_node(network)
   var search = Search { best: List.filled(network.node_count, none), queue: Heap() }
   for index, source in sources {
     invariant search.best.size == network.node_count and are_real(network, sources, search.best)
+    invariant cost_at_most(search.best, 2 * max_distance)
 
     search.set_out(network, source, index)
   }
@@ -50,11 +58,14 @@ pub fn nearest_to_nodes(network: Network, sources: [Source]) -> List<Arrival?> {
     invariant search.best.size == network.node_count and are_real(network, sources, search.best)
     invariant have_set_out(network, sources, sources.size, search.best)
     invariant every node in 0..exits.size { search.is_in_hand(node, exits[node]) }
+    invariant cost_at_most(search.best, 2 * max_distance + explored(network.edges, search.best))
     decreases search.work_left()
 
     // A better arrival has replaced this one since it was queued.
     if search.best[visit.node] != visit.arrival { continue }
+    spec before = search.best
     search.pass_on(visit.arrival, exits[visit.node])
+    proof costs_stay_bounded(network.edges, exits, visit, before, search.best)
     prove every node, best in search.best {
       if came_through(visit.arrival, exits[visit.node], node, best) {
         is_real(network, sources, node, best)
@@ -69,6 +80,7 @@ pub fn nearest_to_nodes(network: Network, sources: [Source]) -> List<Arrival?> {
 }
 
 fn exits_by_node(network: Network) -> List<List<Exit>> {
+  proved require every edge in network.edges { joins_nodes(network, edge) }
   claim lists_exits(network.edges, result) and result.size == network.node_count
 
   var exits = List.filled(network.node_count, List<Exit>())
@@ -84,6 +96,12 @@ fn exits_by_node(network: Network) -> List<List<Exit>> {
 
 // Takes a source to the first nodes that it can get to.
 fn Search.set_out(edit self, network: Network, source: Source, index: Int) {
+  proved require @best.size == network.node_count, is_place(network, source.place)
+  proved require -max_distance <= source.head_start <= max_distance
+  proved require every edge in network.edges {
+    joins_nodes(network, edge) and edge.length <= max_distance
+  }
+
   claim @improves_on(old self)
   claim has_set_out(network, source, index, @best)
   claim every node, best in @best {
@@ -106,6 +124,11 @@ fn Search.set_out(edit self, network: Network, source: Source, index: Int) {
 
 // Takes a node's arrival on to each of its neighbors.
 fn Search.pass_on(edit self, arrival: Arrival, exits: [Exit]) {
+  proved require arrival.is_bounded()
+  proved require every exit in exits {
+    0 <= exit.to < @best.size and 0 <= exit.length <= max_distance
+  }
+
   claim @work_left() <= (old self).work_left()
   claim @improves_on(old self) and is_passed_on(arrival, exits, @best)
   claim every node, best in @best {
@@ -116,6 +139,7 @@ fn Search.pass_on(edit self, arrival: Arrival, exits: [Exit]) {
 }
 
 fn Search.offer(edit self, node: Int, arrival: Arrival) {
+  proved require 0 <= node < @best.size
   claim @work_left() <= (old self).work_left()
   claim @improves_on(old self)
   claim 0 <= node < @best.size and holds_off(@best[node], arrival.cost, arrival.source)

@@ -1,7 +1,13 @@
 // Adds up the pieces: how much each source serves, and what nobody does.
 
+part proofs/totals
+
+import ./input { Network, Source, max_distance }
 import ./pieces { Length, Piece, Service }
-import ./rules { add_up, edge_tenths_with, tenths_with, unserved_stretches }
+import ./rules {
+  Entry, add_up, all_tile, are_right, covers, edge_tenths_with, gets_to_node, is_in_range, is_right,
+  tenths_with, unserved_stretches,
+}
 
 // How much one source serves, in all and in each band.
 pub data Territory { length: Length, by_band: List<Length> }
@@ -14,21 +20,38 @@ pub fn territories(
   source_count: Size,
   band_count: Size,
 ) -> List<Territory> {
+  proved require every pieces in by_edge { are_countable(pieces, source_count, band_count) }
+  proved require tenths_in_all(by_edge) <= 10 * max_distance
   claim result.size == source_count
     and result.all(territory => territory.by_band.size == band_count)
   claim add_up(result, by_edge)
 
   empty = Territory { length: 0, by_band: List<Length>.filled(band_count, 0) }
   var totals = List.filled(source_count, empty)
-  for edge_pieces in by_edge { add_edge(edit totals, edge_pieces) }
+  for edge, edge_pieces in by_edge {
+    invariant every total in totals { total.by_band.size == band_count }
+    invariant are_at_most(totals, tenths_in_all(by_edge[..edge]))
+
+    proof lengths_add_up(by_edge, edge + 1)
+    add_edge(edit totals, edge_pieces)
+  }
 
   totals
 }
 
 fn add_edge(edit totals: [Territory], edge_pieces: [Piece]) {
-  claim grew_by(old totals, totals, edge_pieces)
+  proved require every piece in edge_pieces {
+    piece.start < piece.end and has_total_for(totals, piece)
+  }
 
-  for piece in edge_pieces {
+  proved require are_at_most(totals, 10 * max_distance - tenths_in(edge_pieces))
+  claim grew_by(old totals, totals, edge_pieces)
+  claim grew_at_most(old totals, totals, tenths_in(edge_pieces))
+
+  for index, piece in edge_pieces {
+    invariant grew_at_most(old totals, totals, tenths_in(edge_pieces[..index]))
+
+    prove tenths_in(edge_pieces[..index + 1]) <= tenths_in(edge_pieces)
     service = piece.service else continue
     edit total = totals[service.source]
     total.length += piece.length()
@@ -37,7 +60,12 @@ fn add_edge(edit totals: [Territory], edge_pieces: [Piece]) {
 }
 
 pub fn unserved(by_edge: [List<Piece>]) -> List<Stretch> {
+  proved require every pieces in by_edge {
+    every piece in pieces { piece.start < piece.end }
+  }
+
   claim result == unserved_stretches(by_edge)
+  claim every stretch in result { stretch.start < stretch.end }
   claim result.sum(stretch => stretch.end.units - stretch.start.units) == tenths_with(by_edge, none)
 
   var stretches = List<Stretch>()
@@ -50,17 +78,4 @@ pub fn unserved(by_edge: [List<Piece>]) -> List<Stretch> {
   }
 
   stretches
-}
-
-spec fn grew_by(before: [Territory], after: [Territory], edge_pieces: [Piece]) -> Bool {
-  after.size == before.size and every source, territory in after {
-    territory.by_band.size == before[source].by_band.size
-      and territory.length.units - territory.by_band.sum(length => length.units)
-        == before[source].length.units - before[source].by_band.sum(length => length.units)
-      and every band, length in territory.by_band {
-        length.units
-          == before[source].by_band[band].units
-            + edge_tenths_with(edge_pieces, Service { source, band })
-      }
-  }
 }

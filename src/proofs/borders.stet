@@ -2,6 +2,10 @@
 
 part of borders
 
+pub spec fn is_numbered(network: Network) -> Bool {
+  network.node_count <= max_nodes and every edge in network.edges { joins_nodes(network, edge) }
+}
+
 spec fn Owners.has(self, junction: Int, source: Int) -> Bool {
   (0 <= junction < @first.size and @first[junction] == source)
     or (@shared.get(junction) is some(sources) and sources.has(source))

@@ -43,6 +43,12 @@ pub spec fn is_in_order(origins: [Origin]) -> Bool {
   }
 }
 
+// The origins lie on an edge of this length, and all the numbers leave room for counting in tenths.
+pub spec fn are_bounded(origins: [Origin], length: Int) -> Bool {
+  0 <= length <= max_distance
+    and every origin in origins { 0 <= origin.offset <= length and origin.arrival.is_bounded() }
+}
+
 pub spec fn is_end(origin: Origin, edge: Edge, at_nodes: [Arrival?]) -> Bool {
   (origin.offset == 0 and 0 <= edge.from < at_nodes.size and at_nodes[edge.from] == origin.arrival)
     or (origin.offset == edge.length

@@ -13,6 +13,23 @@ pub spec fn chain(runs: [Run], tenths: Int) -> Bool {
     and every index in 1..runs.size { runs[index - 1].end == runs[index].start }
 }
 
+// A base is within an edge's length of some origin's cost.
+spec fn is_base(best: Arrival?) -> Bool {
+  if best is some(base) { -2 * max_distance <= base.cost <= max_cost + max_distance } else { true }
+}
+
+pub spec fn Front.is_bounded(self) -> Bool {
+  match self {
+    :forward(base) | :backward(base) => is_base(base)
+  }
+}
+
+pub spec fn Run.is_bounded(self) -> Bool {
+  0 <= @start
+    and @end <= 10 * max_distance
+    and if @front is some(front) { front.is_bounded() } else { true }
+}
+
 pub spec fn front_cost(front: Front, tenth: Int) -> Int {
   match front {
     :forward(base) => 10 * base.cost + tenth + 1
