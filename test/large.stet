@@ -1,7 +1,8 @@
-// Runs large networks of several shapes, checks that their totals add up, and prints their times.
+// Runs large networks of several shapes, checks their maps, and prints their times.
 
 import random
 import reach { Coverage, Edge, Length, Network, Source }
+import ./audit
 
 // Maps a network, and panics unless every bit of its length is accounted for.
 fn timed(name: Str, network: Network, sources: [Source], budget: Int, limits: [Int]) -> Coverage {
@@ -35,7 +36,13 @@ fn city() {
   })
 
   network = Network { node_count: side * side, edges }
-  _ = timed("a grid of 2 million edges", network, sources, 3000, [500, 1000, 2000])
+  (budget, limits) = (3000, [500, 1000, 2000])
+  coverage = timed("a grid of 2 million edges", network, sources, budget, limits)
+  if coverage.borders.is_empty() or coverage.unserved.is_empty() {
+    panic("the grid is too plain to be a test")
+  }
+
+  audit.check(reach.grow(network, sources), budget, limits, coverage)
 }
 
 fn crowded_edge() {
