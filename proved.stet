@@ -2,7 +2,7 @@
 // can't import it.
 
 import ./reach { Network, Piece, Reach, Service, Source }
-import ./src/rules { Entry, are_right, covers, gets_to_node, is_right }
+import ./src/rules { Entry, are_right, covers, gets_to_node, is_right, unserved_stretches }
 
 // Raising the budget never uncovers anything, or changes its owner or band. The pieces of both maps
 // tile the edge, so it's enough to compare those that overlap.
@@ -79,7 +79,21 @@ spec fn is_trap(network: Network, sources: [Source], zone: [Int]) -> Bool {
     }
 }
 
-// The rest are steps toward those two laws.
+// A planner is never told that a stretch is unserved when a trip covers some of it within the
+// budget.
+pub proof fn unserved_is_out_of_reach(grown: Reach, budget: Int, limits: [Int]) {
+  claim if grown.within(budget, limits) returns coverage {
+    every stretch in coverage.unserved {
+      every tenth in stretch.start.units..stretch.end.units {
+        is_right(grown.network, grown.sources, budget, limits, stretch.edge, tenth, none)
+      }
+    }
+  }
+
+  if grown.within(budget, limits) returns coverage { stretches_are_pieces(coverage.pieces) }
+}
+
+// The rest are steps toward those laws.
 
 proof fn right_pieces_keep_service(
   network: Network,
@@ -170,5 +184,14 @@ proof fn outside_is_unserved(
   prove every entry: Entry { not covers(network, sources, number, tenth, entry) } by {
     trip_stays_in(network, sources, zone, edge.from, entry.source, entry.cost, entry.hops)
     trip_stays_in(network, sources, zone, edge.to, entry.source, entry.cost, entry.hops)
+  }
+}
+
+proof fn stretches_are_pieces(by_edge: [List<Piece>]) {
+  require by_edge.size <= 1 << 48
+  claim every stretch in unserved_stretches(by_edge) {
+    by_edge.get(stretch.edge) is some(pieces) and any piece in pieces {
+      piece.service is none and piece.start == stretch.start and piece.end == stretch.end
+    }
   }
 }

@@ -115,6 +115,12 @@ pub fn Reach.within(self, budget: Int, band_limits: [Int] = []) -> Coverage fail
       and result.unserved_length.units == rules.tenths_with(result.pieces, none)
   }
 
+  // No part of the network is lost or counted twice.
+  claim if succeeds {
+    result.territories.sum(territory => territory.length.units) + result.unserved_length.units
+      == 10 * @network.edges.sum(edge => edge.length)
+  }
+
   claim if succeeds { result.unserved == rules.unserved_stretches(result.pieces) }
   claim if succeeds {
     border_rules.are_the_borders(@network.edges, result.pieces, result.borders)

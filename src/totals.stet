@@ -25,12 +25,15 @@ pub fn territories(
   claim result.size == source_count
     and result.all(territory => territory.by_band.size == band_count)
   claim add_up(result, by_edge)
+  claim tenths_served(result) + tenths_with(by_edge, none) == tenths_in_all(by_edge)
 
   empty = Territory { length: 0, by_band: List<Length>.filled(band_count, 0) }
   var totals = List.filled(source_count, empty)
   for edge, edge_pieces in by_edge {
     invariant every total in totals { total.by_band.size == band_count }
     invariant are_at_most(totals, tenths_in_all(by_edge[..edge]))
+    invariant tenths_served(totals) + tenths_with(by_edge[..edge], none)
+      == tenths_in_all(by_edge[..edge])
 
     proof lengths_add_up(by_edge, edge + 1)
     add_edge(edit totals, edge_pieces)
@@ -46,6 +49,8 @@ fn add_edge(edit totals: [Territory], edge_pieces: [Piece]) {
 
   proved require are_at_most(totals, 10 * max_distance - tenths_in(edge_pieces))
   claim grew_by(old totals, totals, edge_pieces)
+  claim tenths_served(totals) - tenths_served(old totals)
+    == tenths_in(edge_pieces) - edge_tenths_with(edge_pieces, none)
   claim grew_at_most(old totals, totals, tenths_in(edge_pieces))
 
   for index, piece in edge_pieces {

@@ -23,6 +23,8 @@ pub spec fn tenths_in_all(by_edge: [List<Piece>]) -> Int {
   by_edge.sum(pieces => tenths_in(pieces))
 }
 
+pub spec fn tenths_served(totals: [Territory]) -> Int { totals.sum(total => total.length.units) }
+
 spec fn are_at_most(totals: [Territory], tenths: Int) -> Bool {
   every total in totals {
     0 <= total.length.units <= tenths
@@ -130,6 +132,7 @@ pub proof fn pieces_fit(
 
   claim every pieces in by_edge { are_countable(pieces, sources.size, limits.size + 1) }
   claim tenths_with(by_edge, none) <= tenths_in_all(by_edge) <= 10 * max_distance
+  claim tenths_in_all(by_edge) == 10 * network.edges.sum(edge => edge.length)
 
   prove every number, pieces in by_edge {
     every piece in pieces { is_known(piece.service, sources.size, limits.size + 1) }
