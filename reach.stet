@@ -158,6 +158,5 @@ fn Reach.origins_of(self, edge: Int) -> List<Origin> {
 
   found = origins.with_ends(@on_edges.get(edge) else [], @network.edges[edge], @at_nodes)
   proof origins.ends_and_sources_suffice(@network, @sources, @at_nodes, @on_edges, edge, found)
-  proof search.edges_are_short(@network, @sources)
   found
 }

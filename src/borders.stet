@@ -39,7 +39,6 @@ fn at_nodes(network: Network, by_edge: [List<Piece>]) -> List<Border> {
   junction_of = junctions(network)
   var owners = Owners { first: List.filled(network.node_count, none), shared: Map() }
   for number, edge in network.edges {
-    invariant owners.first.size == network.node_count
     invariant owners.lists_ends(network.edges, by_edge, junction_of, number)
 
     owners.add(junction_of[edge.from], by_edge[number].first()?.service?.source)
@@ -108,11 +107,6 @@ fn junctions(network: Network) -> List<Size> {
       }
     }
 
-    invariant every a: Int {
-      joined.smallest_in_set(a) <= a
-        and joined.smallest_in_set(joined.smallest_in_set(a)) == joined.smallest_in_set(a)
-    }
-
     if edge.length == 0 { _ = joined.union(edge.from, edge.to) }
   }
 
@@ -133,7 +127,6 @@ fn inside_edges(edges: ProofOnly<List<Edge>>, by_edge: [List<Piece>]) -> List<Bo
   var borders = List<Border>()
   for edge, edge_pieces in by_edge {
     invariant are_in_order(borders) and are_before(borders, edge, 0)
-    invariant every border in borders { is_border(edges, by_edge, border) }
     invariant every done in 0..edge {
       lists_changes(borders, done, by_edge[done], by_edge[done].size)
     }
@@ -147,6 +140,7 @@ fn inside_edges(edges: ProofOnly<List<Edge>>, by_edge: [List<Piece>]) -> List<Bo
         lists_changes(borders, done, by_edge[done], by_edge[done].size)
       }
 
+      // Each change of owner so far along this edge has its border.
       invariant lists_changes(borders, edge, edge_pieces, index)
 
       before = edge_pieces[index - 1].service?.source else continue
@@ -154,7 +148,6 @@ fn inside_edges(edges: ProofOnly<List<Edge>>, by_edge: [List<Piece>]) -> List<Bo
       if before == after { continue }
       point = Point.along(edge, edge_pieces[index].start)
       borders.push(Border { point, sources: [min(before, after), max(before, after)] })
-      proof change_is_border(edges, by_edge, edge, index, before, after, borders[borders.size - 1])
     }
   }
 

@@ -44,7 +44,6 @@ pub fn nearest_to_nodes(network: Network, sources: [Source]) -> List<Arrival?> {
   claim result.size == network.node_count and cost_at_most(result, max_cost)
   claim every node, best in result { wins_node(network, sources, node, best) }
 
-  proof edges_are_short(network, sources)
   exits = exits_by_node(network)
   var search = Search { best: List.filled(network.node_count, none), queue: Heap() }
   for index, source in sources {

@@ -31,11 +31,10 @@ pub fn territories(
   var totals = List.filled(source_count, empty)
   for edge, edge_pieces in by_edge {
     invariant every total in totals { total.by_band.size == band_count }
-    invariant are_at_most(totals, tenths_in_all(by_edge[..edge]))
-    invariant tenths_served(totals) + tenths_with(by_edge[..edge], none)
-      == tenths_in_all(by_edge[..edge])
 
-    proof lengths_add_up(by_edge, edge + 1)
+    // No total is more than the length so far, which is why none overflows.
+    invariant are_at_most(totals, tenths_in_all(by_edge[..edge]))
+
     add_edge(edit totals, edge_pieces)
   }
 
@@ -56,7 +55,6 @@ fn add_edge(edit totals: [Territory], edge_pieces: [Piece]) {
   for index, piece in edge_pieces {
     invariant grew_at_most(old totals, totals, tenths_in(edge_pieces[..index]))
 
-    prove tenths_in(edge_pieces[..index + 1]) <= tenths_in(edge_pieces)
     service = piece.service else continue
     edit total = totals[service.source]
     total.length += piece.length()

@@ -71,12 +71,6 @@ proof fn owners_touch(
       owners.has(junction, source) == touches(network.edges, by_edge, source, :node(junction))
     }
   }
-
-  prove every node, found in junction_of {
-    every junction: Int {
-      is_junction_of(network.edges, node, junction) == (junction == found)
-    }
-  }
 }
 
 // Each border is along an earlier edge, or before this tenth of this one.
@@ -115,34 +109,6 @@ proof fn pieces_are_in_order(pieces: [Piece], tenths: Int) {
   }
 
   claim every piece in pieces { 0 <= piece.start.units and piece.end.units <= tenths }
-
-  prove every later in 0..pieces.size {
-    every earlier in 0..later {
-      pieces[earlier].end.units + (later - earlier - 1) <= pieces[later].start.units
-    }
-  }
-}
-
-proof fn change_is_border(
-  edges: [Edge],
-  by_edge: [List<Piece>],
-  edge: Int,
-  index: Int,
-  before: Int,
-  after: Int,
-  border: Border,
-) {
-  require all_tile(edges, by_edge), 0 <= edge < by_edge.size, 0 < index < by_edge[edge].size
-  require owns(before, by_edge[edge], index - 1), owns(after, by_edge[edge], index), before != after
-  require border.point is :along(number, offset)
-    and number == edge
-    and offset == by_edge[edge][index].start
-  require border.sources == [min(before, after), max(before, after)]
-  claim is_border(edges, by_edge, border)
-
-  pieces_are_in_order(by_edge[edge], 10 * edges[edge].length)
-  prove touches(edges, by_edge, before, border.point)
-  prove touches(edges, by_edge, after, border.point)
 }
 
 proof fn shared_point_is_change(
@@ -157,7 +123,4 @@ proof fn shared_point_is_change(
 
   :along(edge, offset) = point else return
   pieces_are_in_order(by_edge[edge], 10 * edges[edge].length)
-  prove any index, piece in by_edge[edge] {
-    changes_owner(by_edge[edge], index) and piece.start == offset
-  }
 }

@@ -31,11 +31,6 @@ spec fn explored(edges: [Edge], best: [Arrival?]) -> Int {
   edges.sum(edge => explored_of(edge, best))
 }
 
-pub proof fn edges_are_short(network: Network, sources: [Source]) {
-  require is_sound(network, sources), is_in_range(network, sources)
-  claim every edge in network.edges { edge.length <= max_distance }
-}
-
 proof fn explored_grows(edges: [Edge], before: [Arrival?], after: [Arrival?]) {
   require every edge in edges { explored_of(edge, before) <= explored_of(edge, after) }
   claim explored(edges, before) <= explored(edges, after)

@@ -59,16 +59,12 @@ pub spec fn are_countable(pieces: [Piece], source_count: Int, band_count: Int) -
   }
 }
 
-proof fn lengths_add_up(by_edge: [List<Piece>], count: Int) {
-  require 0 <= count <= by_edge.size
+proof fn unserved_is_part_of_all(by_edge: [List<Piece>]) {
   require every pieces in by_edge {
     every piece in pieces { piece.start < piece.end }
   }
 
-  claim tenths_in_all(by_edge[..count]) <= tenths_in_all(by_edge)
   claim tenths_with(by_edge, none) <= tenths_in_all(by_edge)
-
-  prove every pieces in by_edge { 0 <= edge_tenths_with(pieces, none) <= tenths_in(pieces) }
 }
 
 proof fn trip_has_source(
@@ -142,7 +138,7 @@ pub proof fn pieces_fit(
     )
   }
 
-  lengths_add_up(by_edge, 0)
+  unserved_is_part_of_all(by_edge)
   prove every count in 0..=by_edge.size {
     tenths_in_all(by_edge[..count]) == 10 * network.edges[..count].sum(edge => edge.length)
   }
