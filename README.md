@@ -69,16 +69,29 @@ demo/main.stet is a longer example, with totals and borders.
 On a grid of 2 million edges with 1,000 sources, `grow` takes about 0.7 s and `within` about 0.4 s.
 
 ## What's proved
-These hold for every call that returns. src/rules.stet defines them in terms of trips over the network, which never go the wrong way along a one-way edge.
+src/rules.stet defines the rules in terms of trips over the network, which never go the wrong way along a one-way edge. src/border_rules.stet defines the borders in terms of the pieces.
+- `grow`, `within` and `nearest` finish on every input, and never panic or overflow.
 - Each served piece belongs to the source whose trip to it is cheapest, with ties going to the earlier source. It's within the budget, and in the band of its cost. No trip reaches an unserved piece within the budget. This is proved for every tenth of a unit along every edge.
 - An edge's pieces have no gaps or overlaps, and add up to its length exactly. None is empty, and neighbors always have different answers.
 - Raising the budget never uncovers anything, or changes its owner or band.
 - If all the sources are in a zone whose only links are one-way edges leading in, no edge that starts outside it is served.
-- Each territory's lengths, and the unserved length, are the sums of their pieces.
+- Each territory's lengths, and the unserved length, are the sums of their pieces. Together they add up to the network's length.
+- `unserved` lists exactly the unserved pieces, in order. No trip covers a tenth of one within the budget.
+- There's one border for each point that the pieces of two or more sources touch, and no others. Each names exactly those sources, in rising order. Those at nodes come first, by node, and then the rest, by edge and offset. Nodes that are joined by edges of length 0 count as one point, which is reported at the lowest of them.
 - `nearest` returns the winning source and its cost, and returns none only if there's no trip.
-- A call fails exactly when its input is bad, as described above.
+- A call fails exactly when its input is bad, as described above. The `Problem` is a real one, and any edge, source or band limit that it names is wrong in the way that it says.
+
+Where the proofs stop:
+- They don't cover how long a call takes, or running out of memory. Memory grows with the nodes, the edges and the pieces, and with the number of sources times the number of bands.
+- They take the claims of Stet's own libraries as given, such as those of its heap, its sorts and its union-find.
+- `piece.length()` checks at run time that its answer fits in a `Length`. That's proved for the package's own calls, but a piece that you make up can panic.
 
 ## What's only tested
-The borders and the list of unserved stretches are compared, on generated networks, with a slow model that walks a quarter of a unit at a time. So are the pieces, the totals and `nearest`. Which `Problem` a call fails with is tested by examples.
+- If several things are wrong, the `Problem` is the first, with edges before sources. That's tested on generated bad input.
+- The wording of each `Problem` is tested by examples.
+- test/large.stet runs networks with millions of edges, and prints their times. It sets no limit on them.
 
-That calls finish, and don't panic, isn't proved. Indexes and sums are checked at run time, and are tested at the largest lengths allowed and on networks with millions of edges (test/large.stet).
+The proofs would share any mistake in their definitions, so tests check the answers in other ways too:
+- Generated networks of up to 60 nodes and 200 edges are compared with a slow model that walks a quarter of a unit at a time.
+- The same networks are scaled up to the largest lengths and head starts, and have to give the same `Coverage` and `nearest`, scaled up.
+- The whole map of a grid of 2 million edges is compared with a plain version (test/audit.stet).
