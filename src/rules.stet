@@ -325,8 +325,12 @@ pub spec fn add_up(territories: [Territory], by_edge: [List<Piece>]) -> Bool {
 pub spec fn unserved_stretches(by_edge: [List<Piece>]) -> [Stretch] {
   require by_edge.size <= 1 << 48  // No real list is longer.
 
-  range_list(0, by_edge.size)
-    .flat_map(edge => by_edge[edge]
-      .filter(piece => piece.service is none)
-      .map(piece => Stretch { edge, start: piece.start, end: piece.end }))
+  last = by_edge.last() else return []
+  unserved_stretches(by_edge[..by_edge.size - 1]) + unserved_on(by_edge.size - 1, last)
+}
+
+pub spec fn unserved_on(edge: Size, pieces: [Piece]) -> [Stretch] {
+  pieces
+    .filter(piece => piece.service is none)
+    .map(piece => Stretch { edge, start: piece.start, end: piece.end })
 }

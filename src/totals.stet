@@ -6,7 +6,7 @@ import ./input { Network, Source, max_distance }
 import ./pieces { Length, Piece, Service }
 import ./rules {
   Entry, add_up, all_tile, are_right, covers, edge_tenths_with, gets_to_node, is_in_range, is_right,
-  tenths_with, unserved_stretches,
+  tenths_with, unserved_on, unserved_stretches,
 }
 
 // How much one source serves, in all and in each band.
@@ -34,6 +34,9 @@ pub fn territories(
 
     // No total is more than the length so far, which is why none overflows.
     invariant are_at_most(totals, tenths_in_all(by_edge[..edge]))
+
+    // The totals are those of the edges so far. The prover is slow to find this by itself.
+    invariant add_up(totals, by_edge[..edge])
 
     add_edge(edit totals, edge_pieces)
   }
@@ -73,7 +76,14 @@ pub fn unserved(by_edge: [List<Piece>]) -> List<Stretch> {
 
   var stretches = List<Stretch>()
   for edge, edge_pieces in by_edge {
-    for piece in edge_pieces {
+    // The stretches are those of the edges so far. The prover is slow to find this by itself.
+    invariant stretches == unserved_stretches(by_edge[..edge])
+
+    spec earlier = stretches
+    for index, piece in edge_pieces {
+      // Those of this edge's pieces so far come after them.
+      invariant stretches == earlier + unserved_on(edge, edge_pieces[..index])
+
       if piece.service is none {
         stretches.push(Stretch { edge, start: piece.start, end: piece.end })
       }
