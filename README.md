@@ -89,7 +89,7 @@ Where the proofs stop:
 ## What's only tested
 - If several things are wrong, the `Problem` is the first, with edges before sources. That's tested on generated bad input.
 - The wording of each `Problem` is tested by examples.
-- test/large.stet runs networks with millions of edges, and prints their times. It sets no limit on them.
+- The search's queue gives the cheapest arrival first, which its speed depends on. test/large.stet runs networks with millions of edges, and prints their times. It sets no limit on them.
 
 The proofs would share any mistake in their definitions, so tests check the answers in other ways too:
 - Generated networks of up to 60 nodes and 200 edges are compared with a slow model that walks a quarter of a unit at a time.

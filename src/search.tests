@@ -44,3 +44,12 @@ test "a detour is taken if it's shorter" {
   network.edges.push(Edge { from: 0, to: 2, length: 11 })
   expect costs(network, [Source { place: :node(0) }]) == [0, 4, 10, none]
 }
+
+// Any other order would give the same answers, and pass the proofs, but could take far longer.
+test "the queue gives the winning arrival first" (offers: List<(i8, u8)>) {
+  var search = Search { best: List.filled(offers.size, none), queue: Heap() }
+  for node, (cost, source) in offers { search.offer(node, Arrival { cost, source }) }
+  for (cost, source) in offers.sorted() {
+    expect search.queue.pop(is_sooner)?.arrival == Arrival { cost, source }
+  }
+}
