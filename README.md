@@ -70,7 +70,7 @@ On a grid of 2 million edges with 1,000 sources, `grow` takes about 0.7 s and `w
 
 ## What's proved
 src/rules.stet defines the rules in terms of trips over the network, which never go the wrong way along a one-way edge. src/border_rules.stet defines the borders in terms of the pieces.
-- `grow`, `within` and `nearest` finish on every input, and never panic or overflow.
+- `grow`, `within` and `nearest` finish on every input, and never panic or overflow. `stet add` still mentions 2 loops that may not terminate, since it doesn't use the claims that show they do. A caller can say `must terminate` and `must not panic`.
 - Each served piece belongs to the source whose trip to it is cheapest, with ties going to the earlier source. It's within the budget, and in the band of its cost. No trip reaches an unserved piece within the budget. This is proved for every tenth of a unit along every edge.
 - An edge's pieces have no gaps or overlaps, and add up to its length exactly. None is empty, and neighbors always have different answers.
 - Raising the budget never uncovers anything, or changes its owner or band.
