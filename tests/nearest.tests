@@ -20,6 +20,17 @@ test "the part of a one-way ring that's behind a source is reached by going arou
   expect grown.nearest(:along(0, 3))?.cost == 9
 }
 
+// This runs out of time if each call looks at all the sources on the edge.
+test "each customer of a long pipeline with many stations is matched in good time" {
+  count = 100_000
+  pipeline = Network { node_count: 2, edges: [Edge { from: 0, to: 1, length: 10 * count }] }
+  stations = List.filled_by(count, index => Source { place: :along(0, 10 * index) })
+  grown = reach.grow(pipeline, stations)
+  for source in 0..count {
+    expect grown.nearest(:along(0, 10 * source + 3)) == Arrival { cost: 3, source }
+  }
+}
+
 test "bad input is refused" {
   lone = Network { node_count: 1, edges: [] }
   dangling = Network { node_count: 1, edges: [Edge { from: 0, to: 1, length: 1 }] }
