@@ -38,6 +38,7 @@ pub type Reach {
   pub readonly network: Network,
   pub readonly sources: List<Source>,
   at_nodes: List<Arrival?>,
+  // The contenders on each edge that has sources, in order along it.
   on_edges: Map<Int, List<Origin>>,
 }
   claim origins.describes(@network, @sources, @at_nodes, @on_edges)
@@ -69,7 +70,7 @@ pub fn grow(take network: Network, take sources: List<Source>) -> Reach fails Pr
   input.check_network(network)
   input.check_sources(network, sources)
   at_nodes = search.nearest_to_nodes(network, sources)
-  on_edges = origins.sources_by_edge(sources)
+  on_edges = origins.contenders_by_edge(network, sources)
   Reach { network, sources, at_nodes, on_edges }
 }
 
@@ -90,8 +91,7 @@ pub fn Reach.nearest(self, place: Place) -> Arrival? fails Problem {
     :node(node) => @at_nodes[node]
     // An edge of length 0 has both its ends at this offset, and the place is the first of them.
     :along(edge, 0) => @at_nodes[@network.edges[edge].from]
-    :along(edge, offset) =>
-      origins.nearest_at(@origins_of(edge), @network.edges[edge].is_one_way, offset)
+    :along(edge, offset) => @nearest_along(edge, offset)
   }
 }
 
@@ -139,6 +139,20 @@ pub fn Reach.within(self, budget: Int, band_limits: [Int] = []) -> Coverage fail
   unserved_length = unserved.sum(stretch => stretch.end - stretch.start)
   found_borders = borders.find(@network, by_edge)
   Coverage { pieces: by_edge, territories, unserved, unserved_length, borders: found_borders }
+}
+
+fn Reach.nearest_along(self, number: Int, offset: Int) -> Arrival? {
+  proved require 0 <= number < @network.edges.size, 0 <= offset <= @network.edges[number].length
+  claim rules.wins_offset(@network, @sources, number, offset, result)
+
+  edge = @network.edges[number]
+  neighbors = origins.around(@on_edges.get(number) else [], offset)
+  rivals = origins.with_ends(neighbors, edge, @at_nodes)
+  best = origins.nearest_at(rivals, edge.is_one_way, offset)
+  proof origins.ends_and_neighbors_suffice(
+    @network, @sources, @at_nodes, @on_edges, number, offset, neighbors, rivals, best,
+  )
+  best
 }
 
 fn Reach.pieces_of(self, number: Int, budget: Int, band_limits: [Int]) -> List<Piece> {

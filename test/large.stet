@@ -1,7 +1,7 @@
 // Runs large networks of several shapes, checks their maps, and prints their times.
 
 import random
-import reach { Coverage, Edge, Length, Network, Source }
+import reach { Arrival, Coverage, Edge, Length, Network, Source }
 import ./audit
 
 // Maps a network, and panics unless every bit of its length is accounted for.
@@ -51,6 +51,12 @@ fn crowded_edge() {
   sources = List.filled_by(count, index => Source { place: :along(0, 3 * (count - index)) })
   coverage = timed("a million sources on one edge", network, sources, 3, [])
   if coverage.borders.size != count - 1 { panic("a border is missing") }
+
+  grown = reach.grow(network, sources)
+  for source in 0..count {
+    found = grown.nearest(:along(0, 3 * (count - source) - 1))
+    if found != Arrival { cost: 1, source } { panic("a place's nearest source is wrong") }
+  }
 }
 
 fn star() {

@@ -20,6 +20,16 @@ test "the part of a one-way ring that's behind a source is reached by going arou
   expect grown.nearest(:along(0, 3))?.cost == 9
 }
 
+test "a source with a long head start wins past several closer ones" {
+  is_one_way = each(false, true)
+  street = Network { node_count: 2, edges: [Edge { from: 0, to: 1, length: 20, is_one_way }] }
+  sources = [4, 6, 14, 16].map(offset => Source { place: :along(0, offset) })
+  grown = reach.grow(street, sources + [Source { place: :along(0, 10), head_start: 7 }])
+  expect grown.nearest(:along(0, 17)) == Arrival { cost: 0, source: 4 }
+  expect grown.nearest(:along(0, 5))
+    == if is_one_way { Arrival { cost: 1, source: 0 } } else { Arrival { cost: -2, source: 4 } }
+}
+
 // This runs out of time if each call looks at all the sources on the edge.
 test "each customer of a long pipeline with many stations is matched in good time" {
   count = 100_000

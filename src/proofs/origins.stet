@@ -24,6 +24,96 @@ pub spec fn lists_sources(sources: [Source], count: Int, by_edge: Map<Int, List<
     }
 }
 
+// Whether an origin can get to an offset, and wouldn't lose there to this cost and source.
+pub spec fn does_as_well(
+  origin: Origin,
+  is_one_way: Bool,
+  offset: Int,
+  cost: Int,
+  source: Int,
+) -> Bool {
+  may_go(is_one_way, origin.offset, offset)
+    and is_no_worse(
+      origin.arrival.cost + distance(origin.offset, offset),
+      origin.arrival.source,
+      cost,
+      source,
+    )
+}
+
+pub spec fn is_matched(
+  origins: [Origin],
+  is_one_way: Bool,
+  offset: Int,
+  cost: Int,
+  source: Int,
+) -> Bool {
+  any origin in origins { does_as_well(origin, is_one_way, offset, cost, source) }
+}
+
+// `kept` are some of `all`, and none of the rest could beat them anywhere.
+spec fn stand_for(kept: [Origin], is_one_way: Bool, all: [Origin]) -> Bool {
+  (every origin in kept { all.has(origin) }) and every origin in all {
+    is_matched(kept, is_one_way, origin.offset, origin.arrival.cost, origin.arrival.source)
+  }
+}
+
+// `a` comes before `b` on the edge, and each wins its own place against the other.
+spec fn stand_apart(a: Origin, b: Origin, is_one_way: Bool) -> Bool {
+  a.offset < b.offset
+    and not does_as_well(a, is_one_way, b.offset, b.arrival.cost, b.arrival.source)
+    and not does_as_well(b, is_one_way, a.offset, a.arrival.cost, a.arrival.source)
+}
+
+pub spec fn are_contenders(origins: [Origin], is_one_way: Bool) -> Bool {
+  every later in 0..origins.size {
+    every earlier in 0..later { stand_apart(origins[earlier], origins[later], is_one_way) }
+  }
+}
+
+// At this offset, none of `all` could beat the best of `near`.
+pub spec fn hold_off_at(near: [Origin], is_one_way: Bool, offset: Int, all: [Origin]) -> Bool {
+  every origin in all {
+    if may_go(is_one_way, origin.offset, offset) {
+      is_matched(
+        near,
+        is_one_way,
+        offset,
+        origin.arrival.cost + distance(origin.offset, offset),
+        origin.arrival.source,
+      )
+    }
+  }
+}
+
+// The contenders are sources on this edge, and they stand for all the others that are on it.
+pub spec fn contend_on(
+  sources: [Source],
+  number: Int,
+  is_one_way: Bool,
+  origins: [Origin],
+) -> Bool {
+  are_contenders(origins, is_one_way)
+    and (every origin in origins {
+      starts_on(sources, number, origin.offset, origin.arrival.source, origin.arrival.cost)
+    })
+    and every index, source in sources {
+      if source.place is :along(edge, offset) and edge == number {
+        is_matched(origins, is_one_way, offset, -source.head_start, index)
+      }
+    }
+}
+
+pub spec fn lists_contenders(
+  network: Network,
+  sources: [Source],
+  by_edge: Map<Int, List<Origin>>,
+) -> Bool {
+  every number, edge in network.edges {
+    contend_on(sources, number, edge.is_one_way, listed_on(by_edge, number))
+  }
+}
+
 // What a Reach knows about its fields.
 pub spec fn describes(
   network: Network,
@@ -34,7 +124,7 @@ pub spec fn describes(
   is_sound(network, sources)
     and at_nodes.size == network.node_count
     and (every node, best in at_nodes { wins_node(network, sources, node, best) })
-    and lists_sources(sources, sources.size, on_edges)
+    and lists_contenders(network, sources, on_edges)
 }
 
 pub spec fn is_in_order(origins: [Origin]) -> Bool {
@@ -79,21 +169,18 @@ pub spec fn is_entry(network: Network, sources: [Source], number: Int, origin: O
   }
 }
 
-pub spec fn is_stood_for(origins: [Origin], entry: Entry) -> Bool {
-  any origin in origins {
-    origin.offset == entry.offset and holds_off(origin.arrival, entry.cost, entry.source)
-  }
-}
-
-// Each origin is a real entry, and each entry is matched or beaten by an origin at its offset.
+// Each origin is a real entry, and each entry is matched or beaten at its offset by an origin.
 pub spec fn stand_for_entries(
   network: Network,
   sources: [Source],
   number: Int,
   origins: [Origin],
 ) -> Bool {
+  edge = network.edges.get(number) else return false
   (every origin in origins { is_entry(network, sources, number, origin) }) and every entry: Entry {
-    if enters(network, sources, number, entry) { is_stood_for(origins, entry) }
+    if enters(network, sources, number, entry) {
+      is_matched(origins, edge.is_one_way, entry.offset, entry.cost, entry.source)
+    }
   }
 }
 
@@ -155,6 +242,34 @@ pub proof fn ends_and_sources_suffice(
   require describes(network, sources, at_nodes, on_edges), 0 <= number < network.edges.size
   require has_ends(origins, listed_on(on_edges, number), network.edges[number], at_nodes)
   claim stand_for_entries(network, sources, number, origins)
+
+  prove every origin in origins { is_entry(network, sources, number, origin) } by {
+    origin_is_entry(network, sources, at_nodes, on_edges, number, origin)
+  }
+}
+
+pub proof fn ends_and_neighbors_suffice(
+  network: Network,
+  sources: [Source],
+  at_nodes: [Arrival?],
+  on_edges: Map<Int, List<Origin>>,
+  number: Int,
+  offset: Int,
+  neighbors: [Origin],
+  origins: [Origin],
+  best: Arrival?,
+) {
+  require describes(network, sources, at_nodes, on_edges), 0 <= number < network.edges.size
+  require every origin in neighbors { listed_on(on_edges, number).has(origin) }
+  require hold_off_at(
+    neighbors,
+    network.edges[number].is_one_way,
+    offset,
+    listed_on(on_edges, number),
+  )
+  require has_ends(origins, neighbors, network.edges[number], at_nodes)
+  require is_best_at(origins, network.edges[number].is_one_way, offset, best)
+  claim wins_offset(network, sources, number, offset, best)
 
   prove every origin in origins { is_entry(network, sources, number, origin) } by {
     origin_is_entry(network, sources, at_nodes, on_edges, number, origin)
