@@ -126,6 +126,7 @@ fn inside_edges(edges: ProofOnly<List<Edge>>, by_edge: [List<Piece>]) -> List<Bo
 
   var borders = List<Border>()
   for edge, edge_pieces in by_edge {
+    // The borders so far are all on earlier edges, so adding to the end keeps them in order.
     invariant are_in_order(borders) and are_before(borders, edge, 0)
     invariant every done in 0..edge {
       lists_changes(borders, done, by_edge[done], by_edge[done].size)

@@ -37,7 +37,6 @@ pub fn cut(edge_runs: [Run], budget: Int, limits: [Int]) -> List<Piece> {
 
     var start = run.start
     while start < run.end {
-      invariant run.start <= start <= run.end
       invariant tile(pieces, start) and follow_runs(edge_runs, budget, limits, pieces)
       decreases run.end - start
 

@@ -43,6 +43,8 @@ pub fn split(origins: [Origin], length: Int, is_one_way: Bool) -> List<Run> {
   for index, origin in origins {
     // Every origin that's been passed sends a front forward, and only the best of them matters.
     invariant is_best_behind(origins, index, behind)
+
+    // The runs so far cover the edge up to `start`, each with its winner.
     invariant chain(runs, start) and all_win(origins, is_one_way, runs)
     invariant every run in runs { run.is_bounded() }
 
