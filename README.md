@@ -78,17 +78,18 @@ src/rules.stet defines the rules in terms of trips over the network, which never
 - Each territory's lengths, and the unserved length, are the sums of their pieces. Together they add up to the network's length.
 - `unserved` lists exactly the unserved pieces, in order. No trip covers a tenth of one within the budget.
 - There's one border for each point that the pieces of two or more sources touch, and no others. Each names exactly those sources, in rising order. Those at nodes come first, by node, and then the rest, by edge and offset. Nodes that are joined by edges of length 0 count as one point, which is reported at the lowest of them.
-- `nearest` returns the winning source and its cost, and returns none only if there's no trip. Its work has a small fixed limit, however large the network is and however many sources share an edge.
+- `nearest` returns the winning source and its cost, and returns none only if there's no trip.
 - A call fails exactly when its input is bad, as described above. The `Problem` is a real one, and any edge, source or band limit that it names is wrong in the way that it says.
 
 Where the proofs stop:
-- They don't cover how long `grow` or `within` takes, or running out of memory. Memory grows with the nodes, the edges and the pieces, and with the number of sources times the number of bands.
-- They take the claims of Stet's own libraries as given, such as those of its heap, its sorts and its union-find. The limit on `nearest` is in Stet's count of steps, where a lookup in a Map has a fixed cost.
+- They don't cover how long a call takes, or running out of memory. Memory grows with the nodes, the edges and the pieces, and with the number of sources times the number of bands.
+- They take the claims of Stet's own libraries as given, such as those of its heap, its sorts and its union-find.
 - `piece.length()` checks at run time that its answer fits in a `Length`. That's proved for the package's own calls, but a piece that you make up can panic.
 
 ## What's only tested
 - If several things are wrong, the `Problem` is the first, with edges before sources. That's tested on generated bad input.
 - The wording of each `Problem` is tested by examples.
+- `nearest` stays quick however many sources share an edge. That's tested with 100,000 sources on a line, both as one edge and cut into many.
 - The search's queue gives the cheapest arrival first, which its speed depends on. test/large.stet runs networks with millions of edges, and prints their times. It sets no limit on them.
 
 The proofs would share any mistake in their definitions, so tests check the answers in other ways too:

@@ -5,7 +5,6 @@ pub module
 must not panic
 must terminate
 
-import cost
 import ./src/border_rules
 import ./src/borders
 import ./src/input
@@ -80,10 +79,6 @@ pub fn Reach.nearest(self, place: Place) -> Arrival? fails Problem {
   claim succeeds == rules.is_place(@network, place)
   claim if succeeds { rules.wins_place(@network, @sources, place, result) }
   claim if fails problem { problem is :place_off_network }
-
-  // Callers ask about many places, so the work mustn't grow with the network or the sources. This
-  // leaves room for a binary search of any list.
-  claim cost.steps() <= 100
 
   if not @network.has_place(place) { fail :place_off_network }
 

@@ -1,4 +1,5 @@
-import reach { Arrival, Edge, Network, Source }
+import random
+import reach { Arrival, Edge, Network, Reach, Source }
 import ./model
 import ./worlds { Shape, World }
 
@@ -38,6 +39,37 @@ test "each customer of a long pipeline with many stations is matched in good tim
   grown = reach.grow(pipeline, stations)
   for source in 0..count {
     expect grown.nearest(:along(0, 10 * source + 3)) == Arrival { cost: 3, source }
+  }
+}
+
+// Grows along a line that's cut into edges of this length. Each station is a position on the line
+// and a head start.
+fn line_of(length: Int, edge_length: Int, is_one_way: Bool, stations: [(Int, Int)]) -> Reach {
+  count = length / edge_length
+  edges =
+    List.filled_by(count, from => Edge { from, to: from + 1, length: edge_length, is_one_way })
+  sources = stations.map(((at, head_start)) => {
+    Source { place: :along(at / edge_length, at % edge_length), head_start }
+  })
+
+  reach.grow(Network { node_count: count + 1, edges }, sources)
+}
+
+// This runs out of time if a call's work grows with the nodes, the edges or the sources.
+test "nearest is quick and gives the same answers, however a long line is cut into edges" {
+  length = 200_000
+  is_one_way = each(false, true)
+  most_head_start = each(0, 20)
+  var rng = random.new(1)
+  stations = List.filled_by(length / 2, _ => (rng.below(length), rng.between(0, most_head_start)))
+
+  at_nodes = line_of(length, 1, is_one_way, stations)
+  for edge_length in [2, length] {
+    grown = line_of(length, edge_length, is_one_way, stations)
+    for at in 0..length {
+      expect grown.nearest(:along(at / edge_length, at % edge_length))
+        == at_nodes.nearest(:node(at))
+    }
   }
 }
 
