@@ -1,0 +1,91 @@
+// Fractions of any size, in lowest terms. A Length falls back on these when it outgrows 64 bits.
+
+part proofs/fraction
+
+import big { Integer }
+
+pub type Fraction { pub readonly numerator: Integer, pub readonly denominator: Integer }
+  claim is_lowest(@numerator.value(), @denominator.value())
+
+pub fn Fraction.new(numerator: i128, denominator: Int) -> Fraction {
+  proved require is_lowest(numerator, denominator)
+  claim result.numerator.value() == numerator and result.denominator.value() == denominator
+
+  Fraction { numerator: Integer.from_i128(numerator), denominator: Integer.from_int(denominator) }
+}
+
+// Only a factor that the denominators share can cancel (Knuth, TAOCP 4.5.1). Looking for no others
+// makes it quick to add a short fraction to a long one.
+pub fn Fraction.add(self, other: Fraction) -> Fraction {
+  claim is_sum(result.ratio(), @ratio(), other.ratio())
+
+  (ours, theirs, shared) = cancel(@denominator, other.denominator)
+  (numerator, kept, _) = cancel(@numerator.mul(theirs).add(other.numerator.mul(ours)), shared)
+  proof sum_is_lowest(@ratio(), other.ratio())
+  Fraction { numerator, denominator: ours.mul(theirs.mul(kept)) }
+}
+
+pub fn Fraction.neg(self) -> Fraction {
+  claim result.numerator.value() == -@numerator.value()
+  claim result.denominator.value() == @denominator.value()
+
+  proof negative_is_lowest(@numerator.value(), @denominator.value())
+  Fraction { numerator: @numerator.neg(), denominator: @denominator }
+}
+
+// Reduces a fraction that's short enough to need no allocation.
+pub fn lowest_terms(numerator: i128, denominator: Int) -> (i128, Int) {
+  spec found = euclid(numerator, denominator)
+
+  proved require denominator > 0
+  claim is_lowest(result.0, result.1) and result.0 * denominator == numerator * result.1
+
+  // Most lengths are whole, and division is slow.
+  if denominator == 1 { return (numerator, 1) }
+
+  var divisor = denominator, rest = Int(numerator.floor_mod(denominator))
+  while rest != 0 {
+    invariant divisor > 0 and rest >= 0 and euclid(divisor, rest).divisor == found.divisor
+    decreases rest
+
+    (divisor, rest) = (rest, divisor % rest)
+  }
+
+  proof canceled_is_lowest(numerator, denominator)
+  (numerator / divisor, denominator / divisor)
+}
+
+// Returns each number divided by their greatest common divisor, and then that divisor. This doesn't
+// use big's `gcd`, since nothing is proved about its result.
+fn cancel(a: Integer, b: Integer) -> (Integer, Integer, Integer) {
+  spec found = euclid(a.value(), b.value())
+
+  proved require b.value() > 0
+  claim result.0.value() == found.a and result.1.value() == found.b
+  claim result.2.value() == found.divisor and found.divisor > 0
+
+  var divisor = b, rest = divide(a, b).remainder
+  while not rest.is_zero() {
+    invariant divisor.value() > 0 and rest.value() >= 0
+    invariant euclid(divisor.value(), rest.value()).divisor == found.divisor
+    decreases rest.value()
+
+    next = divide(divisor, rest).remainder
+    divisor = replace(edit rest, next)
+  }
+
+  proof euclid_factors(a.value(), b.value())
+  proof exact_quotient(found.a, found.divisor)
+  proof exact_quotient(found.b, found.divisor)
+  (divide(a, divisor).quotient, divide(b, divisor).quotient, divisor)
+}
+
+fn divide(a: Integer, b: Integer) -> big.Division {
+  proved require b.value() > 0
+  claim result.quotient.value() == floor_quotient(a.value(), b.value())
+  claim result.remainder.value() == floor_remainder(a.value(), b.value())
+
+  division = a.div_rem_floor(b) else never
+  proof only_division(a.value(), b.value(), division.quotient.value(), division.remainder.value())
+  division
+}

@@ -1,0 +1,139 @@
+// Exact lengths. An offset always fits in 64 bits, but a total can need thousands of digits.
+
+part proofs/length
+
+import ./fraction { Fraction, Ratio, is_lowest, is_sum }
+
+// Two fronts meet at a fraction whose denominator is the sum of their paces.
+pub const max_denominator = 20_000
+
+pub type Denominator = Int where 1 <= it <= max_denominator
+
+// An exact length or offset. Each has only one form, so `==` compares their values.
+pub type Length { form: Form }
+  claim @form.is_valid()
+
+Length is Equal
+
+// Both are in lowest terms, and `large` is only for what doesn't fit in `small`.
+type Form = small(numerator: Int, denominator: i32) | large(Box<Fraction>)
+
+// Returns numerator / denominator, as in `Length(5)` or `Length(275, 3)`.
+pub fn Length.new(numerator: Int, denominator: Denominator = 1) -> Length {
+  claim result.ticks() * denominator == numerator * ticks_per_unit()
+
+  proof fraction_has_ticks(Ratio { top: numerator, bottom: denominator })
+  reduced(numerator, denominator)
+}
+
+pub fn Length.add(self, other: Length) -> Length {
+  claim result.ticks() == @ticks() + other.ticks()
+
+  if @form is :small(a, b) and other.form is :small(c, d) {
+    (top, bottom) = (i128(a) * d + i128(c) * b, Int(b) * d)
+    proof sum_has_ticks(Ratio { top, bottom }, self, other)
+    return reduced(top, bottom)
+  }
+
+  sum = @to_fraction().add(other.to_fraction())
+  proof sum_has_ticks(sum.ratio(), self, other)
+  of_fraction(sum)
+}
+
+pub fn Length.sub(self, other: Length) -> Length {
+  claim result.ticks() == @ticks() - other.ticks()
+
+  @add(other.neg())
+}
+
+// Returns -1, 0 or 1, as this length is less than, equal to or greater than the other.
+pub fn Length.compare(self, other: Length) -> Int {
+  claim result
+    == if @ticks() < other.ticks() { -1 } else if @ticks() == other.ticks() { 0 } else { 1 }
+
+  proof ticks_are_exact(self)
+  proof ticks_are_exact(other)
+  proof cross_multiply(@ratio(), @ticks(), other.ratio(), other.ticks())
+  if @form is :small(a, b) and other.form is :small(c, d) {
+    return Int((i128(a) * d - i128(c) * b).sign())
+  }
+
+  (ours, theirs) = (@to_fraction(), other.to_fraction())
+  ours.numerator.mul(theirs.denominator).compare(theirs.numerator.mul(ours.denominator))
+}
+
+// Returns the closest float, for drawing.
+pub fn Length.to_float(self) -> F64 {
+  // A longer numerator would be rounded twice.
+  if @form is :small(numerator, denominator) and -(1 << 53) <= numerator <= 1 << 53 {
+    return F64(numerator) / F64(denominator)
+  }
+
+  exact = @to_fraction()
+  exact.numerator.divide_to_float(exact.denominator)
+    else F64(exact.numerator.sign()) * F64.infinity()
+}
+
+// A whole number of tenths prints like 2.0 or 3.5, and any other length like 275/3.
+pub Length is Shown {
+  fn text(self) -> Text {
+    exact = @to_fraction()
+    if exact.denominator.to_int() is some(denominator) and denominator is 1 | 2 | 5 | 10 {
+      digits = exact.numerator.abs().mul_int(10 / denominator).decimal().pad_start(2, '0')
+      sign = if exact.numerator.negative { "-" } else { "" }
+      return "{sign}{digits.first_bytes(digits.size - 1)}.{digits.last_bytes(1)}"
+    }
+
+    "{exact.numerator}/{exact.denominator}"
+  }
+}
+
+fn Length.neg(self) -> Length {
+  claim result.ticks() == -@ticks()
+
+  proof ticks_are_exact(self)
+  proof ticks_are_whole(Ratio { top: -@ratio().top, bottom: @ratio().bottom }, -@ticks())
+  match @form {
+    :small(numerator, denominator) => reduced(-i128(numerator), denominator)
+    :large(exact) => of_fraction(exact.neg())
+  }
+}
+
+fn Length.to_fraction(self) -> Fraction {
+  claim result.ratio() == @ratio()
+
+  match @form {
+    :small(numerator, denominator) => Fraction(numerator, denominator)
+    :large(exact) => exact.value
+  }
+}
+
+fn reduced(numerator: i128, denominator: Int) -> Length {
+  proved require denominator > 0, is_whole_ticks(Ratio { top: numerator, bottom: denominator })
+  claim result.ticks() * denominator == numerator * ticks_per_unit()
+
+  (top, bottom) = fraction.lowest_terms(numerator, denominator)
+  proof equal_has_ticks(
+    Ratio { top, bottom },
+    Ratio { top: numerator, bottom: denominator },
+    numerator * ticks_per_unit() / denominator,
+  )
+  if Int.of(top) is some(small_top) and i32.of(bottom) is some(small_bottom) {
+    return Length { form: :small(small_top, small_bottom) }
+  }
+
+  Length { form: :large(Box.of(Fraction(top, bottom))) }
+}
+
+fn of_fraction(take exact: Fraction) -> Length {
+  proved require is_whole_ticks(exact.ratio())
+  claim has_ticks((old exact).ratio(), result.ticks())
+
+  if exact.numerator.to_int() is some(top)
+      and exact.denominator.to_int() is some(bottom)
+      and i32.of(bottom) is some(small_bottom) {
+    return Length { form: :small(top, small_bottom) }
+  }
+
+  Length { form: :large(Box.of(exact)) }
+}

@@ -1,0 +1,136 @@
+// What a Length means to the claims. They count in ticks, which are so short that every Length is a
+// whole number of them. So their sums and comparisons are those of whole numbers.
+
+part of length
+
+// A number that every Denominator divides. No code ever works it out.
+pub spec fn ticks_per_unit() -> Int {
+  opaque
+
+  claim result >= 1
+
+  factorial(max_denominator)
+}
+
+pub spec fn Length.ticks(self) -> Int {
+  opaque
+
+  @ratio().top * ticks_per_unit() / max(@ratio().bottom, 1)
+}
+
+spec fn factorial(n: Int) -> Int {
+  opaque
+
+  claim result >= 1
+
+  if n <= 1 { 1 } else { n * factorial(n - 1) }
+}
+
+spec fn Length.ratio(self) -> Ratio { @form.ratio() }
+
+spec fn Form.ratio(self) -> Ratio {
+  match self {
+    :small(top, bottom) => Ratio { top, bottom }
+    :large(exact) => exact.ratio()
+  }
+}
+
+pub spec fn has_ticks(ratio: Ratio, ticks: Int) -> Bool {
+  ratio.bottom > 0 and ticks * ratio.bottom == ratio.top * ticks_per_unit()
+}
+
+spec fn is_whole_ticks(ratio: Ratio) -> Bool {
+  ratio.bottom > 0 and ratio.top * ticks_per_unit() % ratio.bottom == 0
+}
+
+spec fn Form.is_valid(self) -> Bool {
+  opaque
+
+  Ratio { top, bottom } = @ratio()
+  is_lowest(top, bottom)
+    and is_whole_ticks(@ratio())
+    and (self is :small(_, _)) == (-(1 << 63) <= top < 1 << 63 and bottom < 1 << 31)
+}
+
+proof fn factorial_divides(n: Int, divisor: Int) {
+  require 1 <= divisor <= n
+  claim factorial(n) % divisor == 0
+  decreases n
+
+  if divisor < n {
+    factorial_divides(n - 1, divisor)
+    fraction.exact_quotient(n * (factorial(n - 1) / divisor), divisor)
+  } else {
+    fraction.exact_quotient(factorial(n - 1), divisor)
+  }
+}
+
+// Any fraction with this denominator is a whole number of ticks.
+pub proof fn fraction_has_ticks(ratio: Ratio) {
+  require 1 <= ratio.bottom <= max_denominator
+  claim is_whole_ticks(ratio)
+
+  prove ticks_per_unit() % ratio.bottom == 0 by {
+    unfold ticks_per_unit()
+    factorial_divides(max_denominator, ratio.bottom)
+  }
+
+  ticks_are_whole(ratio, ratio.top * (ticks_per_unit() / ratio.bottom))
+}
+
+proof fn ticks_are_whole(ratio: Ratio, ticks: Int) {
+  require has_ticks(ratio, ticks)
+  claim is_whole_ticks(ratio)
+
+  fraction.exact_quotient(ticks, ratio.bottom)
+}
+
+// Counting a Length in ticks doesn't round it.
+proof fn ticks_are_exact(length: Length) { claim has_ticks(length.ratio(), length.ticks()) }
+
+proof fn sum_has_ticks(sum: Ratio, a: Length, b: Length) {
+  require sum.bottom > 0, is_sum(sum, a.ratio(), b.ratio())
+  claim has_ticks(sum, a.ticks() + b.ticks()) and is_whole_ticks(sum)
+
+  ticks_are_exact(a)
+  ticks_are_exact(b)
+  plain = Ratio {
+    top: a.ratio().top * b.ratio().bottom + b.ratio().top * a.ratio().bottom,
+    bottom: a.ratio().bottom * b.ratio().bottom,
+  }
+
+  equal_has_ticks(sum, plain, a.ticks() + b.ticks())
+}
+
+proof fn equal_has_ticks(ratio: Ratio, other: Ratio, ticks: Int) {
+  require has_ticks(other, ticks), ratio.bottom > 0
+  require ratio.top * other.bottom == other.top * ratio.bottom
+  claim has_ticks(ratio, ticks) and is_whole_ticks(ratio)
+
+  prove ticks * ratio.bottom * other.bottom == ratio.top * ticks_per_unit() * other.bottom
+
+  ticks_are_whole(ratio, ticks)
+}
+
+pub proof fn cross_multiply(a: Ratio, a_ticks: Int, b: Ratio, b_ticks: Int) {
+  require has_ticks(a, a_ticks), has_ticks(b, b_ticks)
+  claim (a_ticks < b_ticks) == (a.top * b.bottom < b.top * a.bottom)
+  claim (a_ticks > b_ticks) == (a.top * b.bottom > b.top * a.bottom)
+
+  prove (a_ticks - b_ticks) * (a.bottom * b.bottom)
+    == (a.top * b.bottom - b.top * a.bottom) * ticks_per_unit()
+}
+
+// `==` compares values.
+pub proof fn equal_by_ticks(a: Length, b: Length) {
+  claim (a == b) == (a.ticks() == b.ticks())
+
+  ticks_are_exact(a)
+  ticks_are_exact(b)
+  cross_multiply(a.ratio(), a.ticks(), b.ratio(), b.ticks())
+  if a.ticks() == b.ticks() { fraction.lowest_is_unique(a.ratio(), b.ratio()) }
+  if a.form is :large(ours) and b.form is :large(theirs) {
+    ours.numerator.equals_by_value(theirs.numerator)
+    ours.denominator.equals_by_value(theirs.denominator)
+  }
+}
