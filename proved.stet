@@ -2,6 +2,7 @@
 // can't import it.
 
 import ./reach { Network, Piece, Reach, Service, Source }
+import ./src/length { in_ticks }
 import ./src/rules { Entry, are_right, covers, gets_to_node, is_right, unserved_stretches }
 
 // Raising the budget never uncovers anything, or changes its owner or band. The pieces of both maps
@@ -33,12 +34,14 @@ pub proof fn more_budget_loses_nothing(
   }
 }
 
+spec fn overlap(a: Piece, b: Piece) -> Bool {
+  max(a.start.ticks(), b.start.ticks()) < min(a.end.ticks(), b.end.ticks())
+}
+
 spec fn keeps_service(before: [Piece], after: [Piece]) -> Bool {
   every piece in before {
     every later in after {
-      if piece.service is not none and max(piece.start, later.start) < min(piece.end, later.end) {
-        later.service == piece.service
-      }
+      if piece.service is not none and overlap(piece, later) { later.service == piece.service }
     }
   }
 }
@@ -61,7 +64,14 @@ pub proof fn nothing_escapes_the_wrong_way(
   if grown.within(budget, limits) returns coverage {
     prove every piece in coverage.pieces[edge] { piece.service is none } by {
       outside_is_unserved(
-        grown.network, grown.sources, zone, budget, limits, edge, piece.start.units, piece.service,
+        grown.network,
+        grown.sources,
+        zone,
+        budget,
+        limits,
+        edge,
+        piece.start.ticks(),
+        piece.service,
       )
     }
   }
@@ -84,7 +94,7 @@ spec fn is_trap(network: Network, sources: [Source], zone: [Int]) -> Bool {
 pub proof fn unserved_is_out_of_reach(grown: Reach, budget: Int, limits: [Int]) {
   claim if grown.within(budget, limits) returns coverage {
     every stretch in coverage.unserved {
-      every tenth in stretch.start.units..stretch.end.units {
+      every tenth in stretch.start.ticks()..stretch.end.ticks() {
         is_right(grown.network, grown.sources, budget, limits, stretch.edge, tenth, none)
       }
     }
@@ -111,12 +121,10 @@ proof fn right_pieces_keep_service(
 
   prove every piece in before {
     every later in after {
-      if piece.service is not none and max(piece.start, later.start) < min(piece.end, later.end) {
-        later.service == piece.service
-      }
+      if piece.service is not none and overlap(piece, later) { later.service == piece.service }
     }
   } by {
-    tenth = max(piece.start, later.start).units
+    tenth = max(piece.start.ticks(), later.start.ticks())
     answer_is_kept(
       network, sources, budget, raised, limits, edge, tenth, piece.service, later.service,
     )
@@ -176,7 +184,7 @@ proof fn outside_is_unserved(
   answer: Service?,
 ) {
   require is_trap(network, sources, zone), 0 <= number < network.edges.size
-  require not zone.has(network.edges[number].from), tenth < 10 * network.edges[number].length
+  require not zone.has(network.edges[number].from), tenth < in_ticks(network.edges[number].length)
   require is_right(network, sources, budget, limits, number, tenth, answer)
   claim answer is none
 

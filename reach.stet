@@ -8,12 +8,15 @@ must terminate
 import ./src/border_rules
 import ./src/borders
 import ./src/input
+import ./src/length { in_ticks }
 import ./src/origins { Origin }
 import ./src/pieces
 import ./src/rules
 import ./src/runs
 import ./src/search
 import ./src/totals
+
+pub type Denominator = length.Denominator
 
 pub const max_distance = input.max_distance
 pub const max_nodes = input.max_nodes
@@ -24,7 +27,7 @@ pub type Place = input.Place
 pub type Source = input.Source
 pub type Problem = input.Problem
 pub type Arrival = search.Arrival
-pub type Length = pieces.Length
+pub type Length = length.Length
 pub type Service = pieces.Service
 pub type Piece = pieces.Piece
 pub type Territory = totals.Territory
@@ -103,7 +106,7 @@ pub fn Reach.within(self, budget: Int, band_limits: [Int] = []) -> Coverage fail
   claim if succeeds { result.pieces.size == @network.edges.size }
   claim if succeeds {
     every number, edge in @network.edges {
-      rules.tile(result.pieces[number], 10 * edge.length)
+      rules.tile(result.pieces[number], in_ticks(edge.length))
         and rules.are_right(@network, @sources, budget, band_limits, number, result.pieces[number])
     }
   }
@@ -112,13 +115,13 @@ pub fn Reach.within(self, budget: Int, band_limits: [Int] = []) -> Coverage fail
     result.territories.size == @sources.size
       and result.territories.all(territory => territory.by_band.size == band_limits.size + 1)
       and rules.add_up(result.territories, result.pieces)
-      and result.unserved_length.units == rules.tenths_with(result.pieces, none)
+      and result.unserved_length.ticks() == rules.ticks_with(result.pieces, none)
   }
 
   // No part of the network is lost or counted twice.
   claim if succeeds {
-    result.territories.sum(territory => territory.length.units) + result.unserved_length.units
-      == 10 * @network.edges.sum(edge => edge.length)
+    result.territories.sum(territory => territory.length.ticks()) + result.unserved_length.ticks()
+      == in_ticks(@network.edges.sum(edge => edge.length))
   }
 
   claim if succeeds { result.unserved == rules.unserved_stretches(result.pieces) }
@@ -131,7 +134,7 @@ pub fn Reach.within(self, budget: Int, band_limits: [Int] = []) -> Coverage fail
   proof totals.pieces_fit(@network, @sources, budget, band_limits, by_edge)
   territories = totals.territories(by_edge, @sources.size, band_limits.size + 1)
   unserved = totals.unserved(by_edge)
-  unserved_length = unserved.sum(stretch => stretch.end - stretch.start)
+  unserved_length = totals.length_of(unserved)
   found_borders = borders.find(@network, by_edge)
   Coverage { pieces: by_edge, territories, unserved, unserved_length, borders: found_borders }
 }
@@ -152,7 +155,7 @@ fn Reach.nearest_along(self, number: Int, offset: Int) -> Arrival? {
 
 fn Reach.pieces_of(self, number: Int, budget: Int, band_limits: [Int]) -> List<Piece> {
   proved require 0 <= number < @network.edges.size, rules.is_rising(band_limits)
-  claim rules.tile(result, 10 * @network.edges[number].length)
+  claim rules.tile(result, in_ticks(@network.edges[number].length))
   claim rules.are_right(@network, @sources, budget, band_limits, number, result)
 
   edge = @network.edges[number]

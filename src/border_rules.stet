@@ -3,6 +3,7 @@
 
 import ./borders { Border, Point }
 import ./input { Edge }
+import ./length { in_ticks }
 import ./pieces { Piece }
 import ./rules { is_rising }
 
@@ -37,10 +38,10 @@ pub spec fn touches(edges: [Edge], by_edge: [List<Piece>], source: Int, point: P
           or (is_junction_of(edges, edge.to, junction) and owns(source, pieces, pieces.size - 1)))
     }
     :along(number, offset) => edges.get(number) is some(edge)
-      and 0 < offset.units < 10 * edge.length
+      and 0 < offset.ticks() < in_ticks(edge.length)
       and by_edge.get(number) is some(pieces)
       and any index, piece in pieces {
-        piece.start <= offset <= piece.end and owns(source, pieces, index)
+        piece.start.ticks() <= offset.ticks() <= piece.end.ticks() and owns(source, pieces, index)
       }
   }
 }
@@ -69,7 +70,7 @@ pub spec fn comes_before(a: Point, b: Point) -> Bool {
     (:node(_), :along(_, _)) => true
     (:along(_, _), :node(_)) => false
     (:along(edge, offset), :along(other, other_offset)) =>
-      edge < other or (edge == other and offset < other_offset)
+      edge < other or (edge == other and offset.ticks() < other_offset.ticks())
   }
 }
 

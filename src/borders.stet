@@ -8,10 +8,11 @@ import ./border_rules {
   owns, touches,
 }
 import ./input { Edge, Network, max_nodes }
-import ./pieces { Length, Piece }
+import ./length { Length, in_ticks }
+import ./pieces { Piece }
 import ./rules { all_tile, is_rising, joins_nodes, tile }
 
-// Like a Place, but it can be at a half, and one along an edge is never at either end.
+// Like a Place, but it can be at a fraction, and one along an edge is never at either end.
 pub type Point = node(Int) | along(edge: Int, offset: Length)
 
 // `sources` has two or more, in rising order.
@@ -132,10 +133,10 @@ fn inside_edges(edges: ProofOnly<List<Edge>>, by_edge: [List<Piece>]) -> List<Bo
       lists_changes(borders, done, by_edge[done], by_edge[done].size)
     }
 
-    proof pieces_are_in_order(edge_pieces, 10 * edges[edge].length)
+    proof pieces_are_in_order(edge_pieces, in_ticks(edges[edge].length))
     for index in 1..edge_pieces.size {
       invariant are_in_order(borders)
-        and are_before(borders, edge, edge_pieces.get(index - 1)?.end.units else 0)
+        and are_before(borders, edge, edge_pieces.get(index - 1)?.end.ticks() else 0)
       invariant every border in borders { is_border(edges, by_edge, border) }
       invariant every done in 0..edge {
         lists_changes(borders, done, by_edge[done], by_edge[done].size)

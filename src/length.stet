@@ -46,6 +46,15 @@ pub fn Length.sub(self, other: Length) -> Length {
   @add(other.neg())
 }
 
+// Adds up many lengths, which is quicker than calling `add` for each.
+pub fn Length.sum(lengths: [Length]) -> Length {
+  claim result.ticks() == lengths.sum(length => length.ticks())
+
+  var tally = Tally()
+  for length in lengths { tally.add(length) }
+  tally.total()
+}
+
 // Returns -1, 0 or 1, as this length is less than, equal to or greater than the other.
 pub fn Length.compare(self, other: Length) -> Int {
   claim result
@@ -86,6 +95,45 @@ pub Length is Shown {
 
     "{exact.numerator}/{exact.denominator}"
   }
+}
+
+// A running total. Lengths with different denominators are kept apart until the end, so that adding
+// one doesn't get slower as the total's fraction gets longer.
+pub type Tally { halves: Length, by_denominator: Map<Int?, Length> }
+
+pub fn Tally.new() -> Tally {
+  claim result.ticks() == 0
+
+  Tally { halves: Length(0), by_denominator: Map() }
+}
+
+pub fn Tally.add(edit self, length: Length) {
+  claim @ticks() == (old self).ticks() + length.ticks()
+
+  denominator: Int? = if length.form is :small(_, short) { short } else { none }
+  if denominator == 1 or denominator == 2 {
+    @halves = @halves.add(length)
+  } else {
+    edit part = @by_denominator.get_or_insert(denominator, Length(0))
+    part = part.add(length)
+  }
+}
+
+// Adds the length between two offsets. They go in separately, since offsets have few denominators
+// and their differences have many.
+pub fn Tally.add_between(edit self, start: Length, end: Length) {
+  claim @ticks() == (old self).ticks() + end.ticks() - start.ticks()
+
+  @add(end)
+  @add(start.neg())
+}
+
+pub fn Tally.total(self) -> Length {
+  claim result.ticks() == @ticks()
+
+  var total = @halves
+  for _, part in @by_denominator { total = total.add(part) }
+  total
 }
 
 fn Length.neg(self) -> Length {

@@ -51,3 +51,9 @@ test "short lengths compare as their floats do" (a: i16, b: Denominator, c: i16,
   expect Length(a, b).to_float() == one
   expect (Length(a, b).compare(Length(c, d)) < 0) == (one < other)
 }
+
+test "summing many lengths at once gives what adding them one by one does" (
+  groups: List<List<(Int, Denominator)>>,
+) {
+  expect Length.sum(groups.map(terms => sum_of(terms))) == sum_of(groups.flat_map(terms => terms))
+}

@@ -3,12 +3,10 @@
 part proofs/pieces
 
 import ./input { Network, Source }
+import ./length { Length }
 import ./origins { Origin, stand_for_entries }
 import ./rules { are_right, is_band, is_right, is_rising, tile }
 import ./runs { Front, Run, all_win, chain, front_cost }
-
-// An exact length or offset. Whole numbers go in, so it's always a whole number or a half.
-pub type Length = Decimal(1)
 
 // Band 0 has the costs up to the first limit, band 1 those up to the second, and so on.
 pub data Service { source: Int, band: Int }
@@ -18,10 +16,9 @@ pub data Service { source: Int, band: Int }
 pub data Piece { start: Length, end: Length, service: Service? }
 
 pub fn Piece.length(self) -> Length {
-  // Only a piece that a caller has made up could be too long for a Length.
-  require @end.units.checked_sub(@start.units) is not none
+  claim result.ticks() == @end.ticks() - @start.ticks()
 
-  @end - @start
+  @end.sub(@start)
 }
 
 // Returns the longest pieces that each have one answer. `limits` has to be in rising order.
@@ -41,7 +38,7 @@ pub fn cut(edge_runs: [Run], budget: Int, limits: [Int]) -> List<Piece> {
       decreases run.end - start
 
       (service, end) = service_from(run, start, budget, limits)
-      extend(edit pieces, Piece { start: Length.units(start), end: Length.units(end), service })
+      extend(edit pieces, Piece { start: Length(start, 10), end: Length(end, 10), service })
       start = end
     }
   }
@@ -83,8 +80,8 @@ fn service_from(run: Run, start: Int, budget: Int, limits: [Int]) -> (Service?, 
 fn in_tenths(cost: Int) -> i128 { 10 * i128(cost) }
 
 fn extend(edit pieces: List<Piece>, piece: Piece) {
-  proved require tile(pieces, piece.start.units), piece.start < piece.end
-  claim tile(pieces, piece.end.units)
+  proved require tile(pieces, piece.start.ticks()), piece.start.ticks() < piece.end.ticks()
+  claim tile(pieces, piece.end.ticks())
 
   if edit pieces.last() is some(last) and last.service == piece.service {
     last.end = piece.end

@@ -2,6 +2,7 @@
 // with the code that they judge.
 
 import ./input { Edge, Network, Place, Problem, Source }
+import ./length { in_ticks }
 import ./pieces { Piece, Service }
 import ./search { Arrival }
 import ./totals { Stretch, Territory }
@@ -269,22 +270,22 @@ pub spec fn are_right(
   pieces: [Piece],
 ) -> Bool {
   every piece in pieces {
-    every tenth in piece.start.units..piece.end.units {
+    every tenth in piece.start.ticks()..piece.end.ticks() {
       is_right(network, sources, budget, limits, number, tenth, piece.service)
     }
   }
 }
 
-// The pieces run from 0 to `tenths` with no gap or overlap, and add up to it. None is empty, and
+// The pieces run from 0 to `ticks` with no gap or overlap, and add up to it. None is empty, and
 // there's a cut only where the answer changes.
-pub spec fn tile(pieces: [Piece], tenths: Int) -> Bool {
+pub spec fn tile(pieces: [Piece], ticks: Int) -> Bool {
   (if pieces.size == 0 {
-    tenths == 0
+    ticks == 0
   } else {
-    pieces[0].start.units == 0 and pieces[pieces.size - 1].end.units == tenths
+    pieces[0].start.ticks() == 0 and pieces[pieces.size - 1].end.ticks() == ticks
   })
-    and pieces.sum(piece => piece.end.units - piece.start.units) == tenths
-    and (every piece in pieces { piece.start < piece.end })
+    and pieces.sum(piece => piece.end.ticks() - piece.start.ticks()) == ticks
+    and (every piece in pieces { piece.start.ticks() < piece.end.ticks() })
     and every index in 1..pieces.size {
       pieces[index - 1].end == pieces[index].start
         and pieces[index - 1].service != pieces[index].service
@@ -293,7 +294,7 @@ pub spec fn tile(pieces: [Piece], tenths: Int) -> Bool {
 
 pub spec fn all_tile(edges: [Edge], by_edge: [List<Piece>]) -> Bool {
   by_edge.size == edges.size
-    and every number, pieces in by_edge { tile(pieces, 10 * edges[number].length) }
+    and every number, pieces in by_edge { tile(pieces, in_ticks(edges[number].length)) }
 }
 
 pub spec fn is_rising(limits: [Int]) -> Bool {
@@ -302,21 +303,25 @@ pub spec fn is_rising(limits: [Int]) -> Bool {
   }
 }
 
-// The total length, in tenths, of the pieces that have this answer.
-pub spec fn tenths_with(by_edge: [List<Piece>], answer: Service?) -> Int {
-  by_edge.sum(pieces => edge_tenths_with(pieces, answer))
+// The total length, in ticks, of the pieces that have this answer.
+pub spec fn ticks_with(by_edge: [List<Piece>], answer: Service?) -> Int {
+  by_edge.sum(pieces => edge_ticks_with(pieces, answer))
 }
 
-pub spec fn edge_tenths_with(pieces: [Piece], answer: Service?) -> Int {
-  pieces.sum(piece => if piece.service == answer { piece.end.units - piece.start.units } else { 0 })
+pub spec fn edge_ticks_with(pieces: [Piece], answer: Service?) -> Int {
+  pieces.sum(piece => if piece.service == answer {
+    piece.end.ticks() - piece.start.ticks()
+  } else {
+    0
+  })
 }
 
 // Each territory has the length of its pieces in each band, and the sum of those.
 pub spec fn add_up(territories: [Territory], by_edge: [List<Piece>]) -> Bool {
   every source, territory in territories {
-    territory.length.units == territory.by_band.sum(length => length.units)
+    territory.length.ticks() == territory.by_band.sum(length => length.ticks())
       and every band, length in territory.by_band {
-        length.units == tenths_with(by_edge, Service { source, band })
+        length.ticks() == ticks_with(by_edge, Service { source, band })
       }
   }
 }

@@ -2,11 +2,12 @@
 
 part proofs/totals
 
-import ./input { Network, Source, max_distance }
-import ./pieces { Length, Piece, Service }
+import ./input { Network, Source }
+import ./length { Length, Tally, in_ticks }
+import ./pieces { Piece, Service }
 import ./rules {
-  Entry, add_up, all_tile, are_right, covers, edge_tenths_with, gets_to_node, is_in_range, is_right,
-  tenths_with, unserved_on, unserved_stretches,
+  Entry, add_up, all_tile, are_right, covers, edge_ticks_with, gets_to_node, is_right, ticks_with,
+  unserved_on, unserved_stretches,
 }
 
 // How much one source serves, in all and in each band.
@@ -21,58 +22,48 @@ pub fn territories(
   band_count: Size,
 ) -> List<Territory> {
   proved require every pieces in by_edge { are_countable(pieces, source_count, band_count) }
-  proved require tenths_in_all(by_edge) <= 10 * max_distance
   claim result.size == source_count
     and result.all(territory => territory.by_band.size == band_count)
   claim add_up(result, by_edge)
-  claim tenths_served(result) + tenths_with(by_edge, none) == tenths_in_all(by_edge)
+  claim ticks_served(result) + ticks_with(by_edge, none) == ticks_in_all(by_edge)
 
-  empty = Territory { length: 0, by_band: List<Length>.filled(band_count, 0) }
-  var totals = List.filled(source_count, empty)
-  for edge, edge_pieces in by_edge {
-    invariant every total in totals { total.by_band.size == band_count }
-
-    // No total is more than the length so far, which is why none overflows.
-    invariant are_at_most(totals, tenths_in_all(by_edge[..edge]))
-
-    // The totals are those of the edges so far. The prover is slow to find this by itself.
-    invariant add_up(totals, by_edge[..edge])
-
-    add_edge(edit totals, edge_pieces)
-  }
-
-  totals
+  shares_by_source(by_edge, source_count).map(shares => territory_of(shares, band_count))
 }
 
-fn add_edge(edit totals: [Territory], edge_pieces: [Piece]) {
-  proved require every piece in edge_pieces {
-    piece.start < piece.end and has_total_for(totals, piece)
+// A piece that's part of a territory.
+data Share { band: Int, piece: read Piece }
+
+fn shares_by_source(by_edge: [List<Piece>], source_count: Size) -> List<List<Share>> {
+  var by_source = List.filled(source_count, List<Share>())
+  for edge_pieces in by_edge {
+    for piece in edge_pieces {
+      service = piece.service else continue
+      by_source[service.source].push(Share { band: service.band, piece })
+    }
   }
 
-  proved require are_at_most(totals, 10 * max_distance - tenths_in(edge_pieces))
-  claim grew_by(old totals, totals, edge_pieces)
-  claim tenths_served(totals) - tenths_served(old totals)
-    == tenths_in(edge_pieces) - edge_tenths_with(edge_pieces, none)
-  claim grew_at_most(old totals, totals, tenths_in(edge_pieces))
+  by_source
+}
 
-  for index, piece in edge_pieces {
-    invariant grew_at_most(old totals, totals, tenths_in(edge_pieces[..index]))
-
-    service = piece.service else continue
-    edit total = totals[service.source]
-    total.length += piece.length()
-    total.by_band[service.band] += piece.length()
+fn territory_of(shares: [Share], band_count: Size) -> Territory {
+  var in_all = Tally(), by_band = List.filled_by(band_count, _ => Tally())
+  for share in shares {
+    in_all.add_between(share.piece.start, share.piece.end)
+    by_band[share.band].add_between(share.piece.start, share.piece.end)
   }
+
+  Territory { length: in_all.total(), by_band: by_band.map(tally => tally.total()) }
 }
 
 pub fn unserved(by_edge: [List<Piece>]) -> List<Stretch> {
   proved require every pieces in by_edge {
-    every piece in pieces { piece.start < piece.end }
+    every piece in pieces { piece.start.ticks() < piece.end.ticks() }
   }
 
   claim result == unserved_stretches(by_edge)
-  claim every stretch in result { stretch.start < stretch.end }
-  claim result.sum(stretch => stretch.end.units - stretch.start.units) == tenths_with(by_edge, none)
+  claim every stretch in result { stretch.start.ticks() < stretch.end.ticks() }
+  claim result.sum(stretch => stretch.end.ticks() - stretch.start.ticks())
+    == ticks_with(by_edge, none)
 
   var stretches = List<Stretch>()
   for edge, edge_pieces in by_edge {
@@ -91,4 +82,12 @@ pub fn unserved(by_edge: [List<Piece>]) -> List<Stretch> {
   }
 
   stretches
+}
+
+pub fn length_of(stretches: [Stretch]) -> Length {
+  claim result.ticks() == stretches.sum(stretch => stretch.end.ticks() - stretch.start.ticks())
+
+  var tally = Tally()
+  for stretch in stretches { tally.add_between(stretch.start, stretch.end) }
+  tally.total()
 }

@@ -91,11 +91,11 @@ fn pieces_of(edge: Edge, starts: [Start], budget: Int, limits: [Int]) -> List<Pi
       none
     }
 
-    end = Length.units(5 * half + 5)
+    end = Length(half + 1, 2)
     if edit pieces.last() is some(last) and last.service == service {
       last.end = end
     } else {
-      pieces.push(Piece { start: end - 0.5, end, service })
+      pieces.push(Piece { start: Length(half, 2), end, service })
     }
   }
 
@@ -103,18 +103,21 @@ fn pieces_of(edge: Edge, starts: [Start], budget: Int, limits: [Int]) -> List<Pi
 }
 
 fn check_totals(coverage: Coverage, source_count: Size, band_count: Size) {
-  var by_band = List.filled(source_count, List<Length>.filled(band_count, 0))
+  var by_band = List.filled(source_count, List.filled(band_count, Length(0)))
   var unserved = List<Stretch>()
   for edge, pieces in coverage.pieces {
     for piece in pieces {
       match piece.service {
-        some(service) => by_band[service.source][service.band] += piece.end - piece.start
+        some(service) => {
+          edit total = by_band[service.source][service.band]
+          total = total.add(piece.length())
+        }
         none => unserved.push(Stretch { edge, start: piece.start, end: piece.end })
       }
     }
   }
 
-  territories = by_band.map(lengths => Territory { length: lengths.sum(), by_band: lengths })
+  territories = by_band.map(lengths => Territory { length: Length.sum(lengths), by_band: lengths })
   if coverage.territories != territories { panic("the territories are wrong") }
   if coverage.unserved != unserved { panic("the unserved stretches are wrong") }
 }
@@ -125,7 +128,7 @@ fn borders_of(network: Network, by_edge: [List<Piece>]) -> List<Border> {
   var at_cuts = List<Border>()
   for number, edge in network.edges {
     pieces = by_edge[number]
-    at_nodes[edge.from].sources += owners_at(pieces, 0)
+    at_nodes[edge.from].sources += owners_at(pieces, Length(0))
     at_nodes[edge.to].sources += owners_at(pieces, Length(edge.length))
     for piece in pieces[1..] {
       at_cuts.push(Border {
@@ -142,6 +145,6 @@ fn borders_of(network: Network, by_edge: [List<Piece>]) -> List<Border> {
 
 fn owners_at(pieces: [Piece], offset: Length) -> List<Int> {
   pieces
-    .filter(piece => piece.start <= offset <= piece.end)
+    .filter(piece => piece.start.compare(offset) <= 0 and offset.compare(piece.end) <= 0)
     .filter_map(piece => piece.service?.source)
 }

@@ -14,9 +14,9 @@ fn timed(name: Str, network: Network, sources: [Source], budget: Int, limits: [I
     "{name}: grow {(middle - start).ms()} ms, within {(Clock.monotonic() - middle).ms()} ms"
   )
 
-  served = coverage.territories.sum(territory => territory.length)
+  served = Length.sum(coverage.territories.map(territory => territory.length))
   whole = Length(network.edges.sum(edge => edge.length))
-  if served + coverage.unserved_length != whole { panic("the totals don't add up") }
+  if served.add(coverage.unserved_length) != whole { panic("the totals don't add up") }
   coverage
 }
 
@@ -75,7 +75,7 @@ fn banded_chain() {
   limits = List.filled_by(count - 1, index => index + 1)
   coverage =
     timed("a million bands along a chain", network, [Source { place: :node(0) }], count, limits)
-  if coverage.territories[0].by_band.any(length => length != 1) { panic("a band is wrong") }
+  if coverage.territories[0].by_band.any(length => length != Length(1)) { panic("a band is wrong") }
 }
 
 fn main() {

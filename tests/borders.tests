@@ -1,4 +1,4 @@
-import reach { Border, Edge, Network, Source }
+import reach { Border, Edge, Length, Network, Source }
 import ./model
 import ./worlds { Shape, World }
 
@@ -10,7 +10,8 @@ fn borders_of(edges: [Edge], nodes: [Int], budget: Int) -> List<Border> {
 
 test "there's a border inside an edge only once both territories get there" {
   edges = [Edge { from: 0, to: 1, length: 9 }]
-  expect borders_of(edges, [1, 0], 5) == [Border { point: :along(0, 4.5), sources: [0, 1] }]
+  expect borders_of(edges, [1, 0], 5)
+    == [Border { point: :along(0, Length(9, 2)), sources: [0, 1] }]
   expect borders_of(edges, [1, 0], 4).is_empty()
 }
 

@@ -58,9 +58,9 @@ pub fn halves(
 
 // Joins the neighboring halves of one edge that have the same answer.
 pub fn pieces(services: [Service?]) -> List<Piece> {
-  var joined = List<Piece>(), start: Length = 0
+  var joined = List<Piece>(), start = Length(0)
   for same in services.chunks_by(service => service) {
-    end = start + Length.units(5 * same.size)
+    end = start.add(Length(same.size, 2))
     joined.push(Piece { start, end, service: same[0] })
     start = end
   }
@@ -87,7 +87,7 @@ pub fn borders(network: Network, by_edge: [List<Service?>]) -> List<Border> {
     Border {
       point: match mark {
         :node(node) => :node(node)
-        :inside(edge, quarters) => :along(edge, Length.units(10 * quarters / 4))
+        :inside(edge, quarters) => :along(edge, Length(quarters, 4))
       },
       sources: sources.keys().sorted(),
     }

@@ -14,17 +14,31 @@ fn unserved(start: Length, end: Length) -> Piece { Piece { start, end, service: 
 
 test "an edge is cut at each band, and where two territories meet" {
   grown = reach.grow(street(9), [Source { place: :node(0) }, Source { place: :node(1) }])
-  expect grown.within(5, [2]).pieces[0]
-    == [served(0, 2, 0, 0), served(2, 4.5, 0, 1), served(4.5, 7, 1, 1), served(7, 9, 1, 0)]
-  expect grown.within(4).pieces[0] == [served(0, 4, 0, 0), unserved(4, 5), served(5, 9, 1, 0)]
+  expect grown.within(5, [2]).pieces[0] == [
+    served(Length(0), Length(2), 0, 0),
+    served(Length(2), Length(9, 2), 0, 1),
+    served(Length(9, 2), Length(7), 1, 1),
+    served(Length(7), Length(9), 1, 0),
+  ]
+  expect grown.within(4).pieces[0] == [
+    served(Length(0), Length(4), 0, 0),
+    unserved(Length(4), Length(5)),
+    served(Length(5), Length(9), 1, 0),
+  ]
 }
 
 test "a source partway along spreads both ways, unless the edge is one-way" {
   sources = [Source { place: :along(0, 4), head_start: 1 }]
-  expect reach.grow(street(9), sources).within(2).pieces[0]
-    == [unserved(0, 1), served(1, 7, 0, 0), unserved(7, 9)]
-  expect reach.grow(street(9, is_one_way: true), sources).within(2).pieces[0]
-    == [unserved(0, 4), served(4, 7, 0, 0), unserved(7, 9)]
+  expect reach.grow(street(9), sources).within(2).pieces[0] == [
+    unserved(Length(0), Length(1)),
+    served(Length(1), Length(7), 0, 0),
+    unserved(Length(7), Length(9)),
+  ]
+  expect reach.grow(street(9, is_one_way: true), sources).within(2).pieces[0] == [
+    unserved(Length(0), Length(4)),
+    served(Length(4), Length(7), 0, 0),
+    unserved(Length(7), Length(9)),
+  ]
 }
 
 test "band limits have to rise" {
@@ -36,10 +50,10 @@ test "the largest numbers still give exact answers" {
   head_start = each(-reach.max_distance, reach.max_distance)
   sources = [Source { place: :node(0), head_start }, Source { place: :node(1), head_start }]
   grown = reach.grow(street(length), sources)
-  (middle, end) = (Length.units(5 * length), Length(length))
+  (middle, end) = (Length(length, 2), Length(length))
   expect grown.within(Int.max_value(), [Int.min_value(), Int.max_value()]).pieces[0]
-    == [served(0, middle, 0, 1), served(middle, end, 1, 1)]
-  expect grown.within(Int.min_value()).pieces[0] == [unserved(0, end)]
+    == [served(Length(0), middle, 0, 1), served(middle, end, 1, 1)]
+  expect grown.within(Int.min_value()).pieces[0] == [unserved(Length(0), end)]
 }
 
 test "the largest difference in head starts leaves the late source nothing" {
@@ -47,7 +61,7 @@ test "the largest difference in head starts leaves the late source nothing" {
   late = Source { place: :along(0, each(0, 1, most)), head_start: -most }
   early = Source { place: :node(each(0, 1)), head_start: most }
   expect reach.grow(street(most), [late, early]).within(0).pieces[0]
-    == [served(0, Length(most), 1, 0)]
+    == [served(Length(0), Length(most), 1, 0)]
 }
 
 test "every edge's pieces are the model's" (seed: u32) {
@@ -63,7 +77,9 @@ test "raising the budget keeps every served piece's owner and band" (seed: u32, 
   for edge, pieces in grown.within(budget, limits).pieces {
     for piece in pieces.filter(piece => piece.service is not none) {
       expect raised.pieces[edge].any(wider => {
-        wider.start <= piece.start and piece.end <= wider.end and wider.service == piece.service
+        wider.start.compare(piece.start) <= 0
+          and piece.end.compare(wider.end) <= 0
+          and wider.service == piece.service
       })
     }
   }

@@ -1,5 +1,5 @@
 import random
-import reach { Edge, Network, Place, Problem, Source, max_distance }
+import reach { Edge, Length, Network, Place, Problem, Source, max_distance }
 import ./worlds { World }
 
 // Numbers on both sides of each limit.
@@ -84,8 +84,9 @@ test "a damaged world is refused for its first problem, or else mapped in full" 
       expect reach.grow(network, sources) fails problem and problem == first
     } else {
       coverage = reach.grow(network, sources).within(odd_number(edit rng), limits)
-      expect coverage.territories.sum(territory => territory.length) + coverage.unserved_length
-        == reach.Length(network.edges.sum(edge => edge.length))
+      expect Length.sum(coverage.territories.map(territory => territory.length))
+          .add(coverage.unserved_length)
+        == Length(network.edges.sum(edge => edge.length))
     }
   }
 }

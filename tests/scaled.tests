@@ -1,7 +1,8 @@
 // The model can't walk long edges, so these tests blow its worlds up to the largest size allowed.
 
 import reach {
-  Arrival, Border, Coverage, Edge, Network, Piece, Place, Source, Stretch, Territory, max_distance,
+  Arrival, Border, Coverage, Edge, Length, Network, Piece, Place, Source, Stretch, Territory,
+  max_distance,
 }
 import ./worlds { Shape, World }
 
@@ -37,7 +38,8 @@ test "the dearest trip there can be has an exact cost" {
 
   grown = reach.grow(ring, [Source { place: :along(0, 2), head_start: -max_distance }])
   expect grown.nearest(:along(0, 1))?.cost == 2 * max_distance - 1
-  expect grown.within(2 * max_distance - 1).unserved == [Stretch { edge: 0, start: 1, end: 2 }]
+  expect grown.within(2 * max_distance - 1).unserved
+    == [Stretch { edge: 0, start: Length(1), end: Length(2) }]
 }
 
 fn scaled_place(place: Place, scale: Int) -> Place {
@@ -50,22 +52,28 @@ fn scaled_place(place: Place, scale: Int) -> Place {
 fn scaled_coverage(coverage: Coverage, scale: Int) -> Coverage {
   Coverage {
     pieces: coverage.pieces.map(pieces => pieces.map(piece => {
-      Piece { ..piece, start: piece.start * scale, end: piece.end * scale }
+      Piece { ..piece, start: times(piece.start, scale), end: times(piece.end, scale) }
     })),
     territories: coverage.territories.map(territory => Territory {
-      length: territory.length * scale,
-      by_band: territory.by_band.map(length => length * scale),
+      length: times(territory.length, scale),
+      by_band: territory.by_band.map(length => times(length, scale)),
     }),
     unserved: coverage.unserved.map(stretch => {
-      Stretch { ..stretch, start: stretch.start * scale, end: stretch.end * scale }
+      Stretch { ..stretch, start: times(stretch.start, scale), end: times(stretch.end, scale) }
     }),
-    unserved_length: coverage.unserved_length * scale,
+    unserved_length: times(coverage.unserved_length, scale),
     borders: coverage.borders.map(border => Border {
       point: match border.point {
         :node(node) => :node(node)
-        :along(edge, offset) => :along(edge, offset * scale)
+        :along(edge, offset) => :along(edge, times(offset, scale))
       },
       sources: border.sources,
     }),
   }
+}
+
+fn times(length: Length, scale: Int) -> Length {
+  if scale == 0 { return Length(0) }
+  even_part = times(length.add(length), scale / 2)
+  if scale % 2 == 0 { even_part } else { even_part.add(length) }
 }

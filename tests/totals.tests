@@ -7,13 +7,13 @@ test "each source has a total, and what's left over is unserved" {
   sources = [Source { place: :node(0) }, Source { place: :node(1) }, Source { place: :node(1) }]
   coverage = reach.grow(Network { node_count: 3, edges }, sources).within(5, [2])
   expect coverage.territories == [
-    Territory { length: 4.5, by_band: [2, 2.5] },
-    Territory { length: 9.5, by_band: [4, 5.5] },
-    Territory { length: 0, by_band: [0, 0] },
+    Territory { length: Length(9, 2), by_band: [Length(2), Length(5, 2)] },
+    Territory { length: Length(19, 2), by_band: [Length(4), Length(11, 2)] },
+    Territory { length: Length(0), by_band: [Length(0), Length(0)] },
   ]
 
-  expect coverage.unserved == [Stretch { edge: 1, start: 5, end: 8 }]
-  expect coverage.unserved_length == 3
+  expect coverage.unserved == [Stretch { edge: 1, start: Length(5), end: Length(8) }]
+  expect coverage.unserved_length == Length(3)
 }
 
 test "the totals and the unserved stretches are the model's" (seed: u32) {
@@ -40,4 +40,4 @@ test "the totals and the unserved stretches are the model's" (seed: u32) {
   expect coverage.unserved_length == length_of(halves.count(half => half is none))
 }
 
-fn length_of(halves: Int) -> Length { Length.units(5 * halves) }
+fn length_of(halves: Int) -> Length { Length(halves, 2) }

@@ -73,11 +73,11 @@ proof fn owners_touch(
   }
 }
 
-// Each border is along an earlier edge, or before this tenth of this one.
-spec fn are_before(borders: [Border], edge: Int, tenth: Int) -> Bool {
+// Each border is along an earlier edge, or before this tick of this one.
+spec fn are_before(borders: [Border], edge: Int, tick: Int) -> Bool {
   every border in borders {
     border.point is :along(number, offset)
-      and (number < edge or (number == edge and offset.units < tenth))
+      and (number < edge or (number == edge and offset.ticks() < tick))
   }
 }
 
@@ -100,15 +100,15 @@ spec fn lists_changes(borders: [Border], edge: Int, pieces: [Piece], count: Int)
   }
 }
 
-proof fn pieces_are_in_order(pieces: [Piece], tenths: Int) {
-  require tile(pieces, tenths)
+proof fn pieces_are_in_order(pieces: [Piece], ticks: Int) {
+  require tile(pieces, ticks)
   claim every later in 0..pieces.size {
     every earlier in 0..later {
-      pieces[earlier].end.units + (later - earlier - 1) <= pieces[later].start.units
+      pieces[earlier].end.ticks() + (later - earlier - 1) <= pieces[later].start.ticks()
     }
   }
 
-  claim every piece in pieces { 0 <= piece.start.units and piece.end.units <= tenths }
+  claim every piece in pieces { 0 <= piece.start.ticks() and piece.end.ticks() <= ticks }
 }
 
 proof fn shared_point_is_change(
@@ -122,5 +122,5 @@ proof fn shared_point_is_change(
   claim is_listed(borders, point)
 
   :along(edge, offset) = point else return
-  pieces_are_in_order(by_edge[edge], 10 * edges[edge].length)
+  pieces_are_in_order(by_edge[edge], in_ticks(edges[edge].length))
 }

@@ -18,6 +18,12 @@ pub spec fn Length.ticks(self) -> Int {
   @ratio().top * ticks_per_unit() / max(@ratio().bottom, 1)
 }
 
+pub spec fn in_ticks(units: Int) -> Int { units * ticks_per_unit() }
+
+pub spec fn Tally.ticks(self) -> Int {
+  @halves.ticks() + @by_denominator.values().sum(part => part.ticks())
+}
+
 spec fn factorial(n: Int) -> Int {
   opaque
 

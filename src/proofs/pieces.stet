@@ -34,7 +34,7 @@ spec fn follows_a_run(
 
 pub spec fn follow_runs(edge_runs: [Run], budget: Int, limits: [Int], pieces: [Piece]) -> Bool {
   every piece in pieces {
-    every tenth in piece.start.units..piece.end.units {
+    every tenth in piece.start.ticks()..piece.end.ticks() {
       follows_a_run(edge_runs, budget, limits, tenth, piece.service)
     }
   }
@@ -59,7 +59,7 @@ pub proof fn pieces_are_right(
   claim are_right(network, sources, budget, limits, number, pieces)
 
   prove every piece in pieces {
-    every tenth in piece.start.units..piece.end.units {
+    every tenth in piece.start.ticks()..piece.end.ticks() {
       is_right(network, sources, budget, limits, number, tenth, piece.service)
     }
   }

@@ -1,51 +1,14 @@
-// Why each piece has a total to go in, and why no total overflows.
+// Why each piece has a total to go in.
 
 part of totals
 
-spec fn grew_by(before: [Territory], after: [Territory], edge_pieces: [Piece]) -> Bool {
-  after.size == before.size and every source, territory in after {
-    territory.by_band.size == before[source].by_band.size
-      and territory.length.units - territory.by_band.sum(length => length.units)
-        == before[source].length.units - before[source].by_band.sum(length => length.units)
-      and every band, length in territory.by_band {
-        length.units
-          == before[source].by_band[band].units
-            + edge_tenths_with(edge_pieces, Service { source, band })
-      }
-  }
+spec fn ticks_in(pieces: [Piece]) -> Int {
+  pieces.sum(piece => piece.end.ticks() - piece.start.ticks())
 }
 
-spec fn tenths_in(pieces: [Piece]) -> Int {
-  pieces.sum(piece => piece.end.units - piece.start.units)
-}
+pub spec fn ticks_in_all(by_edge: [List<Piece>]) -> Int { by_edge.sum(pieces => ticks_in(pieces)) }
 
-pub spec fn tenths_in_all(by_edge: [List<Piece>]) -> Int {
-  by_edge.sum(pieces => tenths_in(pieces))
-}
-
-pub spec fn tenths_served(totals: [Territory]) -> Int { totals.sum(total => total.length.units) }
-
-spec fn are_at_most(totals: [Territory], tenths: Int) -> Bool {
-  every total in totals {
-    0 <= total.length.units <= tenths
-      and every length in total.by_band { 0 <= length.units <= tenths }
-  }
-}
-
-spec fn grew_at_most(before: [Territory], after: [Territory], tenths: Int) -> Bool {
-  after.size == before.size and every source, total in after {
-    total.by_band.size == before[source].by_band.size
-      and 0 <= total.length.units - before[source].length.units <= tenths
-      and every band, length in total.by_band {
-        0 <= length.units - before[source].by_band[band].units <= tenths
-      }
-  }
-}
-
-spec fn has_total_for(totals: [Territory], piece: Piece) -> Bool {
-  service = piece.service else return true
-  totals.get(service.source) is some(total) and 0 <= service.band < total.by_band.size
-}
+pub spec fn ticks_served(totals: [Territory]) -> Int { totals.sum(total => total.length.ticks()) }
 
 spec fn is_known(answer: Service?, source_count: Int, band_count: Int) -> Bool {
   service = answer else return true
@@ -55,16 +18,8 @@ spec fn is_known(answer: Service?, source_count: Int, band_count: Int) -> Bool {
 // Each piece has some length, and any source and band that it names exist.
 pub spec fn are_countable(pieces: [Piece], source_count: Int, band_count: Int) -> Bool {
   every piece in pieces {
-    piece.start < piece.end and is_known(piece.service, source_count, band_count)
+    piece.start.ticks() < piece.end.ticks() and is_known(piece.service, source_count, band_count)
   }
-}
-
-proof fn unserved_is_part_of_all(by_edge: [List<Piece>]) {
-  require every pieces in by_edge {
-    every piece in pieces { piece.start < piece.end }
-  }
-
-  claim tenths_with(by_edge, none) <= tenths_in_all(by_edge)
 }
 
 proof fn trip_has_source(
@@ -121,25 +76,29 @@ pub proof fn pieces_fit(
   limits: [Int],
   by_edge: [List<Piece>],
 ) {
-  require is_in_range(network, sources), all_tile(network.edges, by_edge)
+  require all_tile(network.edges, by_edge)
   require every number, pieces in by_edge {
     are_right(network, sources, budget, limits, number, pieces)
   }
 
   claim every pieces in by_edge { are_countable(pieces, sources.size, limits.size + 1) }
-  claim tenths_with(by_edge, none) <= tenths_in_all(by_edge) <= 10 * max_distance
-  claim tenths_in_all(by_edge) == 10 * network.edges.sum(edge => edge.length)
+  claim ticks_in_all(by_edge) == in_ticks(network.edges.sum(edge => edge.length))
 
   prove every number, pieces in by_edge {
     every piece in pieces { is_known(piece.service, sources.size, limits.size + 1) }
   } by {
     right_answer_is_known(
-      network, sources, budget, limits, number, piece.start.units, piece.service,
+      network,
+      sources,
+      budget,
+      limits,
+      number,
+      piece.start.ticks(),
+      piece.service,
     )
   }
 
-  unserved_is_part_of_all(by_edge)
   prove every count in 0..=by_edge.size {
-    tenths_in_all(by_edge[..count]) == 10 * network.edges[..count].sum(edge => edge.length)
+    ticks_in_all(by_edge[..count]) == in_ticks(network.edges[..count].sum(edge => edge.length))
   }
 }
