@@ -94,8 +94,8 @@ spec fn is_trap(network: Network, sources: [Source], zone: [Int]) -> Bool {
 pub proof fn unserved_is_out_of_reach(grown: Reach, budget: Int, limits: [Int]) {
   claim if grown.within(budget, limits) returns coverage {
     every stretch in coverage.unserved {
-      every tenth in stretch.start.ticks()..stretch.end.ticks() {
-        is_right(grown.network, grown.sources, budget, limits, stretch.edge, tenth, none)
+      every tick in stretch.start.ticks()..stretch.end.ticks() {
+        is_right(grown.network, grown.sources, budget, limits, stretch.edge, tick, none)
       }
     }
   }
@@ -124,9 +124,9 @@ proof fn right_pieces_keep_service(
       if piece.service is not none and overlap(piece, later) { later.service == piece.service }
     }
   } by {
-    tenth = max(piece.start.ticks(), later.start.ticks())
+    tick = max(piece.start.ticks(), later.start.ticks())
     answer_is_kept(
-      network, sources, budget, raised, limits, edge, tenth, piece.service, later.service,
+      network, sources, budget, raised, limits, edge, tick, piece.service, later.service,
     )
   }
 }
@@ -138,12 +138,12 @@ proof fn answer_is_kept(
   raised: Int,
   limits: [Int],
   edge: Int,
-  tenth: Int,
+  tick: Int,
   before: Service?,
   after: Service?,
 ) {
-  require budget <= raised, is_right(network, sources, budget, limits, edge, tenth, before)
-  require is_right(network, sources, raised, limits, edge, tenth, after)
+  require budget <= raised, is_right(network, sources, budget, limits, edge, tick, before)
+  require is_right(network, sources, raised, limits, edge, tick, after)
   claim before is none or after == before
 }
 
@@ -180,16 +180,16 @@ proof fn outside_is_unserved(
   budget: Int,
   limits: [Int],
   number: Int,
-  tenth: Int,
+  tick: Int,
   answer: Service?,
 ) {
   require is_trap(network, sources, zone), 0 <= number < network.edges.size
-  require not zone.has(network.edges[number].from), tenth < in_ticks(network.edges[number].length)
-  require is_right(network, sources, budget, limits, number, tenth, answer)
+  require not zone.has(network.edges[number].from), tick < in_ticks(network.edges[number].length)
+  require is_right(network, sources, budget, limits, number, tick, answer)
   claim answer is none
 
   edge = network.edges[number]
-  prove every entry: Entry { not covers(network, sources, number, tenth, entry) } by {
+  prove every entry: Entry { not covers(network, sources, number, tick, entry) } by {
     trip_stays_in(network, sources, zone, edge.from, entry.source, entry.cost, entry.hops)
     trip_stays_in(network, sources, zone, edge.to, entry.source, entry.cost, entry.hops)
   }

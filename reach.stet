@@ -20,6 +20,7 @@ pub type Denominator = length.Denominator
 
 pub const max_distance = input.max_distance
 pub const max_nodes = input.max_nodes
+pub const max_pace = input.max_pace
 
 pub type Network = input.Network
 pub type Edge = input.Edge
@@ -146,7 +147,7 @@ fn Reach.nearest_along(self, number: Int, offset: Int) -> Arrival? {
   edge = @network.edges[number]
   neighbors = origins.around(@on_edges.get(number) else [], offset)
   rivals = origins.with_ends(neighbors, edge, @at_nodes)
-  best = origins.nearest_at(rivals, edge.is_one_way, offset)
+  best = origins.nearest_at(rivals, input.paces_of(edge), offset)
   proof origins.ends_and_neighbors_suffice(
     @network, @sources, @at_nodes, @on_edges, number, offset, neighbors, rivals, best,
   )
@@ -160,7 +161,7 @@ fn Reach.pieces_of(self, number: Int, budget: Int, band_limits: [Int]) -> List<P
 
   edge = @network.edges[number]
   edge_origins = @origins_of(number)
-  edge_runs = runs.split(edge_origins, edge.length, edge.is_one_way)
+  edge_runs = runs.split(edge_origins, edge.length, input.paces_of(edge))
   cut = pieces.cut(edge_runs, budget, band_limits)
   proof pieces.pieces_are_right(
     @network, @sources, budget, band_limits, number, edge_origins, edge_runs, cut,
@@ -171,7 +172,8 @@ fn Reach.pieces_of(self, number: Int, budget: Int, band_limits: [Int]) -> List<P
 fn Reach.origins_of(self, edge: Int) -> List<Origin> {
   proved require 0 <= edge < @network.edges.size
   claim origins.stand_for_entries(@network, @sources, edge, result)
-  claim origins.is_in_order(result) and origins.are_bounded(result, @network.edges[edge].length)
+  claim origins.is_in_order(result) and origins.lie_within(result, @network.edges[edge].length)
+  claim origins.are_bounded(result, rules.paces_on(@network.edges[edge]))
 
   found = origins.with_ends(@on_edges.get(edge) else [], @network.edges[edge], @at_nodes)
   proof origins.ends_and_sources_suffice(@network, @sources, @at_nodes, @on_edges, edge, found)

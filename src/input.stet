@@ -2,9 +2,11 @@
 
 import ./rules
 
-// The limit on a network's total length, and on a head start in either direction. It leaves room
-// for every cost to be counted in tenths of a unit, in 64 bits.
+// The limit on a network's total length, on its total cost, and on a head start in either
+// direction. It leaves room for every cost in 64 bits.
 pub const max_distance = 100_000_000_000_000_000
+
+pub const max_pace = 10_000
 
 // The limit on a network's nodes. It's the most that the UnionFind in borders.stet can number.
 pub const max_nodes = 1 << 32
@@ -12,14 +14,28 @@ pub const max_nodes = 1 << 32
 // Nodes are numbered from 0. An edge's number is its index in `edges`.
 pub data Network { node_count: Size, edges: List<Edge> }
 
-// A one-way edge can only be traveled from `from` toward `to`.
-pub data Edge { from: Int, to: Int, length: Int, is_one_way: Bool = false }
+pub data Edge {
+  from: Int,
+  to: Int,
+  length: Int,
+  // A one-way edge can only be traveled from `from` toward `to`.
+  is_one_way: Bool = false,
+  // The cost of each unit of length, from 1 to `max_pace`.
+  pace: Int = 1,
+  // The pace toward `from`, if that's different.
+  backward_pace: Int? = none,
+}
+
+// The paces at which a source spreads along an edge, toward its `to` node and toward its `from`
+// node. Each is none if the source can't spread that way.
+pub data Paces { forward: Int?, backward: Int? }
 
 // An offset is measured from the edge's `from` node. Offset 0 is that node itself, and the edge's
 // length is its `to` node.
 pub type Place = node(Int) | along(edge: Int, offset: Int)
 
-// A trip from a source costs its distance minus the head start, so a negative one is a delay.
+// A trip from a source costs each distance times its pace, less the head start, so a negative one
+// is a delay.
 pub data Source { place: Place, head_start: Int = 0 }
 
 pub type Problem =
@@ -31,6 +47,8 @@ pub type Problem =
   | place_off_network
   | limit_out_of_order(index: Int)
   | too_many_nodes
+  | pace_out_of_range(edge: Int)
+  | network_too_costly
 
 Problem is Shown {
   fn text(self) -> Text {
@@ -44,6 +62,9 @@ Problem is Shown {
       :limit_out_of_order(index) =>
         "the band limit at index {index} isn't greater than the one before it"
       :too_many_nodes => "the network has more than {max_nodes} nodes"
+      :pace_out_of_range(edge) => "edge {edge} has a pace that isn't from 1 to {max_pace}"
+      :network_too_costly =>
+        "the edges' lengths times their greater paces add up to more than {max_distance}"
     }
   }
 }
@@ -57,22 +78,63 @@ pub fn Network.has_place(self, place: Place) -> Bool {
   }
 }
 
+pub fn paces_of(edge: Edge) -> Paces {
+  claim result == rules.paces_on(edge)
+
+  backward = if edge.is_one_way { none } else { edge.backward_pace else edge.pace }
+  Paces { forward: edge.pace, backward }
+}
+
+// The cost of spreading from one offset to another, or none if that's the wrong way.
+pub fn Paces.cost(self, from: Int, to: Int) -> Int? {
+  proved require @fit(from), @fit(to)
+  claim (result is not none) == rules.may_go(self, from, to)
+  claim if result is some(cost) {
+    cost == rules.cost_to_go(self, from, to) and 0 <= cost <= max_distance
+  }
+
+  if from == to { return 0 }
+  if from < to { (try @forward) * (to - from) } else { (try @backward) * (from - to) }
+}
+
+// The paces are in range, and so is the cost of going this far at either of them.
+pub spec fn Paces.fit(self, distance: Int) -> Bool {
+  0 <= distance <= max_distance and pace_fits(@forward, distance) and pace_fits(@backward, distance)
+}
+
+spec fn pace_fits(given: Int?, distance: Int) -> Bool {
+  pace = given else return true
+  1 <= pace <= max_pace and pace * distance <= max_distance
+}
+
 pub fn check_network(network: Network) fails Problem {
   claim succeeds
     == (network.node_count <= max_nodes
       and network.edges.all(edge => rules.joins_nodes(network, edge))
-      and network.edges.sum(edge => edge.length) <= max_distance)
+      and network.edges.sum(edge => rules.greatest_cost(edge)) <= max_distance)
 
   if network.node_count > max_nodes { fail :too_many_nodes }
 
-  var total = 0
+  var total = 0, total_cost = 0
   for index, edge in network.edges {
-    invariant total == network.edges[..index].sum(other => other.length) and total <= max_distance
+    invariant total == network.edges[..index].sum(other => other.length) and total <= total_cost
+    invariant total_cost == network.edges[..index].sum(other => rules.greatest_cost(other))
+    invariant total_cost <= max_distance
 
     if not (network.has_node(edge.from) and network.has_node(edge.to)) { fail :no_such_node(index) }
     if edge.length < 0 { fail :negative_length(index) }
+
+    backward_pace = edge.backward_pace else edge.pace
+    if not (1 <= edge.pace <= max_pace and 1 <= backward_pace <= max_pace) {
+      fail :pace_out_of_range(index)
+    }
+
     if edge.length > max_distance - total { fail :network_too_long }
     total += edge.length
+
+    cost = i128(max(edge.pace, backward_pace)) * edge.length
+    if cost > max_distance - total_cost { fail :network_too_costly }
+    total_cost += Int(cost)
   }
 }
 

@@ -20,7 +20,13 @@ type Form = small(numerator: Int, denominator: i32) | large(Box<Fraction>)
 
 // Returns numerator / denominator, as in `Length(5)` or `Length(275, 3)`.
 pub fn Length.new(numerator: Int, denominator: Denominator = 1) -> Length {
-  claim result.ticks() * denominator == numerator * ticks_per_unit()
+  claim result.ticks() * denominator == in_ticks(numerator)
+
+  of_ratio(numerator, denominator)
+}
+
+pub fn of_ratio(numerator: i128, denominator: Denominator) -> Length {
+  claim result.ticks() * denominator == in_ticks(numerator)
 
   proof fraction_has_ticks(Ratio { top: numerator, bottom: denominator })
   reduced(numerator, denominator)

@@ -5,10 +5,10 @@
 
 part proofs/origins
 
-import ./input { Edge, Network, Source, max_distance }
+import ./input { Edge, Network, Paces, Source, max_distance, paces_of }
 import ./rules {
-  Entry, Trip, distance, enters, gets_to_node, holds_off, is_in_range, is_no_worse, is_sound,
-  may_go, starts_on, wins_node, wins_offset,
+  Entry, Trip, cost_to_go, enters, gets_to_node, holds_off, is_in_range, is_no_worse, is_sound,
+  may_go, paces_on, starts_on, wins_node, wins_offset,
 }
 import ./search { Arrival }
 
@@ -16,19 +16,17 @@ pub data Origin { offset: Int, arrival: Arrival }
 
 // Whether a trip from this origin can get to the other one, and isn't beaten there. If so, the
 // other can't beat it anywhere on the edge.
-fn Origin.outdoes(self, other: Origin, is_one_way: Bool) -> Bool {
-  proved require are_bounded([self, other], max_distance)
-  claim result
-    == does_as_well(self, is_one_way, other.offset, other.arrival.cost, other.arrival.source)
+fn Origin.outdoes(self, other: Origin, paces: Paces) -> Bool {
+  proved require are_bounded([self, other], paces)
+  claim result == does_as_well(self, paces, other.offset, other.arrival.cost, other.arrival.source)
 
-  @arrival_at(other.offset, is_one_way) is some(arrival) and not other.arrival.beats(arrival)
+  @arrival_at(other.offset, paces) is some(arrival) and not other.arrival.beats(arrival)
 }
 
-fn Origin.arrival_at(self, offset: Int, is_one_way: Bool) -> Arrival? {
-  proved require @arrival.is_bounded(), 0 <= @offset <= max_distance, 0 <= offset <= max_distance
+fn Origin.arrival_at(self, offset: Int, paces: Paces) -> Arrival? {
+  proved require @arrival.is_bounded(), paces.fit(@offset), paces.fit(offset)
 
-  if is_one_way and offset < @offset { return none }
-  @arrival.plus((offset - @offset).abs())
+  @arrival.plus(try paces.cost(@offset, offset))
 }
 
 // Returns the contenders among the sources that sit along each edge, by the edge's number.
@@ -38,7 +36,7 @@ pub fn contenders_by_edge(network: Network, sources: [Source]) -> Map<Int, List<
 
   var by_edge = sources_by_edge(sources)
   for number, edit origins in by_edge {
-    origins = contenders(origins, network.edges[number].is_one_way)
+    origins = contenders(origins, paces_of(network.edges[number]))
   }
 
   by_edge
@@ -63,23 +61,23 @@ fn sources_by_edge(sources: [Source]) -> Map<Int, List<Origin>> {
 }
 
 // Returns the origins that no other outdoes, in order along the edge.
-fn contenders(take origins: List<Origin>, is_one_way: Bool) -> List<Origin> {
-  proved require are_bounded(origins, max_distance)
-  claim are_contenders(result, is_one_way) and stand_for(result, is_one_way, old origins)
+fn contenders(take origins: List<Origin>, paces: Paces) -> List<Origin> {
+  proved require are_bounded(origins, paces)
+  claim are_contenders(result, paces) and stand_for(result, paces, old origins)
 
   origins.sort_with((a, b) => a.offset < b.offset)
   var kept = List<Origin>()
   for index, origin in origins {
-    invariant are_contenders(kept, is_one_way) and stand_for(kept, is_one_way, origins[..index])
+    invariant are_contenders(kept, paces) and stand_for(kept, paces, origins[..index])
 
-    if kept.last() is some(last) and last.outdoes(origin, is_one_way) { continue }
-    while kept.last() is some(last) and origin.outdoes(last, is_one_way) {
-      invariant are_contenders(kept, is_one_way)
-      invariant stand_for(kept + [origin], is_one_way, origins[..index + 1])
+    if kept.last() is some(last) and last.outdoes(origin, paces) { continue }
+    while kept.last() is some(last) and origin.outdoes(last, paces) {
+      invariant are_contenders(kept, paces)
+      invariant stand_for(kept + [origin], paces, origins[..index + 1])
       invariant every other in kept {
         other.offset <= origin.offset
           and not does_as_well(
-            other, is_one_way, origin.offset, origin.arrival.cost, origin.arrival.source,
+            other, paces, origin.offset, origin.arrival.cost, origin.arrival.source,
           )
       }
 
@@ -97,8 +95,8 @@ fn contenders(take origins: List<Origin>, is_one_way: Bool) -> List<Origin> {
 pub fn around(origins: [Origin], offset: Int) -> [Origin] {
   proved require is_in_order(origins)
   claim result.size <= 2 and is_in_order(result) and every origin in result { origins.has(origin) }
-  claim every is_one_way: Bool {
-    if are_contenders(origins, is_one_way) { hold_off_at(result, is_one_way, offset, origins) }
+  claim every paces: Paces {
+    if are_contenders(origins, paces) { hold_off_at(result, paces, offset, origins) }
   }
 
   after = origins.partition_point(origin => origin.offset <= offset)
@@ -108,7 +106,7 @@ pub fn around(origins: [Origin], offset: Int) -> [Origin] {
 // Puts an edge's ends on either side of some sources that are in order along it.
 pub fn with_ends(between: [Origin], edge: Edge, at_nodes: [Arrival?]) -> List<Origin> {
   proved require 0 <= edge.from < at_nodes.size, 0 <= edge.to < at_nodes.size
-  proved require is_in_order(between), are_bounded(between, edge.length)
+  proved require is_in_order(between), lie_within(between, edge.length)
   claim is_in_order(result) and has_ends(result, between, edge, at_nodes)
 
   var origins = List<Origin>()
@@ -119,15 +117,13 @@ pub fn with_ends(between: [Origin], edge: Edge, at_nodes: [Arrival?]) -> List<Or
 }
 
 // Returns the winning arrival at one point of an edge.
-pub fn nearest_at(origins: [Origin], is_one_way: Bool, offset: Int) -> Arrival? {
-  proved require are_bounded(origins, max_distance), 0 <= offset <= max_distance
-  claim is_best_at(origins, is_one_way, offset, result)
+pub fn nearest_at(origins: [Origin], paces: Paces, offset: Int) -> Arrival? {
+  proved require are_bounded(origins, paces), paces.fit(offset)
+  claim is_best_at(origins, paces, offset, result)
 
   var best: Arrival? = none
   for origin in origins {
-    if origin.arrival_at(offset, is_one_way) is some(arrival) {
-      best = search.better(best, arrival)
-    }
+    if origin.arrival_at(offset, paces) is some(arrival) { best = search.better(best, arrival) }
   }
 
   best

@@ -3,9 +3,10 @@
 part proofs/pieces
 
 import ./input { Network, Source }
-import ./length { Length }
+import ./length { Length, in_ticks }
+import ./offset { Offset }
 import ./origins { Origin, stand_for_entries }
-import ./rules { are_right, is_band, is_right, is_rising, tile }
+import ./rules { are_right, is_band, is_right, is_rising, paces_on, tile }
 import ./runs { Front, Run, all_win, chain, front_cost }
 
 // Band 0 has the costs up to the first limit, band 1 those up to the second, and so on.
@@ -24,7 +25,6 @@ pub fn Piece.length(self) -> Length {
 // Returns the longest pieces that each have one answer. `limits` has to be in rising order.
 pub fn cut(edge_runs: [Run], budget: Int, limits: [Int]) -> List<Piece> {
   proved require is_rising(limits), chain(edge_runs, end_of(edge_runs))
-  proved require every run in edge_runs { run.is_bounded() }
   claim tile(result, end_of(edge_runs)) and follow_runs(edge_runs, budget, limits, result)
 
   var pieces = List<Piece>()
@@ -33,12 +33,12 @@ pub fn cut(edge_runs: [Run], budget: Int, limits: [Int]) -> List<Piece> {
       and follow_runs(edge_runs, budget, limits, pieces)
 
     var start = run.start
-    while start < run.end {
-      invariant tile(pieces, start) and follow_runs(edge_runs, budget, limits, pieces)
-      decreases run.end - start
+    while start.is_before(run.end) {
+      invariant tile(pieces, start.ticks()) and follow_runs(edge_runs, budget, limits, pieces)
+      decreases run.end.ticks() - start.ticks()
 
       (service, end) = service_from(run, start, budget, limits)
-      extend(edit pieces, Piece { start: Length(start, 10), end: Length(end, 10), service })
+      extend(edit pieces, Piece { start: start.to_length(), end: end.to_length(), service })
       start = end
     }
   }
@@ -46,38 +46,34 @@ pub fn cut(edge_runs: [Run], budget: Int, limits: [Int]) -> List<Piece> {
   pieces
 }
 
-// Returns the answer for tenth `start` of a run, and where in the run that answer stops holding.
-fn service_from(run: Run, start: Int, budget: Int, limits: [Int]) -> (Service?, Int) {
-  proved require is_rising(limits), run.is_bounded(), run.start <= start < run.end
-  claim start < result.1 <= run.end
-  claim every tenth in start..result.1 { follows_from(run.front, budget, limits, tenth, result.0) }
-
-  front = run.front else return (none, run.end)
-  cost = front.cost_of_tenth(start)
-  band = limits.partition_point(limit => in_tenths(limit) < cost)
-  is_served = cost <= in_tenths(budget)
-
-  // The cost moves by one with each tenth, so the answer lasts until it has crossed the next limit.
-  room = match front {
-    :forward(_) if not is_served => none
-    :forward(_) if band < limits.size => in_tenths(min(limits[band], budget)) - cost + 1
-    :forward(_) => in_tenths(budget) - cost + 1
-    :backward(_) if not is_served => cost - in_tenths(budget)
-    :backward(_) if band > 0 => cost - in_tenths(limits[band - 1])
-    :backward(_) => none
+// Returns the answer just after `start`, and where in the run that answer stops holding.
+fn service_from(run: Run, start: Offset, budget: Int, limits: [Int]) -> (Service?, Offset) {
+  proved require is_rising(limits), run.start.ticks() <= start.ticks() < run.end.ticks()
+  claim start.ticks() < result.1.ticks() <= run.end.ticks()
+  claim every tick in start.ticks()..result.1.ticks() {
+    follows_from(run.front, budget, limits, tick, result.0)
   }
 
-  end = if room is some(tenths) and tenths < run.end - start {
-    start + Int(tenths)
+  front = run.front else return (none, run.end)
+  band = limits.partition_point(limit => front.is_over(limit, start))
+  is_served = not front.is_over(budget, start)
+
+  // The answer lasts until the cost rises or falls to the next limit.
+  next_limit: Int? = match (front.is_forward, is_served) {
+    (true, false) => none
+    (true, true) => if band < limits.size { min(limits[band], budget) } else { budget }
+    (false, false) => budget
+    (false, true) => if band > 0 { limits[band - 1] } else { none }
+  }
+
+  end = if next_limit is some(limit) and front.crossing(limit).is_before(run.end) {
+    front.crossing(limit)
   } else {
     run.end
   }
 
-  (if is_served { Service { source: front.source(), band } } else { none }, end)
+  (if is_served { Service { source: front.base.source, band } } else { none }, end)
 }
-
-// A budget or a limit can be any Int, so its tenths need more than 64 bits.
-fn in_tenths(cost: Int) -> i128 { 10 * i128(cost) }
 
 fn extend(edit pieces: List<Piece>, piece: Piece) {
   proved require tile(pieces, piece.start.ticks()), piece.start.ticks() < piece.end.ticks()

@@ -1,14 +1,32 @@
 // The spec's rules, for claims to use. They describe trips over the network, and share no logic
 // with the code that they judge.
 
-import ./input { Edge, Network, Place, Problem, Source }
+import ./input { Edge, Network, Paces, Place, Problem, Source }
 import ./length { in_ticks }
 import ./pieces { Piece, Service }
 import ./search { Arrival }
 import ./totals { Stretch, Territory }
 
 pub spec fn joins_nodes(network: Network, edge: Edge) -> Bool {
-  is_node(network, edge.from) and is_node(network, edge.to) and edge.length >= 0
+  is_node(network, edge.from) and is_node(network, edge.to) and edge.length >= 0 and has_paces(edge)
+}
+
+pub spec fn backward_pace(edge: Edge) -> Int { edge.backward_pace else edge.pace }
+
+pub spec fn has_paces(edge: Edge) -> Bool {
+  1 <= edge.pace <= 10_000 and 1 <= backward_pace(edge) <= 10_000
+}
+
+// What an edge counts for in the network's limit, even if it's one-way.
+pub spec fn greatest_cost(edge: Edge) -> Int { max(edge.pace, backward_pace(edge)) * edge.length }
+
+// The pace of a trip that moves toward an edge's `to` node or away from it, or none if it may not.
+pub spec fn pace_of_trip(edge: Edge, moves_forward: Bool) -> Int? {
+  if moves_forward { edge.pace } else if edge.is_one_way { none } else { backward_pace(edge) }
+}
+
+pub spec fn paces_on(edge: Edge) -> Paces {
+  Paces { forward: pace_of_trip(edge, true), backward: pace_of_trip(edge, false) }
 }
 
 // Every edge joins two nodes, and every source is at a node or on an edge.
@@ -20,7 +38,7 @@ pub spec fn is_sound(network: Network, sources: [Source]) -> Bool {
 // The limits that README.md gives.
 pub spec fn is_in_range(network: Network, sources: [Source]) -> Bool {
   network.node_count <= 4_294_967_296
-    and network.edges.sum(edge => edge.length) <= 100_000_000_000_000_000
+    and network.edges.sum(edge => greatest_cost(edge)) <= 100_000_000_000_000_000
     and every source in sources { distance(0, source.head_start) <= 100_000_000_000_000_000 }
 }
 
@@ -33,6 +51,11 @@ pub spec fn has_problem(network: Network, sources: [Source], problem: Problem) -
     :negative_length(number) => network.edges.get(number) is some(edge) and edge.length < 0
     // A negative length further on is another problem, and doesn't make up for this one.
     :network_too_long => network.edges.sum(edge => max(edge.length, 0)) > 100_000_000_000_000_000
+    :pace_out_of_range(number) => network.edges.get(number) is some(edge) and not has_paces(edge)
+    :network_too_costly => network.edges.sum(edge => max(greatest_cost(edge), 0))
+        > 100_000_000_000_000_000
+      // Without paces, that's `network_too_long`.
+      and any edge in network.edges { max(edge.pace, backward_pace(edge)) > 1 }
     :source_off_network(number) =>
       sources.get(number) is some(source) and not is_place(network, source.place)
     :head_start_too_large(number) => sources.get(number) is some(source)
@@ -60,8 +83,11 @@ pub spec fn sets_out_to(network: Network, source: Source, node: Int, cost: Int) 
   match source.place {
     :node(home) => node == home and traveled == 0
     :along(number, offset) => network.edges.get(number) is some(edge)
-      and ((node == edge.to and traveled == edge.length - offset)
-        or (node == edge.from and traveled == offset and (offset == 0 or not edge.is_one_way)))
+      and ((node == edge.from and goes(paces_on(edge), offset, 0, traveled))
+        or (node == edge.to
+          and goes(paces_on(edge), offset, edge.length, traveled)
+          // On an edge of length 0, the source is at `from`, and has to cross to get to `to`.
+          and (edge.length > 0 or paces_on(edge).forward is not none)))
   }
 }
 
@@ -82,10 +108,11 @@ pub spec fn gets_to_node(
 
   any edge in network.edges {
     (edge.to == node
-        and gets_to_node(network, sources, edge.from, source, cost - edge.length, hops - 1))
+        and paces_on(edge).forward is some(pace)
+        and gets_to_node(network, sources, edge.from, source, cost - pace * edge.length, hops - 1))
       or (edge.from == node
-        and not edge.is_one_way
-        and gets_to_node(network, sources, edge.to, source, cost - edge.length, hops - 1))
+        and paces_on(edge).backward is some(pace)
+        and gets_to_node(network, sources, edge.to, source, cost - pace * edge.length, hops - 1))
   }
 }
 
@@ -141,7 +168,22 @@ pub spec fn starts_on(sources: [Source], number: Int, offset: Int, source: Int, 
 }
 
 // Whether a trip that's on an edge at `from` may go on to `to`.
-pub spec fn may_go(is_one_way: Bool, from: Int, to: Int) -> Bool { from <= to or not is_one_way }
+pub spec fn may_go(paces: Paces, from: Int, to: Int) -> Bool {
+  (to <= from or paces.forward is not none) and (from <= to or paces.backward is not none)
+}
+
+// What it costs to do that, if it may.
+pub spec fn cost_to_go(paces: Paces, from: Int, to: Int) -> Int {
+  if from <= to {
+    (paces.forward else 0) * (to - from)
+  } else {
+    (paces.backward else 0) * (from - to)
+  }
+}
+
+pub spec fn goes(paces: Paces, from: Int, to: Int, cost: Int) -> Bool {
+  may_go(paces, from, to) and cost == cost_to_go(paces, from, to)
+}
 
 pub spec fn distance(from: Int, to: Int) -> Int {
   if from <= to { to - from } else { from - to }
@@ -159,16 +201,16 @@ pub spec fn wins_offset(
   (if best is some(arrival) {
     any entry: Entry {
       enters(network, sources, number, entry)
-        and may_go(edge.is_one_way, entry.offset, offset)
+        and may_go(paces_on(edge), entry.offset, offset)
         and arrival.source == entry.source
-        and arrival.cost == entry.cost + distance(entry.offset, offset)
+        and arrival.cost == entry.cost + cost_to_go(paces_on(edge), entry.offset, offset)
     }
   } else {
     true
   })
     and every entry: Entry {
-      if enters(network, sources, number, entry) and may_go(edge.is_one_way, entry.offset, offset) {
-        holds_off(best, entry.cost + distance(entry.offset, offset), entry.source)
+      if enters(network, sources, number, entry) and may_go(paces_on(edge), entry.offset, offset) {
+        holds_off(best, entry.cost + cost_to_go(paces_on(edge), entry.offset, offset), entry.source)
       }
     }
 }
@@ -182,36 +224,40 @@ pub spec fn wins_place(network: Network, sources: [Source], place: Place, best: 
   }
 }
 
-// Pieces end at whole tenths of a unit, so the rules judge them a tenth at a time. Tenth t is the
-// stretch from t to t + 1, and a trip covers it by traveling its whole length.
-pub spec fn may_cover(is_one_way: Bool, from: Int, tenth: Int) -> Bool {
-  may_go(is_one_way, 10 * from, tenth)
+// Pieces end at whole ticks (see proofs/length.stet), so the rules judge them a tick at a time.
+// Tick t is the stretch from t to t + 1, and a trip covers it by traveling its whole length.
+pub spec fn may_cover(paces: Paces, from: Int, tick: Int) -> Bool {
+  may_go(paces, in_ticks(from), far_end(from, tick))
 }
 
-// The cost, in tenths, of covering a tenth after being at offset `from` for `cost`.
-pub spec fn cost_to_cover(cost: Int, from: Int, tenth: Int) -> Int {
-  10 * cost + max(distance(10 * from, tenth), distance(10 * from, tenth + 1))
+pub spec fn far_end(from: Int, tick: Int) -> Int {
+  if in_ticks(from) <= tick { tick + 1 } else { tick }
+}
+
+// The cost, in ticks, of covering a tick after being at offset `from` for `cost`.
+pub spec fn cost_to_cover(paces: Paces, cost: Int, from: Int, tick: Int) -> Int {
+  in_ticks(cost) + cost_to_go(paces, in_ticks(from), far_end(from, tick))
 }
 
 pub spec fn covers(
   network: Network,
   sources: [Source],
   number: Int,
-  tenth: Int,
+  tick: Int,
   entry: Entry,
 ) -> Bool {
   enters(network, sources, number, entry)
     and network.edges.get(number) is some(edge)
-    and may_cover(edge.is_one_way, entry.offset, tenth)
+    and may_cover(paces_on(edge), entry.offset, tick)
 }
 
 // A band is above all the limits before it, and within all the rest.
 pub spec fn is_band(limits: [Int], cost: Int, band: Int) -> Bool {
   0 <= band <= limits.size
-    and every index, limit in limits { (10 * limit < cost) == (index < band) }
+    and every index, limit in limits { (in_ticks(limit) < cost) == (index < band) }
 }
 
-// A tenth is served by the source of the winning trip, in the band of that trip's cost. It's
+// A tick is served by the source of the winning trip, in the band of that trip's cost. It's
 // unserved only if every trip that covers it is over the budget.
 pub spec fn is_right(
   network: Network,
@@ -219,28 +265,33 @@ pub spec fn is_right(
   budget: Int,
   limits: [Int],
   number: Int,
-  tenth: Int,
+  tick: Int,
   answer: Service?,
 ) -> Bool {
+  edge = network.edges.get(number) else return false
   if answer is some(service) {
     any winner: Entry {
-      covers(network, sources, number, tenth, winner)
+      covers(network, sources, number, tick, winner)
         and winner.source == service.source
-        and cost_to_cover(winner.cost, winner.offset, tenth) <= 10 * budget
-        and is_band(limits, cost_to_cover(winner.cost, winner.offset, tenth), service.band)
+        and cost_to_cover(paces_on(edge), winner.cost, winner.offset, tick) <= in_ticks(budget)
+        and is_band(
+          limits,
+          cost_to_cover(paces_on(edge), winner.cost, winner.offset, tick),
+          service.band,
+        )
         and is_unbeaten(
           network,
           sources,
           number,
-          tenth,
-          cost_to_cover(winner.cost, winner.offset, tenth),
+          tick,
+          cost_to_cover(paces_on(edge), winner.cost, winner.offset, tick),
           winner.source,
         )
     }
   } else {
     every entry: Entry {
-      if covers(network, sources, number, tenth, entry) {
-        cost_to_cover(entry.cost, entry.offset, tenth) > 10 * budget
+      if covers(network, sources, number, tick, entry) {
+        cost_to_cover(paces_on(edge), entry.cost, entry.offset, tick) > in_ticks(budget)
       }
     }
   }
@@ -250,13 +301,19 @@ pub spec fn is_unbeaten(
   network: Network,
   sources: [Source],
   number: Int,
-  tenth: Int,
+  tick: Int,
   cost: Int,
   source: Int,
 ) -> Bool {
+  edge = network.edges.get(number) else return false
   every rival: Entry {
-    if covers(network, sources, number, tenth, rival) {
-      is_no_worse(cost, source, cost_to_cover(rival.cost, rival.offset, tenth), rival.source)
+    if covers(network, sources, number, tick, rival) {
+      is_no_worse(
+        cost,
+        source,
+        cost_to_cover(paces_on(edge), rival.cost, rival.offset, tick),
+        rival.source,
+      )
     }
   }
 }
@@ -270,8 +327,8 @@ pub spec fn are_right(
   pieces: [Piece],
 ) -> Bool {
   every piece in pieces {
-    every tenth in piece.start.ticks()..piece.end.ticks() {
-      is_right(network, sources, budget, limits, number, tenth, piece.service)
+    every tick in piece.start.ticks()..piece.end.ticks() {
+      is_right(network, sources, budget, limits, number, tick, piece.service)
     }
   }
 }

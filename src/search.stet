@@ -3,13 +3,13 @@
 
 part proofs/costs, proofs/search
 
-import ./input { Edge, Network, Source, max_distance }
+import ./input { Edge, Network, Source, max_distance, paces_of }
 import ./rules {
-  Trip, gets_to_node, holds_off, is_in_range, is_place, is_real, is_sound, joins_nodes, sets_out_to,
-  wins_node,
+  Trip, gets_to_node, greatest_cost, holds_off, is_in_range, is_place, is_real, is_sound,
+  joins_nodes, paces_on, sets_out_to, wins_node,
 }
 
-// A source reaching a point. The cost is the distance traveled minus the source's head start.
+// A source reaching a point. The cost is that of the trip, less the source's head start.
 pub data Arrival { cost: Int, source: Int }
 
 // The cheaper arrival wins, and a tie goes to the earlier source.
@@ -17,10 +17,10 @@ pub fn Arrival.beats(self, other: Arrival) -> Bool {
   @cost < other.cost or (@cost == other.cost and @source < other.source)
 }
 
-pub fn Arrival.plus(self, distance: Int) -> Arrival {
-  proved require @is_bounded(), -max_distance <= distance <= max_distance
+pub fn Arrival.plus(self, cost: Int) -> Arrival {
+  proved require @is_bounded(), -max_distance <= cost <= max_distance
 
-  Arrival { cost: @cost + distance, source: @source }
+  Arrival { cost: @cost + cost, source: @source }
 }
 
 pub fn better(best: Arrival?, arrival: Arrival) -> Arrival {
@@ -28,7 +28,7 @@ pub fn better(best: Arrival?, arrival: Arrival) -> Arrival {
 }
 
 // One way to leave a node.
-data Exit { to: Int, length: Int }
+data Exit { to: Int, cost: Int }
 
 data Visit { node: Int, arrival: Arrival }
 
@@ -84,9 +84,13 @@ fn exits_by_node(network: Network) -> List<List<Exit>> {
 
   var exits = List.filled(network.node_count, List<Exit>())
   for edge in network.edges {
-    exits[edge.from].push(Exit { to: edge.to, length: edge.length })
-    if not edge.is_one_way {
-      exits[edge.to].push(Exit { to: edge.from, length: edge.length })
+    paces = paces_of(edge)
+    if paces.forward is some(pace) {
+      exits[edge.from].push(Exit { to: edge.to, cost: pace * edge.length })
+    }
+
+    if paces.backward is some(pace) {
+      exits[edge.to].push(Exit { to: edge.from, cost: pace * edge.length })
     }
   }
 
@@ -98,7 +102,7 @@ fn Search.set_out(edit self, network: Network, source: Source, index: Int) {
   proved require @best.size == network.node_count, is_place(network, source.place)
   proved require -max_distance <= source.head_start <= max_distance
   proved require every edge in network.edges {
-    joins_nodes(network, edge) and edge.length <= max_distance
+    joins_nodes(network, edge) and greatest_cost(edge) <= max_distance
   }
 
   claim @improves_on(old self)
@@ -115,8 +119,9 @@ fn Search.set_out(edit self, network: Network, source: Source, index: Int) {
     :node(node) => @offer(node, start)
     :along(number, offset) => {
       edge = network.edges[number]
-      @offer(edge.to, start.plus(edge.length - offset))
-      if offset == 0 or not edge.is_one_way { @offer(edge.from, start.plus(offset)) }
+      paces = paces_of(edge)
+      if paces.cost(offset, edge.length) is some(cost) { @offer(edge.to, start.plus(cost)) }
+      if paces.cost(offset, 0) is some(cost) { @offer(edge.from, start.plus(cost)) }
     }
   }
 }
@@ -125,7 +130,7 @@ fn Search.set_out(edit self, network: Network, source: Source, index: Int) {
 fn Search.pass_on(edit self, arrival: Arrival, exits: [Exit]) {
   proved require arrival.is_bounded()
   proved require every exit in exits {
-    0 <= exit.to < @best.size and 0 <= exit.length <= max_distance
+    0 <= exit.to < @best.size and 0 <= exit.cost <= max_distance
   }
 
   claim @work_left() <= (old self).work_left()
@@ -134,7 +139,7 @@ fn Search.pass_on(edit self, arrival: Arrival, exits: [Exit]) {
     best == (old @best)[node] or came_through(arrival, exits, node, best)
   }
 
-  for exit in exits { @offer(exit.to, arrival.plus(exit.length)) }
+  for exit in exits { @offer(exit.to, arrival.plus(exit.cost)) }
 }
 
 fn Search.offer(edit self, node: Int, arrival: Arrival) {

@@ -136,6 +136,9 @@ test "each problem's message names its item" {
   expect "{Problem.head_start_too_large(3)}"
     == "source 3's head start is beyond ±100000000000000000"
   expect "{Problem.too_many_nodes}" == "the network has more than 4294967296 nodes"
+  expect "{Problem.pace_out_of_range(3)}" == "edge 3 has a pace that isn't from 1 to 10000"
+  expect "{Problem.network_too_costly}"
+    == "the edges' lengths times their greater paces add up to more than 100000000000000000"
   expect "{Problem.place_off_network}" == "that place isn't on the network"
   expect "{Problem.limit_out_of_order(3)}"
     == "the band limit at index 3 isn't greater than the one before it"

@@ -27,14 +27,14 @@ pub spec fn lists_sources(sources: [Source], count: Int, by_edge: Map<Int, List<
 // Whether an origin can get to an offset, and wouldn't lose there to this cost and source.
 pub spec fn does_as_well(
   origin: Origin,
-  is_one_way: Bool,
+  paces: Paces,
   offset: Int,
   cost: Int,
   source: Int,
 ) -> Bool {
-  may_go(is_one_way, origin.offset, offset)
+  may_go(paces, origin.offset, offset)
     and is_no_worse(
-      origin.arrival.cost + distance(origin.offset, offset),
+      origin.arrival.cost + cost_to_go(paces, origin.offset, offset),
       origin.arrival.source,
       cost,
       source,
@@ -43,43 +43,43 @@ pub spec fn does_as_well(
 
 pub spec fn is_matched(
   origins: [Origin],
-  is_one_way: Bool,
+  paces: Paces,
   offset: Int,
   cost: Int,
   source: Int,
 ) -> Bool {
-  any origin in origins { does_as_well(origin, is_one_way, offset, cost, source) }
+  any origin in origins { does_as_well(origin, paces, offset, cost, source) }
 }
 
 // `kept` are some of `all`, and none of the rest could beat them anywhere.
-spec fn stand_for(kept: [Origin], is_one_way: Bool, all: [Origin]) -> Bool {
+spec fn stand_for(kept: [Origin], paces: Paces, all: [Origin]) -> Bool {
   (every origin in kept { all.has(origin) }) and every origin in all {
-    is_matched(kept, is_one_way, origin.offset, origin.arrival.cost, origin.arrival.source)
+    is_matched(kept, paces, origin.offset, origin.arrival.cost, origin.arrival.source)
   }
 }
 
 // `a` comes before `b` on the edge, and each wins its own place against the other.
-spec fn stand_apart(a: Origin, b: Origin, is_one_way: Bool) -> Bool {
+spec fn stand_apart(a: Origin, b: Origin, paces: Paces) -> Bool {
   a.offset < b.offset
-    and not does_as_well(a, is_one_way, b.offset, b.arrival.cost, b.arrival.source)
-    and not does_as_well(b, is_one_way, a.offset, a.arrival.cost, a.arrival.source)
+    and not does_as_well(a, paces, b.offset, b.arrival.cost, b.arrival.source)
+    and not does_as_well(b, paces, a.offset, a.arrival.cost, a.arrival.source)
 }
 
-pub spec fn are_contenders(origins: [Origin], is_one_way: Bool) -> Bool {
+pub spec fn are_contenders(origins: [Origin], paces: Paces) -> Bool {
   every later in 0..origins.size {
-    every earlier in 0..later { stand_apart(origins[earlier], origins[later], is_one_way) }
+    every earlier in 0..later { stand_apart(origins[earlier], origins[later], paces) }
   }
 }
 
 // At this offset, none of `all` could beat the best of `near`.
-pub spec fn hold_off_at(near: [Origin], is_one_way: Bool, offset: Int, all: [Origin]) -> Bool {
+pub spec fn hold_off_at(near: [Origin], paces: Paces, offset: Int, all: [Origin]) -> Bool {
   every origin in all {
-    if may_go(is_one_way, origin.offset, offset) {
+    if may_go(paces, origin.offset, offset) {
       is_matched(
         near,
-        is_one_way,
+        paces,
         offset,
-        origin.arrival.cost + distance(origin.offset, offset),
+        origin.arrival.cost + cost_to_go(paces, origin.offset, offset),
         origin.arrival.source,
       )
     }
@@ -87,19 +87,14 @@ pub spec fn hold_off_at(near: [Origin], is_one_way: Bool, offset: Int, all: [Ori
 }
 
 // The contenders are sources on this edge, and they stand for all the others that are on it.
-pub spec fn contend_on(
-  sources: [Source],
-  number: Int,
-  is_one_way: Bool,
-  origins: [Origin],
-) -> Bool {
-  are_contenders(origins, is_one_way)
+pub spec fn contend_on(sources: [Source], number: Int, paces: Paces, origins: [Origin]) -> Bool {
+  are_contenders(origins, paces)
     and (every origin in origins {
       starts_on(sources, number, origin.offset, origin.arrival.source, origin.arrival.cost)
     })
     and every index, source in sources {
       if source.place is :along(edge, offset) and edge == number {
-        is_matched(origins, is_one_way, offset, -source.head_start, index)
+        is_matched(origins, paces, offset, -source.head_start, index)
       }
     }
 }
@@ -110,7 +105,7 @@ pub spec fn lists_contenders(
   by_edge: Map<Int, List<Origin>>,
 ) -> Bool {
   every number, edge in network.edges {
-    contend_on(sources, number, edge.is_one_way, listed_on(by_edge, number))
+    contend_on(sources, number, paces_on(edge), listed_on(by_edge, number))
   }
 }
 
@@ -133,10 +128,13 @@ pub spec fn is_in_order(origins: [Origin]) -> Bool {
   }
 }
 
-// The origins lie on an edge of this length, and all the numbers leave room for counting in tenths.
-pub spec fn are_bounded(origins: [Origin], length: Int) -> Bool {
-  0 <= length <= max_distance
-    and every origin in origins { 0 <= origin.offset <= length and origin.arrival.is_bounded() }
+// No cost that's worked out from these origins can overflow.
+pub spec fn are_bounded(origins: [Origin], paces: Paces) -> Bool {
+  every origin in origins { paces.fit(origin.offset) and origin.arrival.is_bounded() }
+}
+
+pub spec fn lie_within(origins: [Origin], length: Int) -> Bool {
+  0 <= length and every origin in origins { 0 <= origin.offset <= length }
 }
 
 pub spec fn is_end(origin: Origin, edge: Edge, at_nodes: [Arrival?]) -> Bool {
@@ -179,26 +177,26 @@ pub spec fn stand_for_entries(
   edge = network.edges.get(number) else return false
   (every origin in origins { is_entry(network, sources, number, origin) }) and every entry: Entry {
     if enters(network, sources, number, entry) {
-      is_matched(origins, edge.is_one_way, entry.offset, entry.cost, entry.source)
+      is_matched(origins, paces_on(edge), entry.offset, entry.cost, entry.source)
     }
   }
 }
 
-pub spec fn is_best_at(origins: [Origin], is_one_way: Bool, offset: Int, best: Arrival?) -> Bool {
+pub spec fn is_best_at(origins: [Origin], paces: Paces, offset: Int, best: Arrival?) -> Bool {
   (if best is some(arrival) {
     any origin in origins {
-      may_go(is_one_way, origin.offset, offset)
+      may_go(paces, origin.offset, offset)
         and arrival.source == origin.arrival.source
-        and arrival.cost == origin.arrival.cost + distance(origin.offset, offset)
+        and arrival.cost == origin.arrival.cost + cost_to_go(paces, origin.offset, offset)
     }
   } else {
     true
   })
     and every origin in origins {
-      if may_go(is_one_way, origin.offset, offset) {
+      if may_go(paces, origin.offset, offset) {
         holds_off(
           best,
-          origin.arrival.cost + distance(origin.offset, offset),
+          origin.arrival.cost + cost_to_go(paces, origin.offset, offset),
           origin.arrival.source,
         )
       }
@@ -263,12 +261,12 @@ pub proof fn ends_and_neighbors_suffice(
   require every origin in neighbors { listed_on(on_edges, number).has(origin) }
   require hold_off_at(
     neighbors,
-    network.edges[number].is_one_way,
+    paces_on(network.edges[number]),
     offset,
     listed_on(on_edges, number),
   )
   require has_ends(origins, neighbors, network.edges[number], at_nodes)
-  require is_best_at(origins, network.edges[number].is_one_way, offset, best)
+  require is_best_at(origins, paces_on(network.edges[number]), offset, best)
   claim wins_offset(network, sources, number, offset, best)
 
   prove every origin in origins { is_entry(network, sources, number, origin) } by {

@@ -1,4 +1,4 @@
-// Why each piece has the right answer on every tenth of it.
+// Why each piece has the right answer on every tick of it.
 
 part of pieces
 
@@ -7,16 +7,16 @@ spec fn follows_from(
   best: Front?,
   budget: Int,
   limits: [Int],
-  tenth: Int,
+  tick: Int,
   answer: Service?,
 ) -> Bool {
   front = best else return answer is none
   if answer is some(service) {
-    front_cost(front, tenth) <= 10 * budget
-      and service.source == front.source()
-      and is_band(limits, front_cost(front, tenth), service.band)
+    front_cost(front, tick) <= in_ticks(budget)
+      and service.source == front.base.source
+      and is_band(limits, front_cost(front, tick), service.band)
   } else {
-    front_cost(front, tenth) > 10 * budget
+    front_cost(front, tick) > in_ticks(budget)
   }
 }
 
@@ -24,23 +24,24 @@ spec fn follows_a_run(
   edge_runs: [Run],
   budget: Int,
   limits: [Int],
-  tenth: Int,
+  tick: Int,
   answer: Service?,
 ) -> Bool {
   any run in edge_runs {
-    run.start <= tenth < run.end and follows_from(run.front, budget, limits, tenth, answer)
+    run.start.ticks() <= tick < run.end.ticks()
+      and follows_from(run.front, budget, limits, tick, answer)
   }
 }
 
 pub spec fn follow_runs(edge_runs: [Run], budget: Int, limits: [Int], pieces: [Piece]) -> Bool {
   every piece in pieces {
-    every tenth in piece.start.ticks()..piece.end.ticks() {
-      follows_a_run(edge_runs, budget, limits, tenth, piece.service)
+    every tick in piece.start.ticks()..piece.end.ticks() {
+      follows_a_run(edge_runs, budget, limits, tick, piece.service)
     }
   }
 }
 
-pub spec fn end_of(edge_runs: [Run]) -> Int { edge_runs.last()?.end else 0 }
+pub spec fn end_of(edge_runs: [Run]) -> Int { edge_runs.last()?.end.ticks() else 0 }
 
 // Joins up the three steps: trips to origins, origins to runs, and runs to pieces.
 pub proof fn pieces_are_right(
@@ -54,13 +55,13 @@ pub proof fn pieces_are_right(
   pieces: [Piece],
 ) {
   require 0 <= number < network.edges.size, stand_for_entries(network, sources, number, origins)
-  require all_win(origins, network.edges[number].is_one_way, edge_runs)
+  require all_win(origins, paces_on(network.edges[number]), edge_runs)
   require follow_runs(edge_runs, budget, limits, pieces)
   claim are_right(network, sources, budget, limits, number, pieces)
 
   prove every piece in pieces {
-    every tenth in piece.start.ticks()..piece.end.ticks() {
-      is_right(network, sources, budget, limits, number, tenth, piece.service)
+    every tick in piece.start.ticks()..piece.end.ticks() {
+      is_right(network, sources, budget, limits, number, tick, piece.service)
     }
   }
 }

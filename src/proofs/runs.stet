@@ -1,151 +1,142 @@
-// Why each run's front is the winner on every tenth of the run.
+// Why each run's front is the winner on every tick of the run.
 
 part of runs
 
-// The runs go from 0 to `tenths`, one after another.
-pub spec fn chain(runs: [Run], tenths: Int) -> Bool {
+// The runs go from 0 to `ticks`, one after another.
+pub spec fn chain(runs: [Run], ticks: Int) -> Bool {
   (if runs.size == 0 {
-    tenths == 0
+    ticks == 0
   } else {
-    runs[0].start == 0 and runs[runs.size - 1].end == tenths
+    runs[0].start.ticks() == 0 and runs[runs.size - 1].end.ticks() == ticks
   })
-    and (every run in runs { run.start < run.end })
-    and every index in 1..runs.size { runs[index - 1].end == runs[index].start }
+    and (every run in runs { run.start.ticks() < run.end.ticks() })
+    and every index in 1..runs.size { runs[index - 1].end.ticks() == runs[index].start.ticks() }
 }
 
-// A base is within an edge's length of some origin's cost.
-spec fn is_base(best: Arrival?) -> Bool {
-  if best is some(base) { -2 * max_distance <= base.cost <= max_cost + max_distance } else { true }
-}
-
-pub spec fn Front.is_bounded(self) -> Bool {
-  match self {
-    :forward(base) | :backward(base) => is_base(base)
+// A front's cost at a point. Both are in ticks.
+pub spec fn cost_at(front: Front, point: Int) -> Int {
+  if front.is_forward {
+    in_ticks(front.base.cost) + front.pace * point
+  } else {
+    in_ticks(front.base.cost) - front.pace * point
   }
 }
 
-pub spec fn Run.is_bounded(self) -> Bool {
-  0 <= @start
-    and @end <= 10 * max_distance
-    and if @front is some(front) { front.is_bounded() } else { true }
+// Its cost at the far end of a tick.
+pub spec fn front_cost(front: Front, tick: Int) -> Int {
+  cost_at(front, if front.is_forward { tick + 1 } else { tick })
 }
 
-pub spec fn front_cost(front: Front, tenth: Int) -> Int {
-  match front {
-    :forward(base) => 10 * base.cost + tenth + 1
-    :backward(base) => 10 * base.cost - tenth
-  }
+spec fn are_facing(behind: Front?, ahead: Front?) -> Bool {
+  behind?.is_forward != false and ahead?.is_forward != true
 }
 
-// The front has the cost and source of the origin that wins this tenth.
-pub spec fn wins_tenth(origins: [Origin], is_one_way: Bool, tenth: Int, best: Front?) -> Bool {
+// The front has the cost and source of the origin that wins this tick.
+pub spec fn wins_tick(origins: [Origin], paces: Paces, tick: Int, best: Front?) -> Bool {
   (if best is some(front) {
     any origin in origins {
-      may_cover(is_one_way, origin.offset, tenth)
-        and origin.arrival.source == front.source()
-        and cost_to_cover(origin.arrival.cost, origin.offset, tenth) == front_cost(front, tenth)
+      may_cover(paces, origin.offset, tick)
+        and origin.arrival.source == front.base.source
+        and cost_to_cover(paces, origin.arrival.cost, origin.offset, tick)
+          == front_cost(front, tick)
     }
   } else {
     true
   })
     and every origin in origins {
-      if may_cover(is_one_way, origin.offset, tenth) {
+      if may_cover(paces, origin.offset, tick) {
         best is some(front)
           and is_no_worse(
-            front_cost(front, tenth),
-            front.source(),
-            cost_to_cover(origin.arrival.cost, origin.offset, tenth),
+            front_cost(front, tick),
+            front.base.source,
+            cost_to_cover(paces, origin.arrival.cost, origin.offset, tick),
             origin.arrival.source,
           )
       }
     }
 }
 
-pub spec fn all_win(origins: [Origin], is_one_way: Bool, runs: [Run]) -> Bool {
+pub spec fn all_win(origins: [Origin], paces: Paces, runs: [Run]) -> Bool {
   every run in runs {
-    every tenth in run.start..run.end { wins_tenth(origins, is_one_way, tenth, run.front) }
+    every tick in run.start.ticks()..run.end.ticks() { wins_tick(origins, paces, tick, run.front) }
   }
 }
 
-// The base of the best forward front from the origins before `index`.
-spec fn is_best_behind(origins: [Origin], index: Int, best: Arrival?) -> Bool {
-  (if best is some(base) {
-    any at, origin in origins {
+// The best forward front from the origins before `index`.
+spec fn is_best_behind(origins: [Origin], paces: Paces, index: Int, best: Front?) -> Bool {
+  pace = paces.forward else return best is none
+  (if best is some(front) {
+    front.is_forward and front.pace == pace and any at, origin in origins {
       at < index
-        and base.source == origin.arrival.source
-        and base.cost == origin.arrival.cost - origin.offset
+        and front.base.source == origin.arrival.source
+        and front.base.cost == origin.arrival.cost - pace * origin.offset
     }
   } else {
     true
   })
     and every at, origin in origins {
-      at >= index or holds_off(best, origin.arrival.cost - origin.offset, origin.arrival.source)
-    }
-}
-
-// The base of the best backward front from the origins from `index` on.
-spec fn is_best_ahead(origins: [Origin], is_one_way: Bool, index: Int, best: Arrival?) -> Bool {
-  if is_one_way { return best is none }
-  (if best is some(base) {
-    any at, origin in origins {
       at >= index
-        and base.source == origin.arrival.source
-        and base.cost == origin.arrival.cost + origin.offset
+        or holds_off(best?.base, origin.arrival.cost - pace * origin.offset, origin.arrival.source)
+    }
+}
+
+// The best backward front from the origins from `index` on.
+spec fn is_best_ahead(origins: [Origin], paces: Paces, index: Int, best: Front?) -> Bool {
+  pace = paces.backward else return best is none
+  (if best is some(front) {
+    not front.is_forward and front.pace == pace and any at, origin in origins {
+      at >= index
+        and front.base.source == origin.arrival.source
+        and front.base.cost == origin.arrival.cost + pace * origin.offset
     }
   } else {
     true
   })
     and every at, origin in origins {
-      at < index or holds_off(best, origin.arrival.cost + origin.offset, origin.arrival.source)
+      at < index
+        or holds_off(best?.base, origin.arrival.cost + pace * origin.offset, origin.arrival.source)
     }
 }
 
-// The front is the cheaper of the two on this tenth. They can't tie, since they meet at a half.
-spec fn is_cheaper_side(behind: Arrival?, ahead: Arrival?, tenth: Int, best: Front?) -> Bool {
-  match best {
-    none => behind is none and ahead is none
-    some(:forward(base)) => behind == base
-      and (if ahead is some(other) {
-        10 * base.cost + tenth + 1 < 10 * other.cost - tenth
-      } else {
-        true
-      })
-    some(:backward(base)) => ahead == base
-      and (if behind is some(other) {
-        10 * base.cost - tenth < 10 * other.cost + tenth + 1
-      } else {
-        true
-      })
-  }
+// The front is the cheaper of the two on this tick. They can't tie, since they meet between ticks.
+spec fn is_cheaper_side(behind: Front?, ahead: Front?, tick: Int, best: Front?) -> Bool {
+  forward = behind else return best == ahead
+  backward = ahead else return best == behind
+  (best == behind and front_cost(forward, tick) < front_cost(backward, tick))
+    or (best == ahead and front_cost(backward, tick) < front_cost(forward, tick))
 }
 
-spec fn shares_gap(run: Run, start: Int, end: Int, behind: Arrival?, ahead: Arrival?) -> Bool {
-  start <= run.start
-    and run.end <= end
-    and every tenth in run.start..run.end { is_cheaper_side(behind, ahead, tenth, run.front) }
+spec fn shares_gap(run: Run, start: Int, end: Int, behind: Front?, ahead: Front?) -> Bool {
+  start <= run.start.ticks()
+    and run.end.ticks() <= end
+    and every tick in run.start.ticks()..run.end.ticks() {
+      is_cheaper_side(behind, ahead, tick, run.front)
+    }
 }
 
 // The gap lies after the origins before `index`, and before the rest.
 spec fn is_gap(origins: [Origin], index: Int, start: Int, end: Int) -> Bool {
   every at, origin in origins {
-    if at < index { 10 * origin.offset <= start } else { end <= 10 * origin.offset }
+    if at < index { in_ticks(origin.offset) <= start } else { end <= in_ticks(origin.offset) }
   }
 }
 
 proof fn cheaper_side_wins(
   origins: [Origin],
-  is_one_way: Bool,
+  paces: Paces,
   index: Int,
   start: Int,
   end: Int,
-  behind: Arrival?,
-  ahead: Arrival?,
+  behind: Front?,
+  ahead: Front?,
 ) {
   require is_gap(origins, index, start, end)
-  require is_best_behind(origins, index, behind), is_best_ahead(origins, is_one_way, index, ahead)
+  require is_best_behind(origins, paces, index, behind), is_best_ahead(origins, paces, index, ahead)
   claim every run: Run {
     if shares_gap(run, start, end, behind, ahead) {
-      every tenth in run.start..run.end { wins_tenth(origins, is_one_way, tenth, run.front) }
+      every tick in run.start.ticks()..run.end.ticks() {
+        wins_tick(origins, paces, tick, run.front)
+      }
     }
   }
 }

@@ -5,20 +5,33 @@ part of search
 
 // Whether an exit from this node follows the edge, in a direction that's allowed.
 spec fn follows(edge: Edge, node: Int, exit: Exit) -> Bool {
-  exit.length == edge.length
-    and ((node == edge.from and exit.to == edge.to)
-      or (not edge.is_one_way and node == edge.to and exit.to == edge.from))
+  (node == edge.from
+      and exit.to == edge.to
+      and paces_on(edge).forward is some(pace)
+      and exit.cost == pace * edge.length)
+    or (node == edge.to
+      and exit.to == edge.from
+      and paces_on(edge).backward is some(pace)
+      and exit.cost == pace * edge.length)
 }
 
-spec fn has_exit(exits: [List<Exit>], node: Int, to: Int, length: Int) -> Bool {
-  0 <= node < exits.size and any exit in exits[node] { exit.to == to and exit.length == length }
+spec fn has_exit(exits: [List<Exit>], node: Int, to: Int, cost: Int) -> Bool {
+  0 <= node < exits.size and any exit in exits[node] { exit.to == to and exit.cost == cost }
 }
 
 // The exits are exactly the ways to follow these edges.
 spec fn lists_exits(edges: [Edge], exits: [List<Exit>]) -> Bool {
   (every edge in edges {
-    has_exit(exits, edge.from, edge.to, edge.length)
-      and (edge.is_one_way or has_exit(exits, edge.to, edge.from, edge.length))
+    (if paces_on(edge).forward is some(pace) {
+      has_exit(exits, edge.from, edge.to, pace * edge.length)
+    } else {
+      true
+    })
+      and (if paces_on(edge).backward is some(pace) {
+        has_exit(exits, edge.to, edge.from, pace * edge.length)
+      } else {
+        true
+      })
   })
     and every node in 0..exits.size {
       every exit in exits[node] {
@@ -45,15 +58,14 @@ spec fn have_set_out(network: Network, sources: [Source], count: Int, best: [Arr
 
 spec fn is_passed_on(arrival: Arrival, exits: [Exit], best: [Arrival?]) -> Bool {
   every exit in exits {
-    0 <= exit.to < best.size
-      and holds_off(best[exit.to], arrival.cost + exit.length, arrival.source)
+    0 <= exit.to < best.size and holds_off(best[exit.to], arrival.cost + exit.cost, arrival.source)
   }
 }
 
 spec fn came_through(from: Arrival, exits: [Exit], node: Int, best: Arrival?) -> Bool {
   best is some(arrival)
     and arrival.source == from.source
-    and any exit in exits { exit.to == node and arrival.cost == from.cost + exit.length }
+    and any exit in exits { exit.to == node and arrival.cost == from.cost + exit.cost }
 }
 
 spec fn Search.is_queued(self, node: Int, arrival: Arrival) -> Bool {

@@ -51,16 +51,16 @@ proof fn right_answer_is_known(
   budget: Int,
   limits: [Int],
   number: Int,
-  tenth: Int,
+  tick: Int,
   answer: Service?,
 ) {
   require 0 <= number < network.edges.size
-  require is_right(network, sources, budget, limits, number, tenth, answer)
+  require is_right(network, sources, budget, limits, number, tick, answer)
   claim is_known(answer, sources.size, limits.size + 1)
 
   edge = network.edges[number]
   prove every entry: Entry {
-    if covers(network, sources, number, tenth, entry) { 0 <= entry.source < sources.size }
+    if covers(network, sources, number, tick, entry) { 0 <= entry.source < sources.size }
   } by {
     if not 0 <= entry.source < sources.size {
       trip_has_source(network, sources, edge.from, entry.source, entry.cost, entry.hops)

@@ -1,0 +1,129 @@
+// Maps by travel time, worked out by hand.
+
+import reach { Arrival, Border, Coverage, Edge, Length, Network, Source, max_distance }
+
+fn network_of(take edges: List<Edge>) -> Network {
+  last_node = edges.map(edge => max(edge.from, edge.to)).max() else 0
+  Network { node_count: last_node + 1, edges }
+}
+
+fn at_nodes(nodes: [Int]) -> List<Source> { nodes.map(node => Source { place: :node(node) }) }
+
+// Each piece's band and end.
+fn bands_on(coverage: Coverage, edge: Int) -> Text {
+  coverage.pieces[edge]
+    .map(piece => match piece.service {
+      some(service) => "band {service.band} to {piece.end}"
+      none => "unserved to {piece.end}"
+    })
+    .join(", ")
+}
+
+fn totals_of(coverage: Coverage) -> Text {
+  "{coverage.territories.map(territory => territory.length)}, unserved {coverage.unserved_length}"
+}
+
+test "a fast road wins ground from a slow one" {
+  network = network_of([
+    Edge { from: 0, to: 1, length: 1000, pace: 60 },
+    Edge { from: 1, to: 2, length: 600, pace: 144 },
+  ])
+
+  grown = reach.grow(network, at_nodes([0, 2]))
+  coverage = grown.within(120_000)
+  expect coverage.pieces.map(pieces => pieces.map(piece => piece.service?.source)) == [[0], [0, 1]]
+  expect coverage.borders == [Border { point: :along(1, Length(275, 3)), sources: [0, 1] }]
+  expect totals_of(coverage) == "[3275/3, 1525/3], unserved 0.0"
+  expect grown.nearest(:node(1)) == Arrival { cost: 60_000, source: 0 }
+}
+
+test "a hill has a different pace each way" {
+  network = network_of([Edge { from: 0, to: 1, length: 100, pace: 3, backward_pace: 7 }])
+  sources = [Source { place: :along(0, 50) }]
+  outward = reach.grow(network, sources)
+  expect bands_on(outward.within(100, [30]), 0)
+    == "unserved to 250/7, band 1 to 320/7, band 0 to 60.0, band 1 to 250/3, unserved to 100.0"
+  expect outward.nearest(:along(0, 40))?.cost == 70
+
+  coverage = outward.within(100, [30])
+  expect totals_of(coverage) == "[1000/21], unserved 1100/21"
+  expect "{coverage.territories[0].by_band}" == "[100/7, 100/3]"
+}
+
+test "a head start is in units of cost" {
+  network = network_of([Edge { from: 0, to: 1, length: 10, pace: 2, backward_pace: 5 }])
+  sources = [Source { place: :node(0) }, Source { place: :node(1), head_start: 4 }]
+  outward = reach.grow(network, sources)
+  expect outward.within(100).borders
+    == [Border { point: :along(0, Length(46, 7)), sources: [0, 1] }]
+  expect outward.nearest(:along(0, 6)) == Arrival { cost: 12, source: 0 }
+}
+
+test "a backward pace doesn't open a one-way ring the wrong way" {
+  ring = network_of([
+    Edge { from: 0, to: 1, length: 10, is_one_way: true, pace: 2, backward_pace: 1 },
+    Edge { from: 1, to: 0, length: 5, is_one_way: true, pace: 3 },
+  ])
+
+  sources = [Source { place: :along(0, 4) }]
+  outward = reach.grow(ring, sources)
+  served = outward.within(25)
+  expect bands_on(served, 0) == "unserved to 4.0, band 0 to 10.0"
+  expect bands_on(served, 1) == "band 0 to 13/3, unserved to 5.0"
+  expect served.territories[0].length == Length(31, 3)
+  expect outward.nearest(:along(0, 3))?.cost == 33
+}
+
+test "a tie in cost goes to the earlier source, though it's further away" {
+  network = network_of([
+    Edge { from: 0, to: 2, length: 6, pace: 2 },
+    Edge { from: 1, to: 2, length: 4, pace: 3 },
+    Edge { from: 2, to: 3, length: 10, pace: 7 },
+  ])
+
+  grown = reach.grow(network, at_nodes([0, 1]))
+  coverage = grown.within(32)
+  expect grown.nearest(:node(2)) == Arrival { cost: 12, source: 0 }
+  expect bands_on(coverage, 2) == "band 0 to 20/7, unserved to 10.0"
+  expect totals_of(coverage) == "[62/7, 4.0], unserved 50/7"
+  expect coverage.borders == [Border { point: :node(2), sources: [0, 1] }]
+}
+
+test "a total stays exact when its fraction outgrows 64 bits" {
+  paces = [9973, 9967, 9949, 9941, 9931, 9929]
+  edges = List.filled_by(6, index => Edge { from: 0, to: index + 1, length: 1, pace: paces[index] })
+  coverage = reach.grow(network_of(edges), at_nodes([0])).within(5000)
+  for edge, pace in paces {
+    expect bands_on(coverage, edge) == "band 0 to 5000/{pace}, unserved to 1.0"
+  }
+
+  territory = coverage.territories[0].length
+  expect "{territory}" == "2923280117233052104450000/969389417914365443212081"
+  expect territory.to_float().to_fixed(6) == "3.015589"
+  expect "{territory.add(coverage.unserved_length)}" == "6.0"
+}
+
+test "the dearest network has exact cuts, and one unit more is refused" {
+  edge = Edge { from: 0, to: 1, length: 10_000_000_000_000, pace: 10_000, backward_pace: 9999 }
+  coverage = reach.grow(network_of([edge]), at_nodes([0, 1])).within(max_distance)
+  expect coverage.borders is [border]
+    and border.point is :along(0, offset)
+    and "{offset}" == "99990000000000000/19999"
+
+  longer = Edge { ..edge, length: edge.length + 1 }
+  expect reach.grow(network_of([longer]), at_nodes([0, 1])) fails :network_too_costly
+
+  unused_way = Edge { ..longer, is_one_way: true, pace: 1, backward_pace: 10_000 }
+  expect reach.grow(network_of([unused_way]), []) fails :network_too_costly
+}
+
+test "a pace that's out of range names its edge, even if that's one-way" {
+  good = Edge { from: 0, to: 1, length: 10, is_one_way: each(false, true) }
+  pace = each(0, -1, 10_001)
+  bad = each(
+    Edge { ..good, pace },
+    Edge { ..good, backward_pace: pace },
+    Edge { ..good, pace, backward_pace: 1 },
+  )
+  expect reach.grow(network_of([good, bad]), []) fails :pace_out_of_range(1)
+}
