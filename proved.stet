@@ -1,9 +1,11 @@
 // Laws about what must never happen. This file is only here for its proofs, and the package's users
 // can't import it.
 
-import ./reach { Network, Piece, Reach, Service, Source }
+import ./reach { Direction, Edge, Network, Piece, Reach, Service, Source }
 import ./src/length { in_ticks }
-import ./src/rules { Entry, are_right, covers, gets_to_node, is_right, unserved_stretches }
+import ./src/rules {
+  Entry, are_right, covers, gets_to_node, is_right, paces_on, unserved_stretches,
+}
 
 // Raising the budget never uncovers anything, or changes its owner or band. The pieces of both maps
 // tile the edge, so it's enough to compare those that overlap.
@@ -24,6 +26,7 @@ pub proof fn more_budget_loses_nothing(
     right_pieces_keep_service(
       grown.network,
       grown.sources,
+      grown.direction,
       budget,
       raised,
       limits,
@@ -47,7 +50,8 @@ spec fn keeps_service(before: [Piece], after: [Piece]) -> Bool {
 }
 
 // A zone that can only be entered, by one-way edges, keeps its sources in. Whatever the budget,
-// they serve nothing of an edge that starts outside it.
+// they serve nothing of an edge that starts outside it. Inward, the sources in a zone that can only
+// be left serve nothing of an edge that ends outside it.
 pub proof fn nothing_escapes_the_wrong_way(
   grown: Reach,
   zone: [Int],
@@ -55,8 +59,9 @@ pub proof fn nothing_escapes_the_wrong_way(
   limits: [Int],
   edge: Int,
 ) {
-  require is_trap(grown.network, grown.sources, zone)
-  require 0 <= edge < grown.network.edges.size, not zone.has(grown.network.edges[edge].from)
+  require is_trap(grown.network, grown.sources, grown.direction, zone)
+  require 0 <= edge < grown.network.edges.size,
+    not zone.has(gate(grown.network.edges[edge], grown.direction))
   claim if grown.within(budget, limits) returns coverage {
     every piece in coverage.pieces[edge] { piece.service is none }
   }
@@ -66,6 +71,7 @@ pub proof fn nothing_escapes_the_wrong_way(
       outside_is_unserved(
         grown.network,
         grown.sources,
+        grown.direction,
         zone,
         budget,
         limits,
@@ -77,16 +83,23 @@ pub proof fn nothing_escapes_the_wrong_way(
   }
 }
 
-spec fn is_trap(network: Network, sources: [Source], zone: [Int]) -> Bool {
+spec fn is_trap(network: Network, sources: [Source], direction: Direction, zone: [Int]) -> Bool {
   (every edge in network.edges {
-    zone.has(edge.from) == zone.has(edge.to) or (edge.is_one_way and zone.has(edge.to))
+    zone.has(edge.from) == zone.has(edge.to)
+      or (edge.is_one_way and not zone.has(gate(edge, direction)))
   })
     and every source in sources {
       match source.place {
         :node(node) => zone.has(node)
-        :along(number, _) => network.edges.get(number) is some(edge) and zone.has(edge.from)
+        :along(number, _) =>
+          network.edges.get(number) is some(edge) and zone.has(gate(edge, direction))
       }
     }
+}
+
+// The node where an outward trip joins a one-way edge, or where an inward one leaves it.
+spec fn gate(edge: Edge, direction: Direction) -> Int {
+  if direction is :outward { edge.from } else { edge.to }
 }
 
 // A planner is never told that a stretch is unserved when a trip covers some of it within the
@@ -95,7 +108,9 @@ pub proof fn unserved_is_out_of_reach(grown: Reach, budget: Int, limits: [Int]) 
   claim if grown.within(budget, limits) returns coverage {
     every stretch in coverage.unserved {
       every tick in stretch.start.ticks()..stretch.end.ticks() {
-        is_right(grown.network, grown.sources, budget, limits, stretch.edge, tick, none)
+        is_right(
+          grown.network, grown.sources, grown.direction, budget, limits, stretch.edge, tick, none,
+        )
       }
     }
   }
@@ -108,6 +123,7 @@ pub proof fn unserved_is_out_of_reach(grown: Reach, budget: Int, limits: [Int]) 
 proof fn right_pieces_keep_service(
   network: Network,
   sources: [Source],
+  direction: Direction,
   budget: Int,
   raised: Int,
   limits: [Int],
@@ -115,8 +131,8 @@ proof fn right_pieces_keep_service(
   before: [Piece],
   after: [Piece],
 ) {
-  require budget <= raised, are_right(network, sources, budget, limits, edge, before)
-  require are_right(network, sources, raised, limits, edge, after)
+  require budget <= raised, are_right(network, sources, direction, budget, limits, edge, before)
+  require are_right(network, sources, direction, raised, limits, edge, after)
   claim keeps_service(before, after)
 
   prove every piece in before {
@@ -126,7 +142,7 @@ proof fn right_pieces_keep_service(
   } by {
     tick = max(piece.start.ticks(), later.start.ticks())
     answer_is_kept(
-      network, sources, budget, raised, limits, edge, tick, piece.service, later.service,
+      network, sources, direction, budget, raised, limits, edge, tick, piece.service, later.service,
     )
   }
 }
@@ -134,6 +150,7 @@ proof fn right_pieces_keep_service(
 proof fn answer_is_kept(
   network: Network,
   sources: [Source],
+  direction: Direction,
   budget: Int,
   raised: Int,
   limits: [Int],
@@ -142,33 +159,69 @@ proof fn answer_is_kept(
   before: Service?,
   after: Service?,
 ) {
-  require budget <= raised, is_right(network, sources, budget, limits, edge, tick, before)
-  require is_right(network, sources, raised, limits, edge, tick, after)
+  require budget <= raised,
+    is_right(network, sources, direction, budget, limits, edge, tick, before)
+  require is_right(network, sources, direction, raised, limits, edge, tick, after)
   claim before is none or after == before
 }
 
 proof fn trip_stays_in(
   network: Network,
   sources: [Source],
+  direction: Direction,
   zone: [Int],
   node: Int,
   source: Int,
   cost: Int,
   hops: Int,
 ) {
-  require is_trap(network, sources, zone)
-  claim if gets_to_node(network, sources, node, source, cost, hops) { zone.has(node) }
+  require is_trap(network, sources, direction, zone)
+  claim if gets_to_node(network, sources, direction, node, source, cost, hops) { zone.has(node) }
   decreases hops
 
   if hops > 0 {
     prove every edge in network.edges {
       (zone.has(edge.from)
-          or not gets_to_node(network, sources, edge.from, source, cost - edge.length, hops - 1))
+          or not gets_to_node(
+            network,
+            sources,
+            direction,
+            edge.from,
+            source,
+            cost - (paces_on(edge, direction).forward else 0) * edge.length,
+            hops - 1,
+          ))
         and (zone.has(edge.to)
-          or not gets_to_node(network, sources, edge.to, source, cost - edge.length, hops - 1))
+          or not gets_to_node(
+            network,
+            sources,
+            direction,
+            edge.to,
+            source,
+            cost - (paces_on(edge, direction).backward else 0) * edge.length,
+            hops - 1,
+          ))
     } by {
-      trip_stays_in(network, sources, zone, edge.from, source, cost - edge.length, hops - 1)
-      trip_stays_in(network, sources, zone, edge.to, source, cost - edge.length, hops - 1)
+      trip_stays_in(
+        network,
+        sources,
+        direction,
+        zone,
+        edge.from,
+        source,
+        cost - (paces_on(edge, direction).forward else 0) * edge.length,
+        hops - 1,
+      )
+      trip_stays_in(
+        network,
+        sources,
+        direction,
+        zone,
+        edge.to,
+        source,
+        cost - (paces_on(edge, direction).backward else 0) * edge.length,
+        hops - 1,
+      )
     }
   }
 }
@@ -176,6 +229,7 @@ proof fn trip_stays_in(
 proof fn outside_is_unserved(
   network: Network,
   sources: [Source],
+  direction: Direction,
   zone: [Int],
   budget: Int,
   limits: [Int],
@@ -183,15 +237,18 @@ proof fn outside_is_unserved(
   tick: Int,
   answer: Service?,
 ) {
-  require is_trap(network, sources, zone), 0 <= number < network.edges.size
-  require not zone.has(network.edges[number].from), tick < in_ticks(network.edges[number].length)
-  require is_right(network, sources, budget, limits, number, tick, answer)
+  require is_trap(network, sources, direction, zone), 0 <= number < network.edges.size
+  require not zone.has(gate(network.edges[number], direction)),
+    0 <= tick < in_ticks(network.edges[number].length)
+  require is_right(network, sources, direction, budget, limits, number, tick, answer)
   claim answer is none
 
   edge = network.edges[number]
-  prove every entry: Entry { not covers(network, sources, number, tick, entry) } by {
-    trip_stays_in(network, sources, zone, edge.from, entry.source, entry.cost, entry.hops)
-    trip_stays_in(network, sources, zone, edge.to, entry.source, entry.cost, entry.hops)
+  prove every entry: Entry { not covers(network, sources, direction, number, tick, entry) } by {
+    trip_stays_in(
+      network, sources, direction, zone, edge.from, entry.source, entry.cost, entry.hops,
+    )
+    trip_stays_in(network, sources, direction, zone, edge.to, entry.source, entry.cost, entry.hops)
   }
 }
 

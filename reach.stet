@@ -26,6 +26,7 @@ pub type Network = input.Network
 pub type Edge = input.Edge
 pub type Place = input.Place
 pub type Source = input.Source
+pub type Direction = input.Direction
 pub type Problem = input.Problem
 pub type Arrival = search.Arrival
 pub type Length = length.Length
@@ -40,11 +41,12 @@ pub type Border = borders.Border
 pub type Reach {
   pub readonly network: Network,
   pub readonly sources: List<Source>,
+  pub readonly direction: Direction,
   at_nodes: List<Arrival?>,
   // The contenders on each edge that has sources, in order along it.
   on_edges: Map<Int, List<Origin>>,
 }
-  claim origins.describes(@network, @sources, @at_nodes, @on_edges)
+  claim origins.describes(@network, @sources, @direction, @at_nodes, @on_edges)
   claim rules.is_in_range(@network, @sources) and search.cost_at_most(@at_nodes, search.max_cost)
 
 // What the sources serve within one budget.
@@ -60,28 +62,38 @@ pub data Coverage {
   borders: List<Border>,
 }
 
-// Grows outward from all the sources together. A source's number is its index in `sources`.
-pub fn grow(take network: Network, take sources: List<Source>) -> Reach fails Problem {
+// Grows from all the sources together, by trips out from them or in to them. A source's number is
+// its index in `sources`.
+pub fn grow(
+  take network: Network,
+  take sources: List<Source>,
+  direction: Direction = :outward,
+) -> Reach fails Problem {
   claim succeeds
     == (rules.is_sound(old network, old sources) and rules.is_in_range(old network, old sources))
   claim if succeeds {
-    result.network == old network and result.sources == old sources
+    result.network == old network
+      and result.sources == old sources
+      and result.direction == direction
   }
 
   claim if fails problem { rules.has_problem(old network, old sources, problem) }
 
   input.check_network(network)
   input.check_sources(network, sources)
-  at_nodes = search.nearest_to_nodes(network, sources)
-  on_edges = origins.contenders_by_edge(network, sources)
-  Reach { network, sources, at_nodes, on_edges }
+  at_nodes = search.nearest_to_nodes(network, sources, direction)
+  on_edges = origins.contenders_by_edge(network, sources, direction)
+  Reach { network, sources, direction, at_nodes, on_edges }
 }
 
 // Returns the source that reaches a place cheapest, and at what cost, or none if no source can get
 // there at any cost.
 pub fn Reach.nearest(self, place: Place) -> Arrival? fails Problem {
   claim succeeds == rules.is_place(@network, place)
-  claim if succeeds { rules.wins_place(@network, @sources, place, result) }
+  claim if succeeds {
+    rules.wins_place(@network, @sources, @direction, place, result)
+  }
+
   claim if fails problem { problem is :place_off_network }
 
   if not @network.has_place(place) { fail :place_off_network }
@@ -108,7 +120,15 @@ pub fn Reach.within(self, budget: Int, band_limits: [Int] = []) -> Coverage fail
   claim if succeeds {
     every number, edge in @network.edges {
       rules.tile(result.pieces[number], in_ticks(edge.length))
-        and rules.are_right(@network, @sources, budget, band_limits, number, result.pieces[number])
+        and rules.are_right(
+          @network,
+          @sources,
+          @direction,
+          budget,
+          band_limits,
+          number,
+          result.pieces[number],
+        )
     }
   }
 
@@ -132,7 +152,7 @@ pub fn Reach.within(self, budget: Int, band_limits: [Int] = []) -> Coverage fail
 
   input.check_band_limits(band_limits)
   by_edge = List.filled_by(@network.edges.size, edge => @pieces_of(edge, budget, band_limits))
-  proof totals.pieces_fit(@network, @sources, budget, band_limits, by_edge)
+  proof totals.pieces_fit(@network, @sources, @direction, budget, band_limits, by_edge)
   territories = totals.territories(by_edge, @sources.size, band_limits.size + 1)
   unserved = totals.unserved(by_edge)
   unserved_length = totals.length_of(unserved)
@@ -142,14 +162,14 @@ pub fn Reach.within(self, budget: Int, band_limits: [Int] = []) -> Coverage fail
 
 fn Reach.nearest_along(self, number: Int, offset: Int) -> Arrival? {
   proved require 0 <= number < @network.edges.size, 0 <= offset <= @network.edges[number].length
-  claim rules.wins_offset(@network, @sources, number, offset, result)
+  claim rules.wins_offset(@network, @sources, @direction, number, offset, result)
 
   edge = @network.edges[number]
   neighbors = origins.around(@on_edges.get(number) else [], offset)
   rivals = origins.with_ends(neighbors, edge, @at_nodes)
-  best = origins.nearest_at(rivals, input.paces_of(edge), offset)
+  best = origins.nearest_at(rivals, input.paces_of(edge, @direction), offset)
   proof origins.ends_and_neighbors_suffice(
-    @network, @sources, @at_nodes, @on_edges, number, offset, neighbors, rivals, best,
+    @network, @sources, @direction, @at_nodes, @on_edges, number, offset, neighbors, rivals, best,
   )
   best
 }
@@ -157,25 +177,27 @@ fn Reach.nearest_along(self, number: Int, offset: Int) -> Arrival? {
 fn Reach.pieces_of(self, number: Int, budget: Int, band_limits: [Int]) -> List<Piece> {
   proved require 0 <= number < @network.edges.size, rules.is_rising(band_limits)
   claim rules.tile(result, in_ticks(@network.edges[number].length))
-  claim rules.are_right(@network, @sources, budget, band_limits, number, result)
+  claim rules.are_right(@network, @sources, @direction, budget, band_limits, number, result)
 
   edge = @network.edges[number]
   edge_origins = @origins_of(number)
-  edge_runs = runs.split(edge_origins, edge.length, input.paces_of(edge))
+  edge_runs = runs.split(edge_origins, edge.length, input.paces_of(edge, @direction))
   cut = pieces.cut(edge_runs, budget, band_limits)
   proof pieces.pieces_are_right(
-    @network, @sources, budget, band_limits, number, edge_origins, edge_runs, cut,
+    @network, @sources, @direction, budget, band_limits, number, edge_origins, edge_runs, cut,
   )
   cut
 }
 
 fn Reach.origins_of(self, edge: Int) -> List<Origin> {
   proved require 0 <= edge < @network.edges.size
-  claim origins.stand_for_entries(@network, @sources, edge, result)
+  claim origins.stand_for_entries(@network, @sources, @direction, edge, result)
   claim origins.is_in_order(result) and origins.lie_within(result, @network.edges[edge].length)
-  claim origins.are_bounded(result, rules.paces_on(@network.edges[edge]))
+  claim origins.are_bounded(result, rules.paces_on(@network.edges[edge], @direction))
 
   found = origins.with_ends(@on_edges.get(edge) else [], @network.edges[edge], @at_nodes)
-  proof origins.ends_and_sources_suffice(@network, @sources, @at_nodes, @on_edges, edge, found)
+  proof origins.ends_and_sources_suffice(
+    @network, @sources, @direction, @at_nodes, @on_edges, edge, found,
+  )
   found
 }

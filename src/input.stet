@@ -38,6 +38,9 @@ pub type Place = node(Int) | along(edge: Int, offset: Int)
 // is a delay.
 pub data Source { place: Place, head_start: Int = 0 }
 
+// Whether trips go out from the sources, or in to them.
+pub type Direction = outward | inward
+
 pub type Problem =
   | no_such_node(edge: Int)
   | negative_length(edge: Int)
@@ -78,11 +81,15 @@ pub fn Network.has_place(self, place: Place) -> Bool {
   }
 }
 
-pub fn paces_of(edge: Edge) -> Paces {
-  claim result == rules.paces_on(edge)
+pub fn paces_of(edge: Edge, direction: Direction) -> Paces {
+  claim result == rules.paces_on(edge, direction)
 
   backward = if edge.is_one_way { none } else { edge.backward_pace else edge.pace }
-  Paces { forward: edge.pace, backward }
+  match direction {
+    :outward => Paces { forward: edge.pace, backward }
+    // A source spreads against the flow of the trips that come in to it.
+    :inward => Paces { forward: backward, backward: edge.pace }
+  }
 }
 
 // The cost of spreading from one offset to another, or none if that's the wrong way.

@@ -5,7 +5,7 @@
 
 part proofs/origins
 
-import ./input { Edge, Network, Paces, Source, max_distance, paces_of }
+import ./input { Direction, Edge, Network, Paces, Source, max_distance, paces_of }
 import ./rules {
   Entry, Trip, cost_to_go, enters, gets_to_node, holds_off, is_in_range, is_no_worse, is_sound,
   may_go, paces_on, starts_on, wins_node, wins_offset,
@@ -30,13 +30,17 @@ fn Origin.arrival_at(self, offset: Int, paces: Paces) -> Arrival? {
 }
 
 // Returns the contenders among the sources that sit along each edge, by the edge's number.
-pub fn contenders_by_edge(network: Network, sources: [Source]) -> Map<Int, List<Origin>> {
+pub fn contenders_by_edge(
+  network: Network,
+  sources: [Source],
+  direction: Direction,
+) -> Map<Int, List<Origin>> {
   proved require is_sound(network, sources), is_in_range(network, sources)
-  claim lists_contenders(network, sources, result)
+  claim lists_contenders(network, sources, direction, result)
 
   var by_edge = sources_by_edge(sources)
   for number, edit origins in by_edge {
-    origins = contenders(origins, paces_of(network.edges[number]))
+    origins = contenders(origins, paces_of(network.edges[number], direction))
   }
 
   by_edge

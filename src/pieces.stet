@@ -2,7 +2,7 @@
 
 part proofs/pieces
 
-import ./input { Network, Source }
+import ./input { Direction, Network, Source }
 import ./length { Length, in_ticks }
 import ./offset { Offset }
 import ./origins { Origin, stand_for_entries }

@@ -1,7 +1,7 @@
 // The spec's rules, for claims to use. They describe trips over the network, and share no logic
 // with the code that they judge.
 
-import ./input { Edge, Network, Paces, Place, Problem, Source }
+import ./input { Direction, Edge, Network, Paces, Place, Problem, Source }
 import ./length { in_ticks }
 import ./pieces { Piece, Service }
 import ./search { Arrival }
@@ -25,8 +25,13 @@ pub spec fn pace_of_trip(edge: Edge, moves_forward: Bool) -> Int? {
   if moves_forward { edge.pace } else if edge.is_one_way { none } else { backward_pace(edge) }
 }
 
-pub spec fn paces_on(edge: Edge) -> Paces {
-  Paces { forward: pace_of_trip(edge, true), backward: pace_of_trip(edge, false) }
+// The rules trace every trip from its source. An inward trip ends there, so wherever they speak of
+// it going one way along an edge, it really moves the other way.
+pub spec fn paces_on(edge: Edge, direction: Direction) -> Paces {
+  Paces {
+    forward: pace_of_trip(edge, moves_forward: direction is :outward),
+    backward: pace_of_trip(edge, moves_forward: direction is :inward),
+  }
 }
 
 // Every edge joins two nodes, and every source is at a node or on an edge.
@@ -78,23 +83,30 @@ pub spec fn is_place(network: Network, place: Place) -> Bool {
 pub spec data Trip { source: Int, cost: Int, hops: Int }
 
 // Whether a source gets to a node at this cost, without passing through another node.
-pub spec fn sets_out_to(network: Network, source: Source, node: Int, cost: Int) -> Bool {
+pub spec fn sets_out_to(
+  network: Network,
+  source: Source,
+  direction: Direction,
+  node: Int,
+  cost: Int,
+) -> Bool {
   traveled = cost + source.head_start
   match source.place {
     :node(home) => node == home and traveled == 0
     :along(number, offset) => network.edges.get(number) is some(edge)
-      and ((node == edge.from and goes(paces_on(edge), offset, 0, traveled))
+      and ((node == edge.from and goes(paces_on(edge, direction), offset, 0, traveled))
         or (node == edge.to
-          and goes(paces_on(edge), offset, edge.length, traveled)
+          and goes(paces_on(edge, direction), offset, edge.length, traveled)
           // On an edge of length 0, the source is at `from`, and has to cross to get to `to`.
-          and (edge.length > 0 or paces_on(edge).forward is not none)))
+          and (edge.length > 0 or paces_on(edge, direction).forward is not none)))
   }
 }
 
-// Whether such a trip can end at a node. It only follows an edge backward if that's two-way.
+// Whether such a trip can end at a node. It only follows an edge a way that has a pace.
 pub spec fn gets_to_node(
   network: Network,
   sources: [Source],
+  direction: Direction,
   node: Int,
   source: Int,
   cost: Int,
@@ -103,16 +115,33 @@ pub spec fn gets_to_node(
   decreases hops
 
   if hops <= 0 {
-    return 0 <= source < sources.size and sets_out_to(network, sources[source], node, cost)
+    return 0 <= source < sources.size
+      and sets_out_to(network, sources[source], direction, node, cost)
   }
 
   any edge in network.edges {
     (edge.to == node
-        and paces_on(edge).forward is some(pace)
-        and gets_to_node(network, sources, edge.from, source, cost - pace * edge.length, hops - 1))
+        and paces_on(edge, direction).forward is some(pace)
+        and gets_to_node(
+          network,
+          sources,
+          direction,
+          edge.from,
+          source,
+          cost - pace * edge.length,
+          hops - 1,
+        ))
       or (edge.from == node
-        and paces_on(edge).backward is some(pace)
-        and gets_to_node(network, sources, edge.to, source, cost - pace * edge.length, hops - 1))
+        and paces_on(edge, direction).backward is some(pace)
+        and gets_to_node(
+          network,
+          sources,
+          direction,
+          edge.to,
+          source,
+          cost - pace * edge.length,
+          hops - 1,
+        ))
   }
 }
 
@@ -126,11 +155,17 @@ pub spec fn holds_off(best: Arrival?, cost: Int, source: Int) -> Bool {
   best is some(arrival) and is_no_worse(arrival.cost, arrival.source, cost, source)
 }
 
-pub spec fn is_real(network: Network, sources: [Source], node: Int, best: Arrival?) -> Bool {
+pub spec fn is_real(
+  network: Network,
+  sources: [Source],
+  direction: Direction,
+  node: Int,
+  best: Arrival?,
+) -> Bool {
   if best is some(arrival) {
     any trip: Trip {
       trip.hops >= 0
-        and gets_to_node(network, sources, node, arrival.source, arrival.cost, trip.hops)
+        and gets_to_node(network, sources, direction, node, arrival.source, arrival.cost, trip.hops)
     }
   } else {
     true
@@ -138,9 +173,15 @@ pub spec fn is_real(network: Network, sources: [Source], node: Int, best: Arriva
 }
 
 // The arrival is that of a real trip, and no trip beats it. If it's none, there's no trip at all.
-pub spec fn wins_node(network: Network, sources: [Source], node: Int, best: Arrival?) -> Bool {
-  is_real(network, sources, node, best) and every trip: Trip {
-    if gets_to_node(network, sources, node, trip.source, trip.cost, trip.hops) {
+pub spec fn wins_node(
+  network: Network,
+  sources: [Source],
+  direction: Direction,
+  node: Int,
+  best: Arrival?,
+) -> Bool {
+  is_real(network, sources, direction, node, best) and every trip: Trip {
+    if gets_to_node(network, sources, direction, node, trip.source, trip.cost, trip.hops) {
       holds_off(best, trip.cost, trip.source)
     }
   }
@@ -150,12 +191,20 @@ pub spec fn wins_node(network: Network, sources: [Source], node: Int, best: Arri
 pub spec data Entry { offset: Int, source: Int, cost: Int, hops: Int }
 
 // A trip gets onto an edge at one of its ends, or by starting on it.
-pub spec fn enters(network: Network, sources: [Source], number: Int, entry: Entry) -> Bool {
+pub spec fn enters(
+  network: Network,
+  sources: [Source],
+  direction: Direction,
+  number: Int,
+  entry: Entry,
+) -> Bool {
   edge = network.edges.get(number) else return false
   (entry.offset == 0
-      and gets_to_node(network, sources, edge.from, entry.source, entry.cost, entry.hops))
+      and gets_to_node(
+        network, sources, direction, edge.from, entry.source, entry.cost, entry.hops,
+      ))
     or (entry.offset == edge.length
-      and gets_to_node(network, sources, edge.to, entry.source, entry.cost, entry.hops))
+      and gets_to_node(network, sources, direction, edge.to, entry.source, entry.cost, entry.hops))
     or starts_on(sources, number, entry.offset, entry.source, entry.cost)
 }
 
@@ -193,6 +242,7 @@ pub spec fn distance(from: Int, to: Int) -> Int {
 pub spec fn wins_offset(
   network: Network,
   sources: [Source],
+  direction: Direction,
   number: Int,
   offset: Int,
   best: Arrival?,
@@ -200,27 +250,38 @@ pub spec fn wins_offset(
   edge = network.edges.get(number) else return false
   (if best is some(arrival) {
     any entry: Entry {
-      enters(network, sources, number, entry)
-        and may_go(paces_on(edge), entry.offset, offset)
+      enters(network, sources, direction, number, entry)
+        and may_go(paces_on(edge, direction), entry.offset, offset)
         and arrival.source == entry.source
-        and arrival.cost == entry.cost + cost_to_go(paces_on(edge), entry.offset, offset)
+        and arrival.cost == entry.cost + cost_to_go(paces_on(edge, direction), entry.offset, offset)
     }
   } else {
     true
   })
     and every entry: Entry {
-      if enters(network, sources, number, entry) and may_go(paces_on(edge), entry.offset, offset) {
-        holds_off(best, entry.cost + cost_to_go(paces_on(edge), entry.offset, offset), entry.source)
+      if enters(network, sources, direction, number, entry)
+          and may_go(paces_on(edge, direction), entry.offset, offset) {
+        holds_off(
+          best,
+          entry.cost + cost_to_go(paces_on(edge, direction), entry.offset, offset),
+          entry.source,
+        )
       }
     }
 }
 
-pub spec fn wins_place(network: Network, sources: [Source], place: Place, best: Arrival?) -> Bool {
+pub spec fn wins_place(
+  network: Network,
+  sources: [Source],
+  direction: Direction,
+  place: Place,
+  best: Arrival?,
+) -> Bool {
   match place {
-    :node(node) => wins_node(network, sources, node, best)
-    :along(number, 0) =>
-      network.edges.get(number) is some(edge) and wins_node(network, sources, edge.from, best)
-    :along(number, offset) => wins_offset(network, sources, number, offset, best)
+    :node(node) => wins_node(network, sources, direction, node, best)
+    :along(number, 0) => network.edges.get(number) is some(edge)
+      and wins_node(network, sources, direction, edge.from, best)
+    :along(number, offset) => wins_offset(network, sources, direction, number, offset, best)
   }
 }
 
@@ -242,13 +303,14 @@ pub spec fn cost_to_cover(paces: Paces, cost: Int, from: Int, tick: Int) -> Int 
 pub spec fn covers(
   network: Network,
   sources: [Source],
+  direction: Direction,
   number: Int,
   tick: Int,
   entry: Entry,
 ) -> Bool {
-  enters(network, sources, number, entry)
+  enters(network, sources, direction, number, entry)
     and network.edges.get(number) is some(edge)
-    and may_cover(paces_on(edge), entry.offset, tick)
+    and may_cover(paces_on(edge, direction), entry.offset, tick)
 }
 
 // A band is above all the limits before it, and within all the rest.
@@ -262,6 +324,7 @@ pub spec fn is_band(limits: [Int], cost: Int, band: Int) -> Bool {
 pub spec fn is_right(
   network: Network,
   sources: [Source],
+  direction: Direction,
   budget: Int,
   limits: [Int],
   number: Int,
@@ -271,27 +334,29 @@ pub spec fn is_right(
   edge = network.edges.get(number) else return false
   if answer is some(service) {
     any winner: Entry {
-      covers(network, sources, number, tick, winner)
+      covers(network, sources, direction, number, tick, winner)
         and winner.source == service.source
-        and cost_to_cover(paces_on(edge), winner.cost, winner.offset, tick) <= in_ticks(budget)
+        and cost_to_cover(paces_on(edge, direction), winner.cost, winner.offset, tick)
+          <= in_ticks(budget)
         and is_band(
           limits,
-          cost_to_cover(paces_on(edge), winner.cost, winner.offset, tick),
+          cost_to_cover(paces_on(edge, direction), winner.cost, winner.offset, tick),
           service.band,
         )
         and is_unbeaten(
           network,
           sources,
+          direction,
           number,
           tick,
-          cost_to_cover(paces_on(edge), winner.cost, winner.offset, tick),
+          cost_to_cover(paces_on(edge, direction), winner.cost, winner.offset, tick),
           winner.source,
         )
     }
   } else {
     every entry: Entry {
-      if covers(network, sources, number, tick, entry) {
-        cost_to_cover(paces_on(edge), entry.cost, entry.offset, tick) > in_ticks(budget)
+      if covers(network, sources, direction, number, tick, entry) {
+        cost_to_cover(paces_on(edge, direction), entry.cost, entry.offset, tick) > in_ticks(budget)
       }
     }
   }
@@ -300,6 +365,7 @@ pub spec fn is_right(
 pub spec fn is_unbeaten(
   network: Network,
   sources: [Source],
+  direction: Direction,
   number: Int,
   tick: Int,
   cost: Int,
@@ -307,11 +373,11 @@ pub spec fn is_unbeaten(
 ) -> Bool {
   edge = network.edges.get(number) else return false
   every rival: Entry {
-    if covers(network, sources, number, tick, rival) {
+    if covers(network, sources, direction, number, tick, rival) {
       is_no_worse(
         cost,
         source,
-        cost_to_cover(paces_on(edge), rival.cost, rival.offset, tick),
+        cost_to_cover(paces_on(edge, direction), rival.cost, rival.offset, tick),
         rival.source,
       )
     }
@@ -321,6 +387,7 @@ pub spec fn is_unbeaten(
 pub spec fn are_right(
   network: Network,
   sources: [Source],
+  direction: Direction,
   budget: Int,
   limits: [Int],
   number: Int,
@@ -328,7 +395,7 @@ pub spec fn are_right(
 ) -> Bool {
   every piece in pieces {
     every tick in piece.start.ticks()..piece.end.ticks() {
-      is_right(network, sources, budget, limits, number, tick, piece.service)
+      is_right(network, sources, direction, budget, limits, number, tick, piece.service)
     }
   }
 }

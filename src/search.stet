@@ -1,9 +1,9 @@
-// Finds the nearest source to every node, by growing outward from all the sources together
+// Finds the nearest source to every node, by growing from all the sources together
 // (Dijkstra's algorithm).
 
 part proofs/costs, proofs/search
 
-import ./input { Edge, Network, Source, max_distance, paces_of }
+import ./input { Direction, Edge, Network, Source, max_distance, paces_of }
 import ./rules {
   Trip, gets_to_node, greatest_cost, holds_off, is_in_range, is_place, is_real, is_sound,
   joins_nodes, paces_on, sets_out_to, wins_node,
@@ -39,23 +39,29 @@ type Search { best: List<Arrival?>, queue: Heap<Visit> }
   claim every visit in @queue.items() { 0 <= visit.node < @best.size }
 
 // Returns the winning arrival at each node, or none where no source can get to.
-pub fn nearest_to_nodes(network: Network, sources: [Source]) -> List<Arrival?> {
+pub fn nearest_to_nodes(
+  network: Network,
+  sources: [Source],
+  direction: Direction,
+) -> List<Arrival?> {
   proved require is_sound(network, sources), is_in_range(network, sources)
   claim result.size == network.node_count and cost_at_most(result, max_cost)
-  claim every node, best in result { wins_node(network, sources, node, best) }
+  claim every node, best in result { wins_node(network, sources, direction, node, best) }
 
-  exits = exits_by_node(network)
+  exits = exits_by_node(network, direction)
   var search = Search { best: List.filled(network.node_count, none), queue: Heap() }
   for index, source in sources {
-    invariant search.best.size == network.node_count and are_real(network, sources, search.best)
+    invariant search.best.size == network.node_count
+      and are_real(network, sources, direction, search.best)
     invariant cost_at_most(search.best, 2 * max_distance)
 
-    search.set_out(network, source, index)
+    search.set_out(network, source, direction, index)
   }
 
   while search.queue.pop(is_sooner) is some(visit) {
-    invariant search.best.size == network.node_count and are_real(network, sources, search.best)
-    invariant have_set_out(network, sources, sources.size, search.best)
+    invariant search.best.size == network.node_count
+      and are_real(network, sources, direction, search.best)
+    invariant have_set_out(network, sources, direction, sources.size, search.best)
     invariant every node in 0..exits.size { search.is_in_hand(node, exits[node]) }
     invariant cost_at_most(search.best, 2 * max_distance + explored(network.edges, search.best))
     decreases search.work_left()
@@ -64,27 +70,27 @@ pub fn nearest_to_nodes(network: Network, sources: [Source]) -> List<Arrival?> {
     if search.best[visit.node] != visit.arrival { continue }
     spec before = search.best
     search.pass_on(visit.arrival, exits[visit.node])
-    proof costs_stay_bounded(network.edges, exits, visit, before, search.best)
+    proof costs_stay_bounded(network.edges, direction, exits, visit, before, search.best)
     prove every node, best in search.best {
       if came_through(visit.arrival, exits[visit.node], node, best) {
-        is_real(network, sources, node, best)
+        is_real(network, sources, direction, node, best)
       }
     } by {
-      one_more_hop(network, sources, exits, visit, node, best)
+      one_more_hop(network, sources, direction, exits, visit, node, best)
     }
   }
 
-  proof settled_wins(network, sources, exits, search.best)
+  proof settled_wins(network, sources, direction, exits, search.best)
   search.best
 }
 
-fn exits_by_node(network: Network) -> List<List<Exit>> {
+fn exits_by_node(network: Network, direction: Direction) -> List<List<Exit>> {
   proved require every edge in network.edges { joins_nodes(network, edge) }
-  claim lists_exits(network.edges, result) and result.size == network.node_count
+  claim lists_exits(network.edges, direction, result) and result.size == network.node_count
 
   var exits = List.filled(network.node_count, List<Exit>())
   for edge in network.edges {
-    paces = paces_of(edge)
+    paces = paces_of(edge, direction)
     if paces.forward is some(pace) {
       exits[edge.from].push(Exit { to: edge.to, cost: pace * edge.length })
     }
@@ -98,7 +104,7 @@ fn exits_by_node(network: Network) -> List<List<Exit>> {
 }
 
 // Takes a source to the first nodes that it can get to.
-fn Search.set_out(edit self, network: Network, source: Source, index: Int) {
+fn Search.set_out(edit self, network: Network, source: Source, direction: Direction, index: Int) {
   proved require @best.size == network.node_count, is_place(network, source.place)
   proved require -max_distance <= source.head_start <= max_distance
   proved require every edge in network.edges {
@@ -106,12 +112,12 @@ fn Search.set_out(edit self, network: Network, source: Source, index: Int) {
   }
 
   claim @improves_on(old self)
-  claim has_set_out(network, source, index, @best)
+  claim has_set_out(network, source, direction, index, @best)
   claim every node, best in @best {
     best == (old @best)[node]
       or (best is some(arrival)
         and arrival.source == index
-        and sets_out_to(network, source, node, arrival.cost))
+        and sets_out_to(network, source, direction, node, arrival.cost))
   }
 
   start = Arrival { cost: -source.head_start, source: index }
@@ -119,9 +125,12 @@ fn Search.set_out(edit self, network: Network, source: Source, index: Int) {
     :node(node) => @offer(node, start)
     :along(number, offset) => {
       edge = network.edges[number]
-      paces = paces_of(edge)
-      if paces.cost(offset, edge.length) is some(cost) { @offer(edge.to, start.plus(cost)) }
+      paces = paces_of(edge, direction)
       if paces.cost(offset, 0) is some(cost) { @offer(edge.from, start.plus(cost)) }
+
+      // On an edge of length 0, the source is at `from`, and has to cross to get to `to`.
+      if edge.length == 0 and paces.forward is none { return }
+      if paces.cost(offset, edge.length) is some(cost) { @offer(edge.to, start.plus(cost)) }
     }
   }
 }

@@ -10,7 +10,7 @@ fn street(is_one_way: Bool = false) -> Network {
 }
 
 fn costs(network: Network, sources: [Source]) -> List<Int?> {
-  nearest_to_nodes(network, sources).map(arrival => arrival?.cost)
+  nearest_to_nodes(network, sources, :outward).map(arrival => arrival?.cost)
 }
 
 test "a source reaches the nodes that are joined to it" {
@@ -36,7 +36,7 @@ test "a source at the very start of a one-way edge is at that node" {
 test "a tie goes to the earlier source, whichever gets there first in the search" {
   tied = [Source { place: :node(0) }, Source { place: :node(2), head_start: 2 }]
   sources = each(copy tied[..], tied.reversed())
-  expect nearest_to_nodes(street(), sources)[1] == Arrival { cost: 4, source: 0 }
+  expect nearest_to_nodes(street(), sources, :outward)[1] == Arrival { cost: 4, source: 0 }
 }
 
 test "a detour is taken if it's shorter" {

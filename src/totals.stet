@@ -2,12 +2,12 @@
 
 part proofs/totals
 
-import ./input { Network, Source }
+import ./input { Direction, Network, Source }
 import ./length { Length, Tally, in_ticks }
 import ./pieces { Piece, Service }
 import ./rules {
-  Entry, add_up, all_tile, are_right, covers, edge_ticks_with, gets_to_node, is_right, ticks_with,
-  unserved_on, unserved_stretches,
+  Entry, add_up, all_tile, are_right, covers, edge_ticks_with, gets_to_node, is_right, paces_on,
+  ticks_with, unserved_on, unserved_stretches,
 }
 
 // How much one source serves, in all and in each band.

@@ -1,6 +1,6 @@
 // Maps by travel time, worked out by hand.
 
-import reach { Arrival, Border, Coverage, Edge, Length, Network, Source, max_distance }
+import reach { Arrival, Border, Coverage, Direction, Edge, Length, Network, Source, max_distance }
 
 fn network_of(take edges: List<Edge>) -> Network {
   last_node = edges.map(edge => max(edge.from, edge.to)).max() else 0
@@ -45,7 +45,13 @@ test "a hill has a different pace each way" {
     == "unserved to 250/7, band 1 to 320/7, band 0 to 60.0, band 1 to 250/3, unserved to 100.0"
   expect outward.nearest(:along(0, 40))?.cost == 70
 
-  coverage = outward.within(100, [30])
+  inward = reach.grow(network, sources, :inward)
+  expect bands_on(inward.within(100, [30]), 0)
+    == "unserved to 50/3, band 1 to 40.0, band 0 to 380/7, band 1 to 450/7, unserved to 100.0"
+  expect inward.nearest(:along(0, 40))?.cost == 30
+  expect inward.network == network and inward.sources == sources
+
+  coverage = each(outward, inward).within(100, [30])
   expect totals_of(coverage) == "[1000/21], unserved 1100/21"
   expect "{coverage.territories[0].by_band}" == "[100/7, 100/3]"
 }
@@ -57,6 +63,10 @@ test "a head start is in units of cost" {
   expect outward.within(100).borders
     == [Border { point: :along(0, Length(46, 7)), sources: [0, 1] }]
   expect outward.nearest(:along(0, 6)) == Arrival { cost: 12, source: 0 }
+
+  inward = reach.grow(network, sources, :inward)
+  expect inward.within(100).borders == [Border { point: :along(0, Length(16, 7)), sources: [0, 1] }]
+  expect inward.nearest(:along(0, 6)) == Arrival { cost: 4, source: 1 }
 }
 
 test "a backward pace doesn't open a one-way ring the wrong way" {
@@ -72,6 +82,28 @@ test "a backward pace doesn't open a one-way ring the wrong way" {
   expect bands_on(served, 1) == "band 0 to 13/3, unserved to 5.0"
   expect served.territories[0].length == Length(31, 3)
   expect outward.nearest(:along(0, 3))?.cost == 33
+
+  inward = reach.grow(ring, sources, :inward)
+  catchment = inward.within(25)
+  expect bands_on(catchment, 0) == "band 0 to 4.0, unserved to 9.0, band 0 to 10.0"
+  expect bands_on(catchment, 1) == "band 0 to 5.0"
+  expect catchment.territories[0].length == Length(10)
+  expect inward.nearest(:along(0, 3))?.cost == 2
+  expect inward.nearest(:along(0, 5))?.cost == 33
+}
+
+test "a source on a one-way edge of length 0 is at its first node, in either direction" {
+  network = network_of([
+    Edge { from: 0, to: 1, length: 0, is_one_way: true, pace: 5 },
+    Edge { from: 1, to: 2, length: 4 },
+  ])
+
+  sources = [Source { place: :along(0, 0) }]
+  expect bands_on(reach.grow(network, sources).within(10), 1) == "band 0 to 4.0"
+
+  inward = reach.grow(network, sources, :inward)
+  expect bands_on(inward.within(10), 1) == "unserved to 4.0"
+  expect inward.nearest(:node(1)) == none
 }
 
 test "a tie in cost goes to the earlier source, though it's further away" {
@@ -81,7 +113,7 @@ test "a tie in cost goes to the earlier source, though it's further away" {
     Edge { from: 2, to: 3, length: 10, pace: 7 },
   ])
 
-  grown = reach.grow(network, at_nodes([0, 1]))
+  grown = reach.grow(network, at_nodes([0, 1]), each(Direction.all))
   coverage = grown.within(32)
   expect grown.nearest(:node(2)) == Arrival { cost: 12, source: 0 }
   expect bands_on(coverage, 2) == "band 0 to 20/7, unserved to 10.0"

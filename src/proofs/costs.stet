@@ -19,13 +19,13 @@ spec fn is_reached(best: [Arrival?], node: Int) -> Bool {
 }
 
 spec fn explored_of(edge: Edge, best: [Arrival?]) -> Int {
-  if is_reached(best, edge.from) and is_reached(best, edge.to) { edge.length } else { 0 }
+  if is_reached(best, edge.from) and is_reached(best, edge.to) { greatest_cost(edge) } else { 0 }
 }
 
-// The total length of the edges that have been reached at both ends.
+// The total cost of the edges that have been reached at both ends.
 spec fn explored(edges: [Edge], best: [Arrival?]) -> Int {
-  claim if every edge in edges { edge.length >= 0 } {
-    0 <= result <= edges.sum(edge => edge.length)
+  claim if every edge in edges { greatest_cost(edge) >= 0 } {
+    0 <= result <= edges.sum(edge => greatest_cost(edge))
   }
 
   edges.sum(edge => explored_of(edge, best))
@@ -45,12 +45,14 @@ proof fn explored_grows(edges: [Edge], before: [Arrival?], after: [Arrival?]) {
 // Passing an arrival on makes some nodes cheaper, and reaches others by newly explored edges.
 proof fn costs_stay_bounded(
   edges: [Edge],
+  direction: Direction,
   exits: [List<Exit>],
   visit: Visit,
   before: [Arrival?],
   after: [Arrival?],
 ) {
-  require lists_exits(edges, exits), every edge in edges { edge.length >= 0 }
+  require lists_exits(edges, direction, exits),
+    every edge in edges { edge.length >= 0 and edge.pace >= 1 }
   require before.size == exits.size, after.size == exits.size
   require 0 <= visit.node < exits.size, before[visit.node] == visit.arrival
   require every node, best in after {

@@ -102,10 +102,11 @@ pub spec fn contend_on(sources: [Source], number: Int, paces: Paces, origins: [O
 pub spec fn lists_contenders(
   network: Network,
   sources: [Source],
+  direction: Direction,
   by_edge: Map<Int, List<Origin>>,
 ) -> Bool {
   every number, edge in network.edges {
-    contend_on(sources, number, paces_on(edge), listed_on(by_edge, number))
+    contend_on(sources, number, paces_on(edge, direction), listed_on(by_edge, number))
   }
 }
 
@@ -113,13 +114,14 @@ pub spec fn lists_contenders(
 pub spec fn describes(
   network: Network,
   sources: [Source],
+  direction: Direction,
   at_nodes: [Arrival?],
   on_edges: Map<Int, List<Origin>>,
 ) -> Bool {
   is_sound(network, sources)
     and at_nodes.size == network.node_count
-    and (every node, best in at_nodes { wins_node(network, sources, node, best) })
-    and lists_contenders(network, sources, on_edges)
+    and (every node, best in at_nodes { wins_node(network, sources, direction, node, best) })
+    and lists_contenders(network, sources, direction, on_edges)
 }
 
 pub spec fn is_in_order(origins: [Origin]) -> Bool {
@@ -158,9 +160,15 @@ pub spec fn has_ends(origins: [Origin], given: [Origin], edge: Edge, at_nodes: [
     and has_end(origins, edge.length, at_nodes[edge.to])
 }
 
-pub spec fn is_entry(network: Network, sources: [Source], number: Int, origin: Origin) -> Bool {
+pub spec fn is_entry(
+  network: Network,
+  sources: [Source],
+  direction: Direction,
+  number: Int,
+  origin: Origin,
+) -> Bool {
   any entry: Entry {
-    enters(network, sources, number, entry)
+    enters(network, sources, direction, number, entry)
       and entry.offset == origin.offset
       and entry.source == origin.arrival.source
       and entry.cost == origin.arrival.cost
@@ -171,15 +179,17 @@ pub spec fn is_entry(network: Network, sources: [Source], number: Int, origin: O
 pub spec fn stand_for_entries(
   network: Network,
   sources: [Source],
+  direction: Direction,
   number: Int,
   origins: [Origin],
 ) -> Bool {
   edge = network.edges.get(number) else return false
-  (every origin in origins { is_entry(network, sources, number, origin) }) and every entry: Entry {
-    if enters(network, sources, number, entry) {
-      is_matched(origins, paces_on(edge), entry.offset, entry.cost, entry.source)
+  (every origin in origins { is_entry(network, sources, direction, number, origin) })
+    and every entry: Entry {
+      if enters(network, sources, direction, number, entry) {
+        is_matched(origins, paces_on(edge, direction), entry.offset, entry.cost, entry.source)
+      }
     }
-  }
 }
 
 pub spec fn is_best_at(origins: [Origin], paces: Paces, offset: Int, best: Arrival?) -> Bool {
@@ -206,14 +216,16 @@ pub spec fn is_best_at(origins: [Origin], paces: Paces, offset: Int, best: Arriv
 proof fn origin_is_entry(
   network: Network,
   sources: [Source],
+  direction: Direction,
   at_nodes: [Arrival?],
   on_edges: Map<Int, List<Origin>>,
   number: Int,
   origin: Origin,
 ) {
-  require describes(network, sources, at_nodes, on_edges), 0 <= number < network.edges.size
+  require describes(network, sources, direction, at_nodes, on_edges),
+    0 <= number < network.edges.size
   require listed_on(on_edges, number).has(origin) or is_end(origin, network.edges[number], at_nodes)
-  claim is_entry(network, sources, number, origin)
+  claim is_entry(network, sources, direction, number, origin)
 
   entry = Entry {
     offset: origin.offset,
@@ -223,8 +235,8 @@ proof fn origin_is_entry(
   }
 
   prove every trip: Trip {
-    if enters(network, sources, number, Entry { ..entry, hops: trip.hops }) {
-      is_entry(network, sources, number, origin)
+    if enters(network, sources, direction, number, Entry { ..entry, hops: trip.hops }) {
+      is_entry(network, sources, direction, number, origin)
     }
   }
 }
@@ -232,23 +244,26 @@ proof fn origin_is_entry(
 pub proof fn ends_and_sources_suffice(
   network: Network,
   sources: [Source],
+  direction: Direction,
   at_nodes: [Arrival?],
   on_edges: Map<Int, List<Origin>>,
   number: Int,
   origins: [Origin],
 ) {
-  require describes(network, sources, at_nodes, on_edges), 0 <= number < network.edges.size
+  require describes(network, sources, direction, at_nodes, on_edges),
+    0 <= number < network.edges.size
   require has_ends(origins, listed_on(on_edges, number), network.edges[number], at_nodes)
-  claim stand_for_entries(network, sources, number, origins)
+  claim stand_for_entries(network, sources, direction, number, origins)
 
-  prove every origin in origins { is_entry(network, sources, number, origin) } by {
-    origin_is_entry(network, sources, at_nodes, on_edges, number, origin)
+  prove every origin in origins { is_entry(network, sources, direction, number, origin) } by {
+    origin_is_entry(network, sources, direction, at_nodes, on_edges, number, origin)
   }
 }
 
 pub proof fn ends_and_neighbors_suffice(
   network: Network,
   sources: [Source],
+  direction: Direction,
   at_nodes: [Arrival?],
   on_edges: Map<Int, List<Origin>>,
   number: Int,
@@ -257,19 +272,20 @@ pub proof fn ends_and_neighbors_suffice(
   origins: [Origin],
   best: Arrival?,
 ) {
-  require describes(network, sources, at_nodes, on_edges), 0 <= number < network.edges.size
+  require describes(network, sources, direction, at_nodes, on_edges),
+    0 <= number < network.edges.size
   require every origin in neighbors { listed_on(on_edges, number).has(origin) }
   require hold_off_at(
     neighbors,
-    paces_on(network.edges[number]),
+    paces_on(network.edges[number], direction),
     offset,
     listed_on(on_edges, number),
   )
   require has_ends(origins, neighbors, network.edges[number], at_nodes)
-  require is_best_at(origins, paces_on(network.edges[number]), offset, best)
-  claim wins_offset(network, sources, number, offset, best)
+  require is_best_at(origins, paces_on(network.edges[number], direction), offset, best)
+  claim wins_offset(network, sources, direction, number, offset, best)
 
-  prove every origin in origins { is_entry(network, sources, number, origin) } by {
-    origin_is_entry(network, sources, at_nodes, on_edges, number, origin)
+  prove every origin in origins { is_entry(network, sources, direction, number, origin) } by {
+    origin_is_entry(network, sources, direction, at_nodes, on_edges, number, origin)
   }
 }

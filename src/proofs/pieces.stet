@@ -47,6 +47,7 @@ pub spec fn end_of(edge_runs: [Run]) -> Int { edge_runs.last()?.end.ticks() else
 pub proof fn pieces_are_right(
   network: Network,
   sources: [Source],
+  direction: Direction,
   budget: Int,
   limits: [Int],
   number: Int,
@@ -54,14 +55,15 @@ pub proof fn pieces_are_right(
   edge_runs: [Run],
   pieces: [Piece],
 ) {
-  require 0 <= number < network.edges.size, stand_for_entries(network, sources, number, origins)
-  require all_win(origins, paces_on(network.edges[number]), edge_runs)
+  require 0 <= number < network.edges.size,
+    stand_for_entries(network, sources, direction, number, origins)
+  require all_win(origins, paces_on(network.edges[number], direction), edge_runs)
   require follow_runs(edge_runs, budget, limits, pieces)
-  claim are_right(network, sources, budget, limits, number, pieces)
+  claim are_right(network, sources, direction, budget, limits, number, pieces)
 
   prove every piece in pieces {
     every tick in piece.start.ticks()..piece.end.ticks() {
-      is_right(network, sources, budget, limits, number, tick, piece.service)
+      is_right(network, sources, direction, budget, limits, number, tick, piece.service)
     }
   }
 }

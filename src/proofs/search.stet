@@ -4,14 +4,14 @@
 part of search
 
 // Whether an exit from this node follows the edge, in a direction that's allowed.
-spec fn follows(edge: Edge, node: Int, exit: Exit) -> Bool {
+spec fn follows(edge: Edge, direction: Direction, node: Int, exit: Exit) -> Bool {
   (node == edge.from
       and exit.to == edge.to
-      and paces_on(edge).forward is some(pace)
+      and paces_on(edge, direction).forward is some(pace)
       and exit.cost == pace * edge.length)
     or (node == edge.to
       and exit.to == edge.from
-      and paces_on(edge).backward is some(pace)
+      and paces_on(edge, direction).backward is some(pace)
       and exit.cost == pace * edge.length)
 }
 
@@ -20,14 +20,14 @@ spec fn has_exit(exits: [List<Exit>], node: Int, to: Int, cost: Int) -> Bool {
 }
 
 // The exits are exactly the ways to follow these edges.
-spec fn lists_exits(edges: [Edge], exits: [List<Exit>]) -> Bool {
+spec fn lists_exits(edges: [Edge], direction: Direction, exits: [List<Exit>]) -> Bool {
   (every edge in edges {
-    (if paces_on(edge).forward is some(pace) {
+    (if paces_on(edge, direction).forward is some(pace) {
       has_exit(exits, edge.from, edge.to, pace * edge.length)
     } else {
       true
     })
-      and (if paces_on(edge).backward is some(pace) {
+      and (if paces_on(edge, direction).backward is some(pace) {
         has_exit(exits, edge.to, edge.from, pace * edge.length)
       } else {
         true
@@ -35,25 +35,46 @@ spec fn lists_exits(edges: [Edge], exits: [List<Exit>]) -> Bool {
   })
     and every node in 0..exits.size {
       every exit in exits[node] {
-        any edge in edges { follows(edge, node, exit) }
+        any edge in edges { follows(edge, direction, node, exit) }
       }
     }
 }
 
-spec fn are_real(network: Network, sources: [Source], best: [Arrival?]) -> Bool {
-  every node, arrival in best { is_real(network, sources, node, arrival) }
+spec fn are_real(
+  network: Network,
+  sources: [Source],
+  direction: Direction,
+  best: [Arrival?],
+) -> Bool {
+  every node, arrival in best { is_real(network, sources, direction, node, arrival) }
 }
 
-spec fn has_set_out(network: Network, source: Source, index: Int, best: [Arrival?]) -> Bool {
+spec fn has_set_out(
+  network: Network,
+  source: Source,
+  direction: Direction,
+  index: Int,
+  best: [Arrival?],
+) -> Bool {
   every node in 0..best.size {
     every trip: Trip {
-      if sets_out_to(network, source, node, trip.cost) { holds_off(best[node], trip.cost, index) }
+      if sets_out_to(network, source, direction, node, trip.cost) {
+        holds_off(best[node], trip.cost, index)
+      }
     }
   }
 }
 
-spec fn have_set_out(network: Network, sources: [Source], count: Int, best: [Arrival?]) -> Bool {
-  every index, source in sources { index >= count or has_set_out(network, source, index, best) }
+spec fn have_set_out(
+  network: Network,
+  sources: [Source],
+  direction: Direction,
+  count: Int,
+  best: [Arrival?],
+) -> Bool {
+  every index, source in sources {
+    index >= count or has_set_out(network, source, direction, index, best)
+  }
 }
 
 spec fn is_passed_on(arrival: Arrival, exits: [Exit], best: [Arrival?]) -> Bool {
@@ -96,14 +117,15 @@ spec fn Search.improves_on(self, before: Search) -> Bool {
 spec fn is_settled(
   network: Network,
   sources: [Source],
+  direction: Direction,
   exits: [List<Exit>],
   best: [Arrival?],
 ) -> Bool {
   is_sound(network, sources)
     and best.size == network.node_count
     and exits.size == best.size
-    and lists_exits(network.edges, exits)
-    and have_set_out(network, sources, sources.size, best)
+    and lists_exits(network.edges, direction, exits)
+    and have_set_out(network, sources, direction, sources.size, best)
     and every node in 0..best.size {
       if best[node] is some(arrival) { is_passed_on(arrival, exits[node], best) }
     }
@@ -112,105 +134,125 @@ spec fn is_settled(
 proof fn no_trip_beats(
   network: Network,
   sources: [Source],
+  direction: Direction,
   exits: [List<Exit>],
   best: [Arrival?],
   node: Int,
   trip: Trip,
 ) {
-  require is_settled(network, sources, exits, best), 0 <= node < best.size
-  require gets_to_node(network, sources, node, trip.source, trip.cost, trip.hops)
+  require is_settled(network, sources, direction, exits, best), 0 <= node < best.size
+  require gets_to_node(network, sources, direction, node, trip.source, trip.cost, trip.hops)
   claim holds_off(best[node], trip.cost, trip.source)
   decreases trip.hops
 
   if trip.hops > 0 {
     prove every edge in network.edges {
       if edge.to == node
+          and paces_on(edge, direction).forward is not none
           and gets_to_node(
             network,
             sources,
+            direction,
             edge.from,
             trip.source,
-            trip.cost - edge.length,
+            trip.cost - (paces_on(edge, direction).forward else 0) * edge.length,
             trip.hops - 1,
           ) {
         holds_off(best[node], trip.cost, trip.source)
       }
     } by {
-      no_trip_beats(network, sources, exits, best, edge.from, Trip {
+      no_trip_beats(network, sources, direction, exits, best, edge.from, Trip {
         source: trip.source,
-        cost: trip.cost - edge.length,
+        cost: trip.cost - (paces_on(edge, direction).forward else 0) * edge.length,
         hops: trip.hops - 1,
       })
     }
 
     prove every edge in network.edges {
       if edge.from == node
-          and not edge.is_one_way
+          and paces_on(edge, direction).backward is not none
           and gets_to_node(
             network,
             sources,
+            direction,
             edge.to,
             trip.source,
-            trip.cost - edge.length,
+            trip.cost - (paces_on(edge, direction).backward else 0) * edge.length,
             trip.hops - 1,
           ) {
         holds_off(best[node], trip.cost, trip.source)
       }
     } by {
-      no_trip_beats(network, sources, exits, best, edge.to, Trip {
+      no_trip_beats(network, sources, direction, exits, best, edge.to, Trip {
         source: trip.source,
-        cost: trip.cost - edge.length,
+        cost: trip.cost - (paces_on(edge, direction).backward else 0) * edge.length,
         hops: trip.hops - 1,
       })
     }
   }
 }
 
-proof fn settled_wins(network: Network, sources: [Source], exits: [List<Exit>], best: [Arrival?]) {
-  require is_settled(network, sources, exits, best), are_real(network, sources, best)
-  claim every node, arrival in best { wins_node(network, sources, node, arrival) }
+proof fn settled_wins(
+  network: Network,
+  sources: [Source],
+  direction: Direction,
+  exits: [List<Exit>],
+  best: [Arrival?],
+) {
+  require is_settled(network, sources, direction, exits, best),
+    are_real(network, sources, direction, best)
+  claim every node, arrival in best { wins_node(network, sources, direction, node, arrival) }
 
-  prove every node in 0..best.size { wins_node(network, sources, node, best[node]) } by {
+  prove every node in 0..best.size { wins_node(network, sources, direction, node, best[node]) } by {
     prove every trip: Trip {
-      if gets_to_node(network, sources, node, trip.source, trip.cost, trip.hops) {
+      if gets_to_node(network, sources, direction, node, trip.source, trip.cost, trip.hops) {
         holds_off(best[node], trip.cost, trip.source)
       }
     } by {
-      no_trip_beats(network, sources, exits, best, node, trip)
+      no_trip_beats(network, sources, direction, exits, best, node, trip)
     }
   }
 }
 
-proof fn names_trip(network: Network, sources: [Source], node: Int, arrival: Arrival, trip: Trip) {
+proof fn names_trip(
+  network: Network,
+  sources: [Source],
+  direction: Direction,
+  node: Int,
+  arrival: Arrival,
+  trip: Trip,
+) {
   require trip.hops >= 0,
-    gets_to_node(network, sources, node, arrival.source, arrival.cost, trip.hops)
-  claim is_real(network, sources, node, arrival)
+    gets_to_node(network, sources, direction, node, arrival.source, arrival.cost, trip.hops)
+  claim is_real(network, sources, direction, node, arrival)
 }
 
 // Following an exit makes a real trip one hop longer.
 proof fn one_more_hop(
   network: Network,
   sources: [Source],
+  direction: Direction,
   exits: [List<Exit>],
   visit: Visit,
   node: Int,
   best: Arrival?,
 ) {
-  require lists_exits(network.edges, exits), 0 <= visit.node < exits.size
-  require is_real(network, sources, visit.node, visit.arrival)
+  require lists_exits(network.edges, direction, exits), 0 <= visit.node < exits.size
+  require is_real(network, sources, direction, visit.node, visit.arrival)
   require came_through(visit.arrival, exits[visit.node], node, best)
-  claim is_real(network, sources, node, best)
+  claim is_real(network, sources, direction, node, best)
 
   arrival = best else return
   prove every trip: Trip {
     if trip.hops >= 0
         and gets_to_node(
-          network, sources, visit.node, visit.arrival.source, visit.arrival.cost, trip.hops,
+          network, sources, direction, visit.node, visit.arrival.source, visit.arrival.cost,
+          trip.hops,
         ) {
-      is_real(network, sources, node, best)
+      is_real(network, sources, direction, node, best)
     }
   } by {
-    names_trip(network, sources, node, arrival, Trip { ..trip, hops: trip.hops + 1 })
+    names_trip(network, sources, direction, node, arrival, Trip { ..trip, hops: trip.hops + 1 })
   }
 }
 

@@ -25,22 +25,55 @@ pub spec fn are_countable(pieces: [Piece], source_count: Int, band_count: Int) -
 proof fn trip_has_source(
   network: Network,
   sources: [Source],
+  direction: Direction,
   node: Int,
   source: Int,
   cost: Int,
   hops: Int,
 ) {
   require not 0 <= source < sources.size
-  claim not gets_to_node(network, sources, node, source, cost, hops)
+  claim not gets_to_node(network, sources, direction, node, source, cost, hops)
   decreases hops
 
   if hops > 0 {
     prove every edge in network.edges {
-      not gets_to_node(network, sources, edge.from, source, cost - edge.length, hops - 1)
-        and not gets_to_node(network, sources, edge.to, source, cost - edge.length, hops - 1)
+      not gets_to_node(
+        network,
+        sources,
+        direction,
+        edge.from,
+        source,
+        cost - (paces_on(edge, direction).forward else 0) * edge.length,
+        hops - 1,
+      )
+        and not gets_to_node(
+          network,
+          sources,
+          direction,
+          edge.to,
+          source,
+          cost - (paces_on(edge, direction).backward else 0) * edge.length,
+          hops - 1,
+        )
     } by {
-      trip_has_source(network, sources, edge.from, source, cost - edge.length, hops - 1)
-      trip_has_source(network, sources, edge.to, source, cost - edge.length, hops - 1)
+      trip_has_source(
+        network,
+        sources,
+        direction,
+        edge.from,
+        source,
+        cost - (paces_on(edge, direction).forward else 0) * edge.length,
+        hops - 1,
+      )
+      trip_has_source(
+        network,
+        sources,
+        direction,
+        edge.to,
+        source,
+        cost - (paces_on(edge, direction).backward else 0) * edge.length,
+        hops - 1,
+      )
     }
   }
 }
@@ -48,6 +81,7 @@ proof fn trip_has_source(
 proof fn right_answer_is_known(
   network: Network,
   sources: [Source],
+  direction: Direction,
   budget: Int,
   limits: [Int],
   number: Int,
@@ -55,16 +89,16 @@ proof fn right_answer_is_known(
   answer: Service?,
 ) {
   require 0 <= number < network.edges.size
-  require is_right(network, sources, budget, limits, number, tick, answer)
+  require is_right(network, sources, direction, budget, limits, number, tick, answer)
   claim is_known(answer, sources.size, limits.size + 1)
 
   edge = network.edges[number]
   prove every entry: Entry {
-    if covers(network, sources, number, tick, entry) { 0 <= entry.source < sources.size }
+    if covers(network, sources, direction, number, tick, entry) { 0 <= entry.source < sources.size }
   } by {
     if not 0 <= entry.source < sources.size {
-      trip_has_source(network, sources, edge.from, entry.source, entry.cost, entry.hops)
-      trip_has_source(network, sources, edge.to, entry.source, entry.cost, entry.hops)
+      trip_has_source(network, sources, direction, edge.from, entry.source, entry.cost, entry.hops)
+      trip_has_source(network, sources, direction, edge.to, entry.source, entry.cost, entry.hops)
     }
   }
 }
@@ -72,13 +106,14 @@ proof fn right_answer_is_known(
 pub proof fn pieces_fit(
   network: Network,
   sources: [Source],
+  direction: Direction,
   budget: Int,
   limits: [Int],
   by_edge: [List<Piece>],
 ) {
   require all_tile(network.edges, by_edge)
   require every number, pieces in by_edge {
-    are_right(network, sources, budget, limits, number, pieces)
+    are_right(network, sources, direction, budget, limits, number, pieces)
   }
 
   claim every pieces in by_edge { are_countable(pieces, sources.size, limits.size + 1) }
@@ -90,6 +125,7 @@ pub proof fn pieces_fit(
     right_answer_is_known(
       network,
       sources,
+      direction,
       budget,
       limits,
       number,
