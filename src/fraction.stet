@@ -34,7 +34,7 @@ pub fn Fraction.neg(self) -> Fraction {
 }
 
 // Reduces a fraction that's short enough to need no allocation.
-pub fn lowest_terms(numerator: i128, denominator: Int) -> (i128, Int) {
+pub inline fn lowest_terms(numerator: i128, denominator: Int) -> (i128, Int) {
   spec found = euclid(numerator, denominator)
 
   proved require denominator > 0

@@ -105,12 +105,16 @@ pub Length is Shown {
 
 // A running total. Lengths with different denominators are kept apart until the end, so that adding
 // one doesn't get slower as the total's fraction gets longer.
-pub type Tally { halves: Length, by_denominator: Map<Int?, Length> }
+pub type Tally {
+  halves: Length,
+  // There can be millions of tallies, and most never need this.
+  by_denominator: Box<Map<Int?, Length>>?,
+}
 
 pub fn Tally.new() -> Tally {
   claim result.ticks() == 0
 
-  Tally { halves: Length(0), by_denominator: Map() }
+  Tally { halves: Length { form: :small(0, 1) }, by_denominator: none }
 }
 
 pub fn Tally.add(edit self, length: Length) {
@@ -119,9 +123,13 @@ pub fn Tally.add(edit self, length: Length) {
   denominator: Int? = if length.form is :small(_, short) { short } else { none }
   if denominator == 1 or denominator == 2 {
     @halves = @halves.add(length)
-  } else {
-    edit part = @by_denominator.get_or_insert(denominator, Length(0))
+  } else if edit @by_denominator is some(parts) {
+    edit part = parts.get_or_insert(denominator, Length(0))
     part = part.add(length)
+  } else {
+    var parts = Map<Int?, Length>()
+    parts[denominator] = length
+    @by_denominator = Box.of(parts)
   }
 }
 
@@ -137,8 +145,9 @@ pub fn Tally.add_between(edit self, start: Length, end: Length) {
 pub fn Tally.total(self) -> Length {
   claim result.ticks() == @ticks()
 
+  parts = @by_denominator else return @halves
   var total = @halves
-  for _, part in @by_denominator { total = total.add(part) }
+  for _, part in parts { total = total.add(part) }
   total
 }
 
@@ -162,7 +171,7 @@ fn Length.to_fraction(self) -> Fraction {
   }
 }
 
-fn reduced(numerator: i128, denominator: Int) -> Length {
+inline fn reduced(numerator: i128, denominator: Int) -> Length {
   proved require denominator > 0, is_whole_ticks(Ratio { top: numerator, bottom: denominator })
   claim result.ticks() * denominator == numerator * ticks_per_unit()
 

@@ -34,6 +34,8 @@ pub fn Offset.to_length(self) -> Length {
 pub spec fn Offset.ticks(self) -> Int {
   opaque
 
+  claim result * @denominator == in_ticks(@numerator) by { length.fraction_has_ticks(@ratio()) }
+
   in_ticks(@numerator) / @denominator
 }
 

@@ -27,16 +27,41 @@ pub fn territories(
   claim add_up(result, by_edge)
   claim ticks_served(result) + ticks_with(by_edge, none) == ticks_in_all(by_edge)
 
-  shares_by_source(by_edge, source_count).map(shares => territory_of(shares, band_count))
+  shares_by_source(by_edge, source_count, band_count)
+    .map(shares => territory_of(shares, band_count))
 }
 
 // A piece that's part of a territory.
 data Share { band: Int, piece: read Piece }
 
-fn shares_by_source(by_edge: [List<Piece>], source_count: Size) -> List<List<Share>> {
+fn shares_by_source(
+  by_edge: [List<Piece>],
+  source_count: Size,
+  band_count: Size,
+) -> List<List<Share>> {
+  proved require every pieces in by_edge { are_countable(pieces, source_count, band_count) }
+  claim result.size == source_count and every shares in result { have_bands(shares, band_count) }
+  claim result.sum(shares => ticks_shared(shares)) + ticks_with(by_edge, none)
+    == ticks_in_all(by_edge)
+  claim shares_out(result, by_edge, [])
+
   var by_source = List.filled(source_count, List<Share>())
-  for edge_pieces in by_edge {
-    for piece in edge_pieces {
+  for edge, edge_pieces in by_edge {
+    invariant by_source.size == source_count
+      and every shares in by_source { have_bands(shares, band_count) }
+    invariant shares_out(by_source, by_edge[..edge], [])
+    invariant by_source.sum(shares => ticks_shared(shares)) + ticks_with(by_edge[..edge], none)
+      == ticks_in_all(by_edge[..edge])
+
+    spec before = by_source.sum(shares => ticks_shared(shares))
+    for index, piece in edge_pieces {
+      invariant by_source.size == source_count
+        and every shares in by_source { have_bands(shares, band_count) }
+      invariant shares_out(by_source, by_edge[..edge], edge_pieces[..index])
+      invariant by_source.sum(shares => ticks_shared(shares))
+          + edge_ticks_with(edge_pieces[..index], none)
+        == before + ticks_in(edge_pieces[..index])
+
       service = piece.service else continue
       by_source[service.source].push(Share { band: service.band, piece })
     }
@@ -46,8 +71,17 @@ fn shares_by_source(by_edge: [List<Piece>], source_count: Size) -> List<List<Sha
 }
 
 fn territory_of(shares: [Share], band_count: Size) -> Territory {
+  proved require have_bands(shares, band_count)
+  claim result.by_band.size == band_count and result.length.ticks() == ticks_shared(shares)
+  claim result.by_band.sum(total => total.ticks()) == ticks_shared(shares)
+  claim every band, total in result.by_band { total.ticks() == ticks_in_band(shares, band) }
+
   var in_all = Tally(), by_band = List.filled_by(band_count, _ => Tally())
-  for share in shares {
+  for index, share in shares {
+    invariant by_band.size == band_count and in_all.ticks() == ticks_shared(shares[..index])
+    invariant by_band.sum(tally => tally.ticks()) == in_all.ticks()
+    invariant every band, tally in by_band { tally.ticks() == ticks_in_band(shares[..index], band) }
+
     in_all.add_between(share.piece.start, share.piece.end)
     by_band[share.band].add_between(share.piece.start, share.piece.end)
   }

@@ -21,7 +21,8 @@ pub spec fn Length.ticks(self) -> Int {
 pub spec fn in_ticks(units: Int) -> Int { units * ticks_per_unit() }
 
 pub spec fn Tally.ticks(self) -> Int {
-  @halves.ticks() + @by_denominator.values().sum(part => part.ticks())
+  @halves.ticks()
+    + if @by_denominator is some(parts) { parts.values().sum(part => part.ticks()) } else { 0 }
 }
 
 spec fn factorial(n: Int) -> Int {

@@ -10,6 +10,28 @@ pub spec fn ticks_in_all(by_edge: [List<Piece>]) -> Int { by_edge.sum(pieces => 
 
 pub spec fn ticks_served(totals: [Territory]) -> Int { totals.sum(total => total.length.ticks()) }
 
+spec fn Share.ticks(self) -> Int { @piece.end.ticks() - @piece.start.ticks() }
+
+spec fn ticks_shared(shares: [Share]) -> Int { shares.sum(share => share.ticks()) }
+
+spec fn ticks_in_band(shares: [Share], band: Int) -> Int {
+  shares.sum(share => if share.band == band { share.ticks() } else { 0 })
+}
+
+spec fn have_bands(shares: [Share], band_count: Int) -> Bool {
+  every share in shares { 0 <= share.band < band_count }
+}
+
+// In each band, each source's shares are as long as its pieces of these edges and of one more.
+spec fn shares_out(by_source: [List<Share>], by_edge: [List<Piece>], more: [Piece]) -> Bool {
+  every service: Service {
+    if by_source.get(service.source) is some(shares) {
+      ticks_in_band(shares, service.band)
+        == ticks_with(by_edge, service) + edge_ticks_with(more, service)
+    }
+  }
+}
+
 spec fn is_known(answer: Service?, source_count: Int, band_count: Int) -> Bool {
   service = answer else return true
   0 <= service.source < source_count and 0 <= service.band < band_count
