@@ -31,7 +31,8 @@ test "an edge of length 0 doesn't hide a border" {
 }
 
 test "the borders are the model's" (seed: u32) {
-  World { network, sources, budget, limits } = worlds.world_of(each(Shape.all), seed)
-  expected = model.borders(network, model.halves(network, sources, budget, limits))
-  expect reach.grow(network, sources).within(budget, limits).borders == expected
+  world = worlds.world_of(each(Shape.all), seed)
+  coverage =
+    reach.grow(world.network, world.sources, world.direction).within(world.budget, world.limits)
+  expect coverage.borders == model.borders(world)
 }

@@ -4,13 +4,14 @@ import ./model
 import ./worlds { Shape, World }
 
 test "the nearest source to every place is the model's" (seed: u32) {
-  World { network, sources, .. } = worlds.world_of(each(Shape.all), seed)
-  grown = reach.grow(network, sources)
-  winners = model.winners(network, sources)
+  world = worlds.world_of(each(Shape.all), seed)
+  World { network, sources, direction, .. } = world
+  grown = reach.grow(network, sources, direction)
+  winners = model.winners(world)
   for place in worlds.whole_places(network) {
     winner = winners.get(model.mark_at(network, place))
     expect grown.nearest(place)
-      == winner.map(it => Arrival { cost: it.quarters / 4, source: it.source })
+      == winner.map(it => Arrival { cost: it.scaled_cost / model.scale, source: it.source })
   }
 }
 

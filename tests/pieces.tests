@@ -65,14 +65,15 @@ test "the largest difference in head starts leaves the late source nothing" {
 }
 
 test "every edge's pieces are the model's" (seed: u32) {
-  World { network, sources, budget, limits } = worlds.world_of(each(Shape.all), seed)
-  expected = model.halves(network, sources, budget, limits).map(model.pieces)
-  expect reach.grow(network, sources).within(budget, limits).pieces == expected
+  world = worlds.world_of(each(Shape.all), seed)
+  coverage =
+    reach.grow(world.network, world.sources, world.direction).within(world.budget, world.limits)
+  expect coverage.pieces == model.pieces(world)
 }
 
 test "raising the budget keeps every served piece's owner and band" (seed: u32, raise: u8) {
-  World { network, sources, budget, limits } = worlds.world_of(each(Shape.all), seed)
-  grown = reach.grow(network, sources)
+  World { network, sources, direction, budget, limits } = worlds.world_of(each(Shape.all), seed)
+  grown = reach.grow(network, sources, direction)
   raised = grown.within(budget + Int(raise), limits)
   for edge, pieces in grown.within(budget, limits).pieces {
     for piece in pieces.filter(piece => piece.service is not none) {

@@ -17,6 +17,10 @@ const odd_numbers: List<Int> = [
   6,
   7,
   8,
+  9973,
+  10_000,
+  10_001,
+  max_distance / 4,
   max_distance / 2,
   max_distance,
   max_distance + 1,
@@ -32,6 +36,8 @@ fn damaged_world(edit rng: random.Rng) -> World {
     if rng.chance(0.05) { edge.from = odd_number(edit rng) }
     if rng.chance(0.05) { edge.to = odd_number(edit rng) }
     if rng.chance(0.15) { edge.length = odd_number(edit rng) }
+    if rng.chance(0.05) { edge.pace = odd_number(edit rng) }
+    if rng.chance(0.05) { edge.backward_pace = odd_number(edit rng) }
   }
 
   for edit source in world.sources {
@@ -55,15 +61,20 @@ fn is_on(network: Network, place: Place) -> Bool {
 
 // Everything that's wrong, in the order of the input.
 fn problems_of(network: Network, sources: [Source]) -> List<Problem> {
-  var problems = List<Problem>(), total: i128 = 0
+  var problems = List<Problem>(), total: i128 = 0, cost: i128 = 0
   for number, edge in network.edges {
     if [edge.from, edge.to].any(node => not is_on(network, :node(node))) {
       problems.push(:no_such_node(number))
     }
 
     if edge.length < 0 { problems.push(:negative_length(number)) }
+    paces = [edge.pace, edge.backward_pace else edge.pace].sorted()
+    has_paces = paces.all(pace => 1 <= pace <= 10_000)
+    if not has_paces { problems.push(:pace_out_of_range(number)) }
     total += edge.length
     if total > max_distance { problems.push(:network_too_long) }
+    if has_paces { cost += i128(edge.length) * paces[1] }
+    if cost > max_distance { problems.push(:network_too_costly) }
   }
 
   for number, source in sources {
@@ -79,11 +90,11 @@ fn problems_of(network: Network, sources: [Source]) -> List<Problem> {
 test "a damaged world is refused for its first problem, or else mapped in full" (seed: u32) {
   var rng = random.new(seed)
   for _ in 0..20 {
-    World { network, sources, limits, .. } = damaged_world(edit rng)
+    World { network, sources, direction, limits, .. } = damaged_world(edit rng)
     if problems_of(network, sources).first() is some(first) {
-      expect reach.grow(network, sources) fails problem and problem == first
+      expect reach.grow(network, sources, direction) fails problem and problem == first
     } else {
-      coverage = reach.grow(network, sources).within(odd_number(edit rng), limits)
+      coverage = reach.grow(network, sources, direction).within(odd_number(edit rng), limits)
       expect Length.sum(coverage.territories.map(territory => territory.length))
           .add(coverage.unserved_length)
         == Length(network.edges.sum(edge => edge.length))

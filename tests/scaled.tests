@@ -8,8 +8,9 @@ import ./worlds { Shape, World }
 
 test "a world that's scaled up to the limits has the same answers, scaled up" (seed: u32) {
   shape = each(Shape.all)
-  World { network, sources, budget, limits } = worlds.world_of(shape, seed)
-  scale = max_distance / max(network.edges.sum(edge => edge.length), shape.head_start)
+  World { network, sources, direction, budget, limits } = worlds.world_of(shape, seed)
+  cost = network.edges.sum(edge => edge.length * max(edge.pace, edge.backward_pace else edge.pace))
+  scale = max_distance / max(cost, shape.head_start)
 
   // Delaying every source alike takes the head starts to either of their limits too.
   delay = each(-1, 0, 1) * (max_distance - shape.head_start * scale)
@@ -19,8 +20,8 @@ test "a world that's scaled up to the limits has the same answers, scaled up" (s
     head_start: source.head_start * scale - delay,
   })
 
-  small = reach.grow(network, sources)
-  large = reach.grow(Network { ..network, edges }, scaled_sources)
+  small = reach.grow(network, sources, direction)
+  large = reach.grow(Network { ..network, edges }, scaled_sources, direction)
   expect large.within(budget * scale + delay, limits.map(limit => limit * scale + delay))
     == scaled_coverage(small.within(budget, limits), scale)
   for place in worlds.whole_places(network) {
@@ -28,6 +29,21 @@ test "a world that's scaled up to the limits has the same answers, scaled up" (s
       == small.nearest(place)
         .map(arrival => Arrival { ..arrival, cost: arrival.cost * scale + delay })
   }
+}
+
+test "slowing a world down to the largest paces leaves its map the same" (seed: u32) {
+  World { network, sources, direction, budget, limits } = worlds.world_of(each(Shape.all), seed)
+  scale = reach.max_pace / 4
+  edges = network.edges.map(edge => Edge {
+    ..edge,
+    pace: edge.pace * scale,
+    backward_pace: edge.backward_pace.map(pace => pace * scale),
+  })
+
+  slow_sources = sources.map(source => Source { ..source, head_start: source.head_start * scale })
+  slow = reach.grow(Network { ..network, edges }, slow_sources, direction)
+  expect slow.within(budget * scale, limits.map(limit => limit * scale))
+    == reach.grow(network, sources, direction).within(budget, limits)
 }
 
 test "the dearest trip there can be has an exact cost" {

@@ -17,27 +17,34 @@ test "each source has a total, and what's left over is unserved" {
 }
 
 test "the totals and the unserved stretches are the model's" (seed: u32) {
-  World { network, sources, budget, limits } = worlds.world_of(each(Shape.all), seed)
-  coverage = reach.grow(network, sources).within(budget, limits)
-  by_edge = model.halves(network, sources, budget, limits)
-  halves = by_edge.flat_map(services => services)
+  world = worlds.world_of(each(Shape.all), seed)
+  coverage =
+    reach.grow(world.network, world.sources, world.direction).within(world.budget, world.limits)
+  lengths = model.scaled_lengths(world)
 
-  expect coverage.territories == List.filled_by(sources.size, source => Territory {
-    length: length_of(halves.count(half => half?.source == source)),
-    by_band: List.filled_by(limits.size + 1, band => {
-      length_of(halves.count(half => half == Service { source, band }))
+  expect coverage.territories == List.filled_by(world.sources.size, source => Territory {
+    length: length_of(lengths, answer => answer?.source == source),
+    by_band: List.filled_by(world.limits.size + 1, band => {
+      length_of(lengths, answer => answer == Service { source, band })
     }),
   })
 
   var unserved = List<Stretch>()
-  for edge, services in by_edge {
-    for piece in model.pieces(services).filter(piece => piece.service is none) {
+  for edge, pieces in model.pieces(world) {
+    for piece in pieces.filter(piece => piece.service is none) {
       unserved.push(Stretch { edge, start: piece.start, end: piece.end })
     }
   }
 
   expect coverage.unserved == unserved
-  expect coverage.unserved_length == length_of(halves.count(half => half is none))
+  expect coverage.unserved_length == length_of(lengths, answer => answer is none)
 }
 
-fn length_of(halves: Int) -> Length { Length(halves, 2) }
+fn length_of(lengths: Map<Service?, Int>, counts: fn(Service?) -> Bool) -> Length {
+  var total = 0
+  for answer, length in lengths {
+    if counts(answer) { total += length }
+  }
+
+  Length(total, model.scale)
+}

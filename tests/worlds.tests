@@ -1,9 +1,15 @@
 // Networks for generated tests.
 
 import random
-import reach { Edge, Network, Place, Source }
+import reach { Direction, Edge, Network, Place, Source }
 
-pub data World { network: Network, sources: List<Source>, budget: Int, limits: List<Int> }
+pub data World {
+  network: Network,
+  sources: List<Source>,
+  direction: Direction,
+  budget: Int,
+  limits: List<Int>,
+}
 
 // The most that a world has of each thing. `span` is how far apart an edge's node numbers can be.
 // - A tiny one is full of ties, loops, parallel edges and sources that share a place.
@@ -24,6 +30,7 @@ pub fn world_of(shape: Shape, seed: u32) -> World {
   var rng = random.new(seed)
   node_count = rng.between(1, shape.nodes)
   var network = Network { node_count, edges: [] }
+  most_pace = rng.between(1, 4)
   for _ in 0..rng.between(0, shape.edges) {
     from = rng.below(node_count)
     network.edges.push(Edge {
@@ -31,6 +38,8 @@ pub fn world_of(shape: Shape, seed: u32) -> World {
       to: rng.between(max(from - shape.span, 0), min(from + shape.span, node_count - 1)),
       length: rng.between(0, shape.length),
       is_one_way: rng.chance(0.35),
+      pace: rng.between(1, most_pace),
+      backward_pace: if rng.chance(0.3) { rng.between(1, most_pace) } else { none },
     })
   }
 
@@ -42,7 +51,8 @@ pub fn world_of(shape: Shape, seed: u32) -> World {
   }
 
   limits = List.filled_by(shape.budget + 4, index => index - 3).filter(_ => rng.chance(0.2))
-  World { network, sources, budget: rng.between(-2, shape.budget), limits }
+  direction: Direction = if rng.chance(0.5) { :outward } else { :inward }
+  World { network, sources, direction, budget: rng.between(-2, shape.budget), limits }
 }
 
 // Every place where a source could sit.
