@@ -83,6 +83,9 @@ pub fn Network.has_place(self, place: Place) -> Bool {
 
 pub fn paces_of(edge: Edge, direction: Direction) -> Paces {
   claim result == rules.paces_on(edge, direction)
+  claim if rules.has_paces(edge) and rules.greatest_cost(edge) <= max_distance {
+    every offset in 0..=edge.length { result.fit(offset) }
+  }
 
   backward = if edge.is_one_way { none } else { edge.backward_pace else edge.pace }
   match direction {

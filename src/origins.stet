@@ -39,8 +39,28 @@ pub fn contenders_by_edge(
   claim lists_contenders(network, sources, direction, result)
 
   var by_edge = sources_by_edge(sources)
+  spec listed = by_edge
   for number, edit origins in by_edge {
+    invariant every other, edge in network.edges {
+      if _rest.has(other) {
+        listed_on(by_edge, other) == listed_on(listed, other)
+      } else {
+        are_contenders(listed_on(by_edge, other), paces_on(edge, direction))
+          and stand_for(
+            listed_on(by_edge, other),
+            paces_on(edge, direction),
+            listed_on(listed, other),
+          )
+      }
+    }
+
     origins = contenders(origins, paces_of(network.edges[number], direction))
+  }
+
+  prove every number, edge in network.edges {
+    contend_on(sources, number, paces_on(edge, direction), listed_on(by_edge, number))
+  } by {
+    kept_contend(sources, listed, number, paces_on(edge, direction), listed_on(by_edge, number))
   }
 
   by_edge

@@ -2,12 +2,15 @@
 
 part proofs/pieces
 
-import ./input { Direction, Network, Source }
+import ./input { Direction, Network, Paces, Source }
 import ./length { Length, in_ticks }
 import ./offset { Offset }
-import ./origins { Origin, stand_for_entries }
-import ./rules { are_right, is_band, is_right, is_rising, paces_on, tile }
-import ./runs { Front, Run, all_win, chain, front_cost }
+import ./origins { Origin, does_as_well, is_matched, stand_for_entries }
+import ./rules {
+  Entry, are_right, cost_to_cover, covers, is_no_worse, may_cover, is_band, is_right, is_rising,
+  paces_on, tile,
+}
+import ./runs { Front, Run, all_win, chain, front_cost, wins_tick }
 
 // Band 0 has the costs up to the first limit, band 1 those up to the second, and so on.
 pub data Service { source: Int, band: Int }
@@ -38,7 +41,11 @@ pub fn cut(edge_runs: [Run], budget: Int, limits: [Int]) -> List<Piece> {
       decreases run.end.ticks() - start.ticks()
 
       (service, end) = service_from(run, start, budget, limits)
-      extend(edit pieces, Piece { start: start.to_length(), end: end.to_length(), service })
+      piece = Piece { start: start.to_length(), end: end.to_length(), service }
+      proof piece_follows(edge_runs, index, budget, limits, piece)
+      spec before = pieces
+      extend(edit pieces, piece)
+      proof extended_follow(edge_runs, budget, limits, before, piece, pieces)
       start = end
     }
   }
@@ -77,8 +84,9 @@ fn service_from(run: Run, start: Offset, budget: Int, limits: [Int]) -> (Service
 
 fn extend(edit pieces: List<Piece>, piece: Piece) {
   proved require tile(pieces, piece.start.ticks()), piece.start.ticks() < piece.end.ticks()
-  claim tile(pieces, piece.end.ticks())
+  claim tile(pieces, piece.end.ticks()) and is_extended(old pieces, piece, pieces)
 
+  proof if pieces.last() is some(before) { length.equal_by_ticks(before.end, piece.start) }
   if edit pieces.last() is some(last) and last.service == piece.service {
     last.end = piece.end
   } else {

@@ -3,7 +3,7 @@
 part proofs/runs
 
 import ./input { Paces, max_distance, max_pace }
-import ./length { in_ticks }
+import ./length { in_ticks, ticks_keep_order }
 import ./offset { Offset }
 import ./origins { Origin, are_bounded, is_in_order, lie_within }
 import ./rules { cost_to_cover, holds_off, is_no_worse, may_cover }
@@ -49,11 +49,7 @@ pub fn split(origins: [Origin], length: Int, paces: Paces) -> List<Run> {
     end = Offset.whole(origin.offset)
     proof cheaper_side_wins(origins, paces, index, start.ticks(), end.ticks(), behind, ahead[index])
     split_gap(edit runs, start, end, behind, ahead[index])
-    if paces.forward is some(pace) {
-      base = better(behind?.base, origin.arrival.plus(-(pace * origin.offset)))
-      behind = Front { base, pace, is_forward: true }
-    }
-
+    behind = best_forward(origins, paces, index, behind)
     start = end
   }
 
@@ -61,6 +57,18 @@ pub fn split(origins: [Origin], length: Int, paces: Paces) -> List<Run> {
   proof cheaper_side_wins(origins, paces, origins.size, start.ticks(), end.ticks(), behind, none)
   split_gap(edit runs, start, end, behind, none)
   runs
+}
+
+// Returns the best front that goes forward from this origin or from an earlier one.
+fn best_forward(origins: [Origin], paces: Paces, index: Int, behind: Front?) -> Front? {
+  proved require 0 <= index < origins.size, are_bounded(origins, paces)
+  proved require is_best_behind(origins, paces, index, behind)
+  claim is_best_behind(origins, paces, index + 1, result)
+
+  pace = try paces.forward
+  origin = origins[index]
+  base = better(behind?.base, origin.arrival.plus(-(pace * origin.offset)))
+  Front { base, pace, is_forward: true }
 }
 
 // For each origin, the best front that comes backward from it or from a later one.

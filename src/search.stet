@@ -85,7 +85,10 @@ pub fn nearest_to_nodes(
 }
 
 fn exits_by_node(network: Network, direction: Direction) -> List<List<Exit>> {
-  proved require every edge in network.edges { joins_nodes(network, edge) }
+  proved require every edge in network.edges {
+    joins_nodes(network, edge) and greatest_cost(edge) <= max_distance
+  }
+
   claim lists_exits(network.edges, direction, result) and result.size == network.node_count
 
   var exits = List.filled(network.node_count, List<Exit>())

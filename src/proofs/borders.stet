@@ -123,4 +123,9 @@ proof fn shared_point_is_change(
 
   :along(edge, offset) = point else return
   pieces_are_in_order(by_edge[edge], in_ticks(edges[edge].length))
+  prove every piece in by_edge[edge] {
+    (piece.start == offset) == (piece.start.ticks() == offset.ticks())
+  } by {
+    length.equal_by_ticks(piece.start, offset)
+  }
 }

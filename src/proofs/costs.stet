@@ -52,7 +52,7 @@ proof fn costs_stay_bounded(
   after: [Arrival?],
 ) {
   require lists_exits(edges, direction, exits),
-    every edge in edges { edge.length >= 0 and edge.pace >= 1 }
+    every edge in edges { edge.length >= 0 and rules.has_paces(edge) }
   require before.size == exits.size, after.size == exits.size
   require 0 <= visit.node < exits.size, before[visit.node] == visit.arrival
   require every node, best in after {
@@ -64,6 +64,8 @@ proof fn costs_stay_bounded(
 
   require cost_at_most(before, 2 * max_distance + explored(edges, before))
   claim cost_at_most(after, 2 * max_distance + explored(edges, after))
+
+  prove every exit in exits[visit.node] { exit.cost >= 0 }
 
   explored_grows(edges, before, after)
 }

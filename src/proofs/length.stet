@@ -141,3 +141,7 @@ pub proof fn equal_by_ticks(a: Length, b: Length) {
     ours.denominator.equals_by_value(theirs.denominator)
   }
 }
+
+pub proof fn ticks_keep_order(a: Int, b: Int) {
+  claim (in_ticks(a) < in_ticks(b)) == (a < b) and (in_ticks(a) > in_ticks(b)) == (a > b)
+}

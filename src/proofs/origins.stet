@@ -213,6 +213,18 @@ pub spec fn is_best_at(origins: [Origin], paces: Paces, offset: Int, best: Arriv
     }
 }
 
+proof fn kept_contend(
+  sources: [Source],
+  listed: Map<Int, List<Origin>>,
+  number: Int,
+  paces: Paces,
+  kept: [Origin],
+) {
+  require lists_sources(sources, sources.size, listed), are_contenders(kept, paces)
+  require stand_for(kept, paces, listed_on(listed, number))
+  claim contend_on(sources, number, paces, kept)
+}
+
 proof fn origin_is_entry(
   network: Network,
   sources: [Source],

@@ -121,6 +121,59 @@ spec fn is_gap(origins: [Origin], index: Int, start: Int, end: Int) -> Bool {
   }
 }
 
+// An origin's front is no better than the best one that moves the same way, and if they have the
+// same base, they cost the same.
+spec fn stands_for(best: Front?, paces: Paces, origin: Origin, tick: Int) -> Bool {
+  front = best else return not may_cover(paces, origin.offset, tick)
+  cost = cost_to_cover(paces, origin.arrival.cost, origin.offset, tick)
+  may_cover(paces, origin.offset, tick)
+    and is_no_worse(front_cost(front, tick), front.base.source, cost, origin.arrival.source)
+    and (front.base.cost != base_of(origin, front) or front_cost(front, tick) == cost)
+}
+
+spec fn base_of(origin: Origin, like: Front) -> Int {
+  if like.is_forward {
+    origin.arrival.cost - like.pace * origin.offset
+  } else {
+    origin.arrival.cost + like.pace * origin.offset
+  }
+}
+
+proof fn front_stands_for(front: Front, paces: Paces, origin: Origin, tick: Int) {
+  require front.is_forward == (in_ticks(origin.offset) <= tick)
+  require (if front.is_forward { paces.forward } else { paces.backward }) == front.pace
+  require holds_off(front.base, base_of(origin, front), origin.arrival.source)
+  claim stands_for(front, paces, origin, tick)
+
+  ticks_keep_order(front.base.cost, base_of(origin, front))
+}
+
+proof fn cheaper_side_wins_tick(
+  origins: [Origin],
+  paces: Paces,
+  index: Int,
+  tick: Int,
+  behind: Front?,
+  ahead: Front?,
+  best: Front?,
+) {
+  require is_gap(origins, index, tick, tick + 1), is_cheaper_side(behind, ahead, tick, best)
+  require is_best_behind(origins, paces, index, behind), is_best_ahead(origins, paces, index, ahead)
+  claim wins_tick(origins, paces, tick, best)
+
+  prove every at, origin in origins {
+    if at < index { stands_for(behind, paces, origin, tick) }
+  } by {
+    if behind is some(front) { front_stands_for(front, paces, origin, tick) }
+  }
+
+  prove every at, origin in origins {
+    if at >= index { stands_for(ahead, paces, origin, tick) }
+  } by {
+    if ahead is some(front) { front_stands_for(front, paces, origin, tick) }
+  }
+}
+
 proof fn cheaper_side_wins(
   origins: [Origin],
   paces: Paces,
@@ -137,6 +190,12 @@ proof fn cheaper_side_wins(
       every tick in run.start.ticks()..run.end.ticks() {
         wins_tick(origins, paces, tick, run.front)
       }
+    }
+  } by {
+    prove every tick in run.start.ticks()..run.end.ticks() {
+      wins_tick(origins, paces, tick, run.front)
+    } by {
+      cheaper_side_wins_tick(origins, paces, index, tick, behind, ahead, run.front)
     }
   }
 }
