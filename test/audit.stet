@@ -2,8 +2,8 @@
 // model in tests/, it copes with millions of edges. They all have to have some length.
 
 import reach {
-  Arrival, Border, Coverage, Edge, Length, Network, Piece, Reach, Service, Source, Stretch,
-  Territory,
+  Arrival, Border, Coverage, Direction, Edge, Length, Network, Piece, Reach, Service, Source,
+  Stretch, Territory,
 }
 
 // Where a trip gets onto an edge.
@@ -11,7 +11,7 @@ data Start { offset: Int, arrival: Arrival }
 
 pub fn check(grown: Reach, budget: Int, limits: [Int], coverage: Coverage) {
   network = grown.network
-  best = winners(network, grown.sources)
+  best = winners(network, grown.sources, grown.direction)
   for node, winner in best {
     if grown.nearest(:node(node)) != winner { panic("a node's nearest source is wrong") }
   }
@@ -31,7 +31,7 @@ pub fn check(grown: Reach, budget: Int, limits: [Int], coverage: Coverage) {
       if best[node] is some(arrival) { edge_starts.push(Start { offset, arrival }) }
     }
 
-    if coverage.pieces[number] != pieces_of(edge, edge_starts, budget, limits) {
+    if coverage.pieces[number] != pieces_of(edge, grown.direction, edge_starts, budget, limits) {
       panic("an edge's pieces are wrong")
     }
   }
@@ -41,7 +41,7 @@ pub fn check(grown: Reach, budget: Int, limits: [Int], coverage: Coverage) {
 }
 
 // Sweeps over all the edges until no node improves (Bellman-Ford).
-fn winners(network: Network, sources: [Source]) -> List<Arrival?> {
+fn winners(network: Network, sources: [Source], direction: Direction) -> List<Arrival?> {
   var best = List<Arrival?>.filled(network.node_count, none)
   for index, source in sources {
     start = Arrival { cost: -source.head_start, source: index }
@@ -49,8 +49,8 @@ fn winners(network: Network, sources: [Source]) -> List<Arrival?> {
       :node(node) => improve(edit best[node], start, 0)
       :along(number, offset) => {
         edge = network.edges[number]
-        improve(edit best[edge.to], start, edge.length - offset)
-        if offset == 0 or not edge.is_one_way { improve(edit best[edge.from], start, offset) }
+        improve(edit best[edge.to], start, cost_between(edge, direction, offset, edge.length))
+        improve(edit best[edge.from], start, cost_between(edge, direction, offset, 0))
       }
     }
   }
@@ -59,43 +59,88 @@ fn winners(network: Network, sources: [Source]) -> List<Arrival?> {
     before = copy best
     for edge in network.edges {
       (at_from, at_to) = (best[edge.from], best[edge.to])
-      improve(edit best[edge.to], at_from, edge.length)
-      if not edge.is_one_way { improve(edit best[edge.from], at_to, edge.length) }
+      improve(edit best[edge.to], at_from, cost_between(edge, direction, 0, edge.length))
+      improve(edit best[edge.from], at_to, cost_between(edge, direction, edge.length, 0))
     }
 
     if best == before { return best }
   }
 }
 
-fn improve(edit best: Arrival?, from: Arrival?, distance: Int) {
+// The cost of the part of a trip between two offsets, of which `near` is on the source's side.
+fn cost_between(edge: Edge, direction: Direction, near: Int, far: Int) -> Int? {
+  moved = if direction is :outward { far - near } else { near - far }
+  if moved >= 0 { return moved * edge.pace }
+  if edge.is_one_way { none } else { -moved * (edge.backward_pace else edge.pace) }
+}
+
+fn improve(edit best: Arrival?, from: Arrival?, more: Int?) {
   start = from else return
-  cost = start.cost + distance
+  cost = start.cost + (more else return)
   if best is some(known) and (known.cost, known.source) <= (cost, start.source) { return }
   best = Arrival { cost, source: start.source }
 }
 
-// Judges each half unit by the cost of its middle, in quarters.
-fn pieces_of(edge: Edge, starts: [Start], budget: Int, limits: [Int]) -> List<Piece> {
-  var pieces = List<Piece>()
-  for half in 0..2 * edge.length {
-    var best: Arrival? = none
-    for start in starts {
-      quarters = 2 * half + 1 - 4 * start.offset
-      if edge.is_one_way and quarters < 0 { continue }
-      improve(edit best, Arrival { ..start.arrival, cost: 4 * start.arrival.cost }, quarters.abs())
+// Lists every point where an answer could change, as a numerator and a denominator, in order.
+// That's wherever a cost that rises or falls from a start is at a limit, or equals another.
+fn possible_cuts(
+  edge: Edge,
+  direction: Direction,
+  starts: [Start],
+  levels: [Int],
+) -> List<(Int, Int)> {
+  var cuts: List<(Int, Int)> = [(0, 1), (edge.length, 1)]
+  rising = cost_between(edge, direction, 0, 1)
+  falling = cost_between(edge, direction, 1, 0)
+  for Start { offset, arrival } in starts {
+    cuts.push((offset, 1))
+    for level in levels {
+      if rising is some(pace) { cuts.push((pace * offset + level - arrival.cost, pace)) }
+      if falling is some(pace) { cuts.push((pace * offset - level + arrival.cost, pace)) }
     }
 
-    service = if best is some(winner) and winner.cost <= 4 * budget {
-      Service { source: winner.source, band: limits.count(limit => winner.cost > 4 * limit) }
+    (some(up), some(down)) = (rising, falling) else continue
+    for other in starts {
+      cuts.push((up * offset + down * other.offset + other.arrival.cost - arrival.cost, up + down))
+    }
+  }
+
+  // These fractions are short enough for floats to tell apart.
+  cuts.retain(((top, bottom)) => 0 <= top <= bottom * edge.length)
+  cuts.sort_by(((top, bottom)) => F64(top) / F64(bottom))
+  cuts.dedup_by(((top, bottom)) => F64(top) / F64(bottom))
+  cuts
+}
+
+// Judges the stretch between each two of those points by the cost of its middle.
+fn pieces_of(
+  edge: Edge,
+  direction: Direction,
+  starts: [Start],
+  budget: Int,
+  limits: [Int],
+) -> List<Piece> {
+  cuts = possible_cuts(edge, direction, starts, limits + [budget])
+  var pieces = List<Piece>()
+  for index in 1..cuts.size {
+    ((a, b), (c, d)) = (cuts[index - 1], cuts[index])
+    (middle, scale) = (a * d + c * b, 2 * b * d)
+    var best: Arrival? = none
+    for start in starts {
+      scaled = Arrival { ..start.arrival, cost: scale * start.arrival.cost }
+      improve(edit best, scaled, cost_between(edge, direction, scale * start.offset, middle))
+    }
+
+    service = if best is some(winner) and winner.cost <= scale * budget {
+      Service { source: winner.source, band: limits.count(limit => winner.cost > scale * limit) }
     } else {
       none
     }
 
-    end = Length(half + 1, 2)
     if edit pieces.last() is some(last) and last.service == service {
-      last.end = end
+      last.end = Length(c, d)
     } else {
-      pieces.push(Piece { start: Length(half, 2), end, service })
+      pieces.push(Piece { start: Length(a, b), end: Length(c, d), service })
     }
   }
 
