@@ -17,7 +17,7 @@ pub fn Arrival.beats(self, other: Arrival) -> Bool {
   @cost < other.cost or (@cost == other.cost and @source < other.source)
 }
 
-pub fn Arrival.plus(self, cost: Int) -> Arrival {
+internal fn Arrival.plus(self, cost: Int) -> Arrival {
   proved require @is_bounded(), -max_distance <= cost <= max_distance
 
   Arrival { cost: @cost + cost, source: @source }
