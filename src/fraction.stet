@@ -40,8 +40,11 @@ pub inline fn lowest_terms(numerator: i128, denominator: Int) -> (i128, Int) {
   proved require denominator > 0
   claim is_lowest(result.0, result.1) and result.0 * denominator == numerator * result.1
 
-  // Most lengths are whole, and division is slow.
+  // Division is slow, and without paces there are no other denominators.
   if denominator == 1 { return (numerator, 1) }
+  if denominator == 2 {
+    return if numerator % 2 == 0 { (numerator / 2, 1) } else { (numerator, 2) }
+  }
 
   var divisor = denominator, rest = Int(numerator.floor_mod(denominator))
   while rest != 0 {

@@ -25,14 +25,27 @@ pub fn Length.new(numerator: Int, denominator: Denominator = 1) -> Length {
   of_ratio(numerator, denominator)
 }
 
-pub fn of_ratio(numerator: i128, denominator: Denominator) -> Length {
+pub inline fn of_ratio(numerator: i128, denominator: Denominator) -> Length {
   claim result.ticks() * denominator == in_ticks(numerator)
+
+  if denominator == 1 and Int.of(numerator) is some(units) { return whole(units) }
 
   proof fraction_has_ticks(Ratio { top: numerator, bottom: denominator })
   reduced(numerator, denominator)
 }
 
-pub fn Length.add(self, other: Length) -> Length {
+pub inline fn Length.add(self, other: Length) -> Length {
+  claim result.ticks() == @ticks() + other.ticks()
+
+  // Most lengths are whole.
+  if @to_int() is some(a) and other.to_int() is some(b) and a.checked_add(b) is some(sum) {
+    return whole(sum)
+  }
+
+  @add_fractions(other)
+}
+
+fn Length.add_fractions(self, other: Length) -> Length {
   claim result.ticks() == @ticks() + other.ticks()
 
   if @form is :small(a, b) and other.form is :small(c, d) {
@@ -111,10 +124,10 @@ pub type Tally {
   by_denominator: Box<Map<Int?, Length>>?,
 }
 
-pub fn Tally.new() -> Tally {
+pub inline fn Tally.new() -> Tally {
   claim result.ticks() == 0
 
-  Tally { halves: Length { form: :small(0, 1) }, by_denominator: none }
+  Tally { halves: whole(0), by_denominator: none }
 }
 
 pub fn Tally.add(edit self, length: Length) {
@@ -138,11 +151,16 @@ pub fn Tally.add(edit self, length: Length) {
 pub fn Tally.add_between(edit self, start: Length, end: Length) {
   claim @ticks() == (old self).ticks() + end.ticks() - start.ticks()
 
+  if start.to_int() is some(a) and end.to_int() is some(b) and b.checked_sub(a) is some(units) {
+    @halves = @halves.add(whole(units))
+    return
+  }
+
   @add(end)
   @add(start.neg())
 }
 
-pub fn Tally.total(self) -> Length {
+pub inline fn Tally.total(self) -> Length {
   claim result.ticks() == @ticks()
 
   parts = @by_denominator else return @halves
@@ -169,6 +187,18 @@ fn Length.to_fraction(self) -> Fraction {
     :small(numerator, denominator) => Fraction(numerator, denominator)
     :large(exact) => exact.value
   }
+}
+
+inline fn whole(units: Int) -> Length {
+  claim result.ticks() == in_ticks(units)
+
+  Length { form: :small(units, 1) }
+}
+
+inline fn Length.to_int(self) -> Int? {
+  claim if result is some(units) { @ticks() == in_ticks(units) }
+
+  if @form is :small(units, 1) { units } else { none }
 }
 
 inline fn reduced(numerator: i128, denominator: Int) -> Length {

@@ -25,7 +25,7 @@ pub fn Offset.clamp(self, low: Offset, high: Offset) -> Offset {
   if @is_before(low) { low } else if high.is_before(self) { high } else { self }
 }
 
-pub fn Offset.to_length(self) -> Length {
+pub inline fn Offset.to_length(self) -> Length {
   claim result.ticks() == @ticks()
 
   length.of_ratio(@numerator, @denominator)

@@ -30,7 +30,9 @@ pub fn cut(edge_runs: [Run], budget: Int, limits: [Int]) -> List<Piece> {
   proved require is_rising(limits), chain(edge_runs, end_of(edge_runs))
   claim tile(result, end_of(edge_runs)) and follow_runs(edge_runs, budget, limits, result)
 
+  // Most edges have one piece, and a list that grew by itself would keep room for several.
   var pieces = List<Piece>()
+  pieces.reserve_exact(edge_runs.size)
   for index, run in edge_runs {
     invariant tile(pieces, end_of(edge_runs[..index]))
       and follow_runs(edge_runs, budget, limits, pieces)
