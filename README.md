@@ -1,6 +1,6 @@
 # reach
 
-Works out how much of a street, pipe or cable network each depot can serve. It grows outward from all the sources together, and splits each edge at the exact points where the nearest source, the distance band or the budget changes the answer.
+Works out how much of a street, pipe or cable network each depot can serve, by distance or by travel time, with trips out from the depots or in to them. It grows from all the sources together, and splits each edge at the exact points where the nearest source, the band or the budget changes the answer.
 
 Add it to a Stet project with `stet add PATH_TO_THIS_FOLDER local/reach`, and then:
 
@@ -45,10 +45,39 @@ edge 1, 6.0 to 12.0: unserved
 ```
 demo/main.stet is a longer example, with totals and borders.
 
+## By travel time
+Give each edge a pace, which is the cost of each unit of its length. In milliseconds per meter, 60 km/h is 60, and 25 km/h is 144. Budgets are then times, and the map is still in meters. This finds who can get to each of two hospitals in two minutes:
+
+```stet
+import local/reach { Edge, Network, Source }
+
+fn main() {
+  network = Network {
+    node_count: 3,
+    edges: [
+      Edge { from: 0, to: 1, length: 1000, pace: 60 },
+      // A hill, which is quicker on the way down to node 1.
+      Edge { from: 1, to: 2, length: 600, pace: 144, backward_pace: 90 },
+    ],
+  }
+
+  hospitals = [Source { place: :node(0) }, Source { place: :node(2) }]
+  coverage = reach.grow(network, hospitals, direction: :inward).within(budget: 120_000)
+  for hospital, territory in coverage.territories {
+    meters = territory.length
+    Console.print("hospital {hospital}: {meters} m, or about {meters.to_float().to_fixed(1)}")
+  }
+}
+```
+```text
+hospital 0: 43400/39 m, or about 1112.8
+hospital 1: 19000/39 m, or about 487.2
+```
+
 ## Calls
 | Call | What it returns |
 |-|-|
-| `reach.grow(network, sources)` | A `Reach`, which you can ask about any number of budgets. |
+| `reach.grow(network, sources, direction)` | A `Reach`, which you can ask about any number of budgets. The direction is `:outward` if you leave it out, or `:inward`. |
 | `grown.within(budget, band_limits)` | A `Coverage`. Leave out the limits for a single band. |
 | `grown.nearest(place)` | The cheapest source for one place and its cost, whatever the budget, or none if nothing can get there. It's quick, so you can call it for every customer. |
 
@@ -59,40 +88,70 @@ demo/main.stet is a longer example, with totals and borders.
 | `unserved`, `unserved_length` | The stretches that nobody serves, and their total. |
 | `borders` | Each point where the pieces of two or more sources touch, at a node or inside an edge. |
 
-## How to read it
-- **Numbers.** Nodes, edges, sources and bands are numbered from 0. Lengths, offsets, head starts and budgets are whole numbers in a unit that you choose. Fronts can meet at a half, so results are a `Length`, which is an exact decimal with one place.
-- **Offsets** are measured from an edge's `from` node. A source at either end of an edge is at that node.
-- **Cost** is the distance traveled from a source, minus its head start. So a head start of 100 reaches 100 further. For a delay, make it negative.
-- **Bands.** With limits `[400, 800]`, band 0 has the costs up to 400, band 1 those up to 800, and band 2 the rest of the budget.
-- **Bad input** fails with a `Problem` that says which item is wrong: a missing node, a negative length, a place that's off the network, or band limits that don't rise. The network's total length can be at most 10^17, and so can a head start or a delay. It can have at most 2^32 nodes, and each takes memory even if no edge uses it. Loops, parallel edges and edges of length 0 are fine.
+Every offset and total that comes back is a `Length`, which is an exact fraction, however long that has to be.
 
-On a grid of 2 million edges with 1,000 sources, `grow` takes about 0.7 s and `within` about 0.4 s.
+| With a `Length` | Write |
+|-|-|
+| Make one | `Length(5)` or `Length(275, 3)`. The denominator has to be from 1 to 20,000, which covers every offset. |
+| Compare | `a == b`, or `a.compare(b)`, which is -1, 0 or 1 |
+| Add and subtract | `a.add(b)`, `a.sub(b)` and `Length.sum(lengths)` |
+| Draw | `a.to_float()` |
+| Print | `"{a}"`. A whole number of tenths prints like 2.0 or 3.5, and any other length in lowest terms, like 275/3. With many paces, a total can have thousands of digits. |
+
+## How to read it
+- **Numbers.** Nodes, edges, sources and bands are numbered from 0. Number your nodes yourself, and **don't pass a map's own ids**, since every number below `node_count` takes memory even if no edge uses it.
+- **Units.** You choose a unit of length and a unit of cost, and pass whole numbers. Places, pieces, borders and totals are lengths. Head starts, budgets, band limits and the nearest source's cost are costs.
+- **Paces** are from 1 to 10,000. An edge's `pace` is 1 if you leave it out. Its `backward_pace` is for travel toward its `from` node, and equals its pace if you leave it out. That never opens a one-way edge the wrong way.
+- **Offsets** are measured from an edge's `from` node. A source at either end of an edge is at that node.
+- **Cost** is each distance that a trip travels times the pace in that direction, less its source's head start. So a head start is an advantage. For a delay, make it negative.
+- **Inward,** a point's cost is that of the cheapest trip from it to the source, in both `within` and `nearest`. The trip obeys one-way edges, and pays the pace of the way that it really moves. Offsets mean the same as they do outward.
+- **Bands.** With limits `[400, 800]`, band 0 has the costs up to 400, band 1 those up to 800, and band 2 the rest of the budget.
+- **Bad input** fails with a `Problem` that says which item is wrong: a missing node, a negative length, a pace that's out of range, a place that's off the network, or band limits that don't rise. The network's total length can be at most 10^17, and so can a head start or a delay. So can the sum of each edge's length times the greater of its two paces. A one-way edge's backward pace is checked and counted like any other. There can be at most 2^32 nodes. Loops, parallel edges and edges of length 0 are fine.
+
+On a grid of 2 million edges with 1,000 sources, `grow` takes about 0.7 s and `within` about 0.8 s. With a hundred different paces, `within` takes up to 2 s.
+
+## If you used it before it had paces
+With no paces, outward, every answer has the same value and prints the same. But `Length` is no longer a `Decimal(1)`, so it has no literals, and no operators but `==` and `!=`.
+
+| In place of | Write |
+|-|-|
+| `5`, `4.5` or `Length.units(45)` | `Length(5)`, `Length(9, 2)` or `Length(45, 10)` |
+| `a + b`, `a - b` or `lengths.sum()` | `a.add(b)`, `a.sub(b)` or `Length.sum(lengths)` |
+| `a < b` or `lengths.sort()` | `a.compare(b) < 0` or `lengths.sort_with((a, b) => a.compare(b) < 0)` |
+| `F64(a)`, `a.units`, `a * n` or a Decimal's rounding | `a.to_float()`, and work from that |
+| A `Length` in JSON or another format | Its text or its float |
+
+- A `match` on a `Problem` needs two more cases, `:pace_out_of_range(edge)` and `:network_too_costly`.
+- A pattern that lists all of an `Edge`'s fields needs `..`, or the two new ones.
+- `Arrival.plus` was an inner helper, and is now hidden.
 
 ## What's proved
-src/rules.stet defines the rules in terms of trips over the network, which never go the wrong way along a one-way edge. src/border_rules.stet defines the borders in terms of the pieces.
-- `grow`, `within` and `nearest` finish on every input, and never panic or overflow. `stet add` still mentions 2 loops that may not terminate, since it doesn't use the claims that show they do. A caller can say `must terminate` and `must not panic`.
-- Each served piece belongs to the source whose trip to it is cheapest, with ties going to the earlier source. It's within the budget, and in the band of its cost. No trip reaches an unserved piece within the budget. This is proved for every tenth of a unit along every edge.
+src/rules.stet defines the rules in terms of trips over the network, which never go the wrong way along a one-way edge. src/border_rules.stet defines the borders in terms of the pieces. All of this holds at any paces, in both directions.
+- `grow`, `within` and `nearest` finish on every input, and never panic or overflow. `stet add` still mentions 2 guards that could panic and 4 loops that may not terminate, since it doesn't use the claims that rule those out. A caller can say `must terminate` and `must not panic`.
+- Each served piece belongs to the source whose trip is cheapest, with ties going to the earlier source. It's within the budget, and in the band of its cost. No trip reaches an unserved piece within the budget. This is proved for every *tick* along every edge. A tick is 1/20,000! of a unit, so any point where an answer can change is a whole number of them.
 - An edge's pieces have no gaps or overlaps, and add up to its length exactly. None is empty, and neighbors always have different answers.
 - Raising the budget never uncovers anything, or changes its owner or band.
 - If all the sources are in a zone whose only links are one-way edges leading in, no edge that starts outside it is served.
 - Each territory's lengths, and the unserved length, are the sums of their pieces. Together they add up to the network's length.
-- `unserved` lists exactly the unserved pieces, in order. No trip covers a tenth of one within the budget.
+- `unserved` lists exactly the unserved pieces, in order. No trip covers a tick of one within the budget.
 - There's one border for each point that the pieces of two or more sources touch, and no others. Each names exactly those sources, in rising order. Those at nodes come first, by node, and then the rest, by edge and offset. Nodes that are joined by edges of length 0 count as one point, which is reported at the lowest of them.
 - `nearest` returns the winning source and its cost, and returns none only if there's no trip.
+- Making, adding, subtracting, summing and comparing `Length`s is exact, and `==` compares their values.
 - A call fails exactly when its input is bad, as described above. The `Problem` is a real one, and any edge, source or band limit that it names is wrong in the way that it says.
 
 Where the proofs stop:
 - They don't cover how long a call takes, or running out of memory. Memory grows with the nodes, the edges and the pieces, and with the number of sources times the number of bands.
-- They take the claims of Stet's own libraries as given, such as those of its heap, its sorts and its union-find.
-- `piece.length()` checks at run time that its answer fits in a `Length`. That's proved for the package's own calls, but a piece that you make up can panic.
+- They take the claims of Stet's own libraries as given, such as those of its heap, its sorts, its union-find and its big integers.
+- `Length(numerator, denominator)` checks its denominator at run time. That's proved for the package's own calls, but one of yours that's out of range panics.
 
 ## What's only tested
 - If several things are wrong, the `Problem` is the first, with edges before sources. That's tested on generated bad input.
+- How a `Length` prints, and its floating-point value, are only tested.
 - The wording of each `Problem` is tested by examples.
 - `nearest` stays quick however many sources share an edge. That's tested with 100,000 sources on a line, both as one edge and cut into many.
 - The search's queue gives the cheapest arrival first, which its speed depends on. test/large.stet runs networks with millions of edges, and prints their times. It sets no limit on them.
 
 The proofs would share any mistake in their definitions, so tests check the answers in other ways too:
-- Generated networks of up to 60 nodes and 200 edges are compared with a slow model that walks a quarter of a unit at a time.
-- The same networks are scaled up to the largest lengths and head starts, and have to give the same `Coverage` and `nearest`, scaled up.
-- The whole map of a grid of 2 million edges is compared with a plain version (test/audit.stet).
+- Generated networks of up to 60 nodes and 200 edges, with paces up to 4, are compared in both directions with a slow model that walks each edge in small steps.
+- The same networks are scaled up to the largest lengths and head starts, and have to give the same `Coverage` and `nearest`, scaled up. Slowed down to the largest paces, they have to give the same `Coverage`.
+- The whole map of a grid of 2 million edges is compared with a plain version (test/audit.stet), without paces, and with a hundred of them in each direction.
