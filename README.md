@@ -122,7 +122,7 @@ With no paces, outward, every answer has the same value and prints the same. But
 | A `Length` in JSON or another format | Its text or its float |
 
 - A `match` on a `Problem` needs two more cases, `:pace_out_of_range(edge)` and `:network_too_costly`.
-- A pattern that lists all of an `Edge`'s fields needs `..`, or the two new ones.
+- An `Edge` has two more fields, which show if you print it. A pattern that lists all the old ones needs `..`.
 - `Arrival.plus` was an inner helper, and is now hidden.
 
 ## What's proved
@@ -131,7 +131,7 @@ src/rules.stet defines the rules in terms of trips over the network, which never
 - Each served piece belongs to the source whose trip is cheapest, with ties going to the earlier source. It's within the budget, and in the band of its cost. No trip reaches an unserved piece within the budget. This is proved for every *tick* along every edge. A tick is 1/20,000! of a unit, so any point where an answer can change is a whole number of them.
 - An edge's pieces have no gaps or overlaps, and add up to its length exactly. None is empty, and neighbors always have different answers.
 - Raising the budget never uncovers anything, or changes its owner or band.
-- If all the sources are in a zone whose only links are one-way edges leading in, no edge that starts outside it is served.
+- If all the sources are in a zone whose only links are one-way edges leading in, no edge that starts outside it is served outward. If they all lead out, no edge that ends outside it is served inward.
 - Each territory's lengths, and the unserved length, are the sums of their pieces. Together they add up to the network's length.
 - `unserved` lists exactly the unserved pieces, in order. No trip covers a tick of one within the budget.
 - There's one border for each point that the pieces of two or more sources touch, and no others. Each names exactly those sources, in rising order. Those at nodes come first, by node, and then the rest, by edge and offset. Nodes that are joined by edges of length 0 count as one point, which is reported at the lowest of them.

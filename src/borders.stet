@@ -15,6 +15,16 @@ import ./rules { all_tile, is_rising, joins_nodes, tile }
 // Like a Place, but it can be at a fraction, and one along an edge is never at either end.
 pub type Point = node(Int) | along(edge: Int, offset: Length)
 
+// Like a Piece, it needs this to be printed by other packages.
+Point is Shown {
+  fn text(self) -> Text {
+    match self {
+      :node(node) => "node({node})"
+      :along(edge, offset) => "along({edge}, {offset})"
+    }
+  }
+}
+
 // `sources` has two or more, in rising order.
 pub data Border { point: Point, sources: List<Int> }
 

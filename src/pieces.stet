@@ -19,6 +19,14 @@ pub data Service { source: Int, band: Int }
 // the edge's `from` node.
 pub data Piece { start: Length, end: Length, service: Service? }
 
+// This is how it would print by its parts, but other packages can't do that to what holds a Length.
+Piece is Shown {
+  fn text(self) -> Text {
+    answer = if @service is some(service) { "some({service})" } else { "none" }
+    "Piece \{ start: {@start}, end: {@end}, service: {answer} }"
+  }
+}
+
 pub fn Piece.length(self) -> Length {
   claim result.ticks() == @end.ticks() - @start.ticks()
 

@@ -15,6 +15,11 @@ pub data Territory { length: Length, by_band: List<Length> }
 
 pub data Stretch { edge: Int, start: Length, end: Length }
 
+// Like a Piece, it needs this to be printed by other packages.
+Stretch is Shown {
+  fn text(self) -> Text { "Stretch \{ edge: {@edge}, start: {@start}, end: {@end} }" }
+}
+
 // Returns a territory for each source, even if it serves nothing.
 pub fn territories(
   by_edge: [List<Piece>],

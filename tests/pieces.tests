@@ -41,6 +41,16 @@ test "a source partway along spreads both ways, unless the edge is one-way" {
   ]
 }
 
+test "pieces, stretches and points print by their parts" {
+  (start, end) = (Length(0), Length(9, 2))
+  expect "{served(start, end, 1, 2)}"
+    == `Piece { start: 0.0, end: 4.5, service: some(Service { source: 1, band: 2 }) }`
+  expect "{unserved(start, end)}" == `Piece { start: 0.0, end: 4.5, service: none }`
+  stretch = reach.Stretch { edge: 1, start, end }
+  expect "{stretch}" == `Stretch { edge: 1, start: 0.0, end: 4.5 }`
+  expect "{reach.Point.node(3)} {reach.Point.along(0, end)}" == "node(3) along(0, 4.5)"
+}
+
 test "band limits have to rise" {
   expect reach.grow(street(9), []).within(5, [1, 3, each(2, 3)]) fails :limit_out_of_order(2)
 }
