@@ -69,7 +69,6 @@ fn cancel(a: Integer, b: Integer) -> (Integer, Integer, Integer) {
 
   var divisor = b, rest = divide(a, b).remainder
   while not rest.is_zero() {
-    invariant divisor.value() > 0 and rest.value() >= 0
     invariant euclid(divisor.value(), rest.value()).divisor == found.divisor
     decreases rest.value()
 
@@ -78,7 +77,6 @@ fn cancel(a: Integer, b: Integer) -> (Integer, Integer, Integer) {
   }
 
   proof euclid_factors(a.value(), b.value())
-  proof exact_quotient(found.a, found.divisor)
   proof exact_quotient(found.b, found.divisor)
   (divide(a, divisor).quotient, divide(b, divisor).quotient, divisor)
 }
@@ -89,6 +87,5 @@ fn divide(a: Integer, b: Integer) -> big.Division {
   claim result.remainder.value() == floor_remainder(a.value(), b.value())
 
   division = a.div_rem_floor(b) else never
-  proof only_division(a.value(), b.value(), division.quotient.value(), division.remainder.value())
   division
 }

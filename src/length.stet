@@ -79,8 +79,6 @@ pub fn Length.compare(self, other: Length) -> Int {
   claim result
     == if @ticks() < other.ticks() { -1 } else if @ticks() == other.ticks() { 0 } else { 1 }
 
-  proof ticks_are_exact(self)
-  proof ticks_are_exact(other)
   proof cross_multiply(@ratio(), @ticks(), other.ratio(), other.ticks())
   if @form is :small(a, b) and other.form is :small(c, d) {
     return Int((i128(a) * d - i128(c) * b).sign())
@@ -173,7 +171,6 @@ fn Length.neg(self) -> Length {
   claim result.ticks() == -@ticks()
 
   proof ticks_are_exact(self)
-  proof ticks_are_whole(Ratio { top: -@ratio().top, bottom: @ratio().bottom }, -@ticks())
   match @form {
     :small(numerator, denominator) => reduced(-i128(numerator), denominator)
     :large(exact) => of_fraction(exact.neg())

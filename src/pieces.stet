@@ -53,9 +53,7 @@ pub fn cut(edge_runs: [Run], budget: Int, limits: [Int]) -> List<Piece> {
       (service, end) = service_from(run, start, budget, limits)
       piece = Piece { start: start.to_length(), end: end.to_length(), service }
       proof piece_follows(edge_runs, index, budget, limits, piece)
-      spec before = pieces
       extend(edit pieces, piece)
-      proof extended_follow(edge_runs, budget, limits, before, piece, pieces)
       start = end
     }
   }

@@ -61,6 +61,8 @@ pub fn nearest_to_nodes(
   while search.queue.pop(is_sooner) is some(visit) {
     invariant search.best.size == network.node_count
       and are_real(network, sources, direction, search.best)
+
+    // Every source has got to its first nodes, and every arrival is passed on or queued.
     invariant have_set_out(network, sources, direction, sources.size, search.best)
     invariant every node in 0..exits.size { search.is_in_hand(node, exits[node]) }
     invariant cost_at_most(search.best, 2 * max_distance + explored(network.edges, search.best))

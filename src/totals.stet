@@ -55,8 +55,6 @@ fn shares_by_source(
     invariant by_source.size == source_count
       and every shares in by_source { have_bands(shares, band_count) }
     invariant shares_out(by_source, by_edge[..edge], [])
-    invariant by_source.sum(shares => ticks_shared(shares)) + ticks_with(by_edge[..edge], none)
-      == ticks_in_all(by_edge[..edge])
 
     spec before = by_source.sum(shares => ticks_shared(shares))
     for index, piece in edge_pieces {

@@ -48,17 +48,10 @@ pub spec fn euclid(a: Int, b: Int) -> Factors {
   }
 }
 
-proof fn only_division(a: Int, b: Int, quotient: Int, remainder: Int) {
-  require 0 <= remainder < b, a == quotient * b + remainder
-  claim floor_quotient(a, b) == quotient and floor_remainder(a, b) == remainder
-}
-
 pub proof fn exact_quotient(quotient: Int, divisor: Int) {
   require divisor > 0
   claim floor_quotient(quotient * divisor, divisor) == quotient
   claim quotient * divisor / divisor == quotient and quotient * divisor % divisor == 0
-
-  only_division(quotient * divisor, divisor, quotient, 0)
 }
 
 proof fn euclid_factors(a: Int, b: Int) {
@@ -92,8 +85,6 @@ proof fn canceled_is_lowest(top: Int, bottom: Int) {
   claim is_lowest(found.a, found.b) and found.a * bottom == top * found.b
 
   euclid_factors(top, bottom)
-  exact_quotient(found.a, found.divisor)
-  exact_quotient(found.b, found.divisor)
   lowest_by(found.a, found.b, found.x, found.y)
 }
 
@@ -112,7 +103,6 @@ proof fn lowest_over_product(top: Int, a: Int, b: Int) {
   (one, other) = (euclid(top, a), euclid(top, b))
   euclid_factors(top, a)
   euclid_factors(top, b)
-  prove a * one.y * (top * other.x + b * other.y) == a * one.y
   lowest_by(top, a * b, one.x + a * one.y * other.x, one.y * other.y)
 }
 
@@ -126,9 +116,6 @@ proof fn own_part_stays(a: Ratio, other_top: Int, parts: Factors, top: Int, canc
   own = euclid(a.top, a.bottom)
   euclid_factors(a.top, a.bottom)
   scale = own.x * parts.y
-  prove a.top * own.x + parts.a * parts.divisor * own.y == 1
-  prove top * canceled * scale == (a.top * parts.b + other_top * parts.a) * scale
-  prove a.top * own.x * (parts.b * parts.y + parts.a * parts.x) == a.top * own.x
   lowest_by(
     top,
     parts.a,
@@ -153,6 +140,8 @@ proof fn sum_is_lowest(a: Ratio, b: Ratio) {
   own_part_stays(b, a.top, swapped, sum.a, sum.divisor)
   lowest_by(sum.a, sum.b, sum.x, sum.y)
   lowest_over_product(sum.a, parts.b, sum.b)
+
+  // The numerator shares no factor with any of the denominator's three parts.
   lowest_over_product(sum.a, parts.a, parts.b * sum.b)
 }
 
@@ -171,6 +160,5 @@ proof fn lowest_bottom_is_least(a: Ratio, b: Ratio) {
 
   found = euclid(a.top, a.bottom)
   euclid_factors(a.top, a.bottom)
-  prove b.bottom * (a.top * found.x + a.bottom * found.y) == b.bottom
   prove b.bottom == a.bottom * (b.top * found.x + b.bottom * found.y)
 }

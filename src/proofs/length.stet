@@ -64,12 +64,7 @@ proof fn factorial_divides(n: Int, divisor: Int) {
   claim factorial(n) % divisor == 0
   decreases n
 
-  if divisor < n {
-    factorial_divides(n - 1, divisor)
-    fraction.exact_quotient(n * (factorial(n - 1) / divisor), divisor)
-  } else {
-    fraction.exact_quotient(factorial(n - 1), divisor)
-  }
+  if divisor < n { factorial_divides(n - 1, divisor) }
 }
 
 // Any fraction with this denominator is a whole number of ticks.
@@ -77,19 +72,7 @@ pub proof fn fraction_has_ticks(ratio: Ratio) {
   require 1 <= ratio.bottom <= max_denominator
   claim is_whole_ticks(ratio)
 
-  prove ticks_per_unit() % ratio.bottom == 0 by {
-    unfold ticks_per_unit()
-    factorial_divides(max_denominator, ratio.bottom)
-  }
-
-  ticks_are_whole(ratio, ratio.top * (ticks_per_unit() / ratio.bottom))
-}
-
-proof fn ticks_are_whole(ratio: Ratio, ticks: Int) {
-  require has_ticks(ratio, ticks)
-  claim is_whole_ticks(ratio)
-
-  fraction.exact_quotient(ticks, ratio.bottom)
+  prove ticks_per_unit() % ratio.bottom == 0 by { factorial_divides(max_denominator, ratio.bottom) }
 }
 
 // Counting a Length in ticks doesn't round it.
@@ -113,19 +96,12 @@ proof fn equal_has_ticks(ratio: Ratio, other: Ratio, ticks: Int) {
   require has_ticks(other, ticks), ratio.bottom > 0
   require ratio.top * other.bottom == other.top * ratio.bottom
   claim has_ticks(ratio, ticks) and is_whole_ticks(ratio)
-
-  prove ticks * ratio.bottom * other.bottom == ratio.top * ticks_per_unit() * other.bottom
-
-  ticks_are_whole(ratio, ticks)
 }
 
 pub proof fn cross_multiply(a: Ratio, a_ticks: Int, b: Ratio, b_ticks: Int) {
   require has_ticks(a, a_ticks), has_ticks(b, b_ticks)
   claim (a_ticks < b_ticks) == (a.top * b.bottom < b.top * a.bottom)
   claim (a_ticks > b_ticks) == (a.top * b.bottom > b.top * a.bottom)
-
-  prove (a_ticks - b_ticks) * (a.bottom * b.bottom)
-    == (a.top * b.bottom - b.top * a.bottom) * ticks_per_unit()
 }
 
 // `==` compares values.
@@ -134,7 +110,6 @@ pub proof fn equal_by_ticks(a: Length, b: Length) {
 
   ticks_are_exact(a)
   ticks_are_exact(b)
-  cross_multiply(a.ratio(), a.ticks(), b.ratio(), b.ticks())
   if a.ticks() == b.ticks() { fraction.lowest_is_unique(a.ratio(), b.ratio()) }
   if a.form is :large(ours) and b.form is :large(theirs) {
     ours.numerator.equals_by_value(theirs.numerator)

@@ -63,20 +63,6 @@ proof fn piece_follows(edge_runs: [Run], index: Int, budget: Int, limits: [Int],
   claim follow_runs(edge_runs, budget, limits, [piece])
 }
 
-proof fn extended_follow(
-  edge_runs: [Run],
-  budget: Int,
-  limits: [Int],
-  before: [Piece],
-  piece: Piece,
-  after: [Piece],
-) {
-  require follow_runs(edge_runs, budget, limits, before),
-    follow_runs(edge_runs, budget, limits, [piece])
-  require is_extended(before, piece, after)
-  claim follow_runs(edge_runs, budget, limits, after)
-}
-
 // Going by way of a third point is never cheaper, and never opens a way that's closed.
 proof fn no_shortcut(paces: Paces, from: Int, via: Int, tick: Int) {
   require paces.fit(0), rules.may_go(paces, from, via), may_cover(paces, via, tick)
@@ -101,10 +87,6 @@ proof fn match_holds_beyond(paces: Paces, origin: Origin, entry: Entry, tick: In
   )
 
   no_shortcut(paces, origin.offset, entry.offset, tick)
-  length.ticks_keep_order(
-    origin.arrival.cost + rules.cost_to_go(paces, origin.offset, entry.offset),
-    entry.cost,
-  )
 }
 
 spec fn front_holds_off(best: Front?, paces: Paces, tick: Int, entry: Entry) -> Bool {

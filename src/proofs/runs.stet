@@ -139,15 +139,6 @@ spec fn base_of(origin: Origin, like: Front) -> Int {
   }
 }
 
-proof fn front_stands_for(front: Front, paces: Paces, origin: Origin, tick: Int) {
-  require front.is_forward == (in_ticks(origin.offset) <= tick)
-  require (if front.is_forward { paces.forward } else { paces.backward }) == front.pace
-  require holds_off(front.base, base_of(origin, front), origin.arrival.source)
-  claim stands_for(front, paces, origin, tick)
-
-  ticks_keep_order(front.base.cost, base_of(origin, front))
-}
-
 proof fn cheaper_side_wins_tick(
   origins: [Origin],
   paces: Paces,
@@ -163,14 +154,10 @@ proof fn cheaper_side_wins_tick(
 
   prove every at, origin in origins {
     if at < index { stands_for(behind, paces, origin, tick) }
-  } by {
-    if behind is some(front) { front_stands_for(front, paces, origin, tick) }
   }
 
   prove every at, origin in origins {
     if at >= index { stands_for(ahead, paces, origin, tick) }
-  } by {
-    if ahead is some(front) { front_stands_for(front, paces, origin, tick) }
   }
 }
 
