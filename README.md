@@ -149,7 +149,7 @@ Where the proofs stop:
 - How a `Length` prints, and its floating-point value, are only tested.
 - The wording of each `Problem` is tested by examples.
 - `nearest` stays quick however many sources share an edge. That's tested with 100,000 sources on a line, both as one edge and cut into many.
-- The search's queue gives the cheapest arrival first, which its speed depends on. test/large.stet runs networks with millions of edges, and prints their times. It sets no limit on them.
+- The search's queue gives the cheapest arrival first, which its speed depends on. test/large.stet and test/paced.stet run networks with millions of edges, and print their times. They set no limit on them.
 
 The proofs would share any mistake in their definitions, so tests check the answers in other ways too:
 - Generated networks of up to 60 nodes and 200 edges, with paces up to 4, are compared in both directions with a slow model that walks each edge in small steps.

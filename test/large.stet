@@ -1,48 +1,11 @@
 // Runs large networks of several shapes, checks their maps, and prints their times.
 
-import random
-import reach { Arrival, Coverage, Direction, Edge, Length, Network, Source }
+import reach { Arrival, Edge, Length, Network, Source }
 import ./audit
-
-// Maps a network, and panics unless every bit of its length is accounted for.
-fn timed(
-  name: Str,
-  network: Network,
-  sources: [Source],
-  budget: Int,
-  limits: [Int],
-  direction: Direction = :outward,
-) -> Coverage {
-  start = Clock.monotonic()
-  grown = reach.grow(network, sources, direction)
-  middle = Clock.monotonic()
-  coverage = grown.within(budget, limits)
-  Console.print(
-    "{name}: grow {(middle - start).ms()} ms, within {(Clock.monotonic() - middle).ms()} ms"
-  )
-
-  served = Length.sum(coverage.territories.map(territory => territory.length))
-  whole = Length(network.edges.sum(edge => edge.length))
-  if served.add(coverage.unserved_length) != whole { panic("the totals don't add up") }
-  coverage
-}
+import ./maps { grid, timed }
 
 fn city() {
-  side = 1000
-  var rng = random.new(1), edges = List<Edge>()
-  for from in 0..side * side {
-    for to in [if (from + 1) % side == 0 { -1 } else { from + 1 }, from - side] {
-      if to < 0 { continue }
-      edges.push(Edge { from, to, length: rng.between(50, 250), is_one_way: rng.chance(0.2) })
-    }
-  }
-
-  sources = List.filled_by(1000, _ => Source {
-    place: :along(rng.below(edges.size), rng.below(50)),
-    head_start: rng.below(500),
-  })
-
-  network = Network { node_count: side * side, edges }
+  (network, sources) = grid()
   (budget, limits) = (3000, [500, 1000, 2000])
   coverage = timed("a grid of 2 million edges", network, sources, budget, limits)
   if coverage.borders.is_empty() or coverage.unserved.is_empty() {
@@ -50,41 +13,6 @@ fn city() {
   }
 
   audit.check(reach.grow(network, sources), budget, limits, coverage)
-  city_by_time(network, sources)
-}
-
-// Gives the grid a hundred paces, on hills, so that its totals have thousands of denominators.
-fn city_by_time(take network: Network, sources: [Source]) {
-  var rng = random.new(2)
-  for edit edge in network.edges {
-    edge.pace = rng.between(9901, 10_000)
-    edge.backward_pace = rng.between(9901, 10_000)
-  }
-
-  (budget, limits) = (30_000_000, [5_000_000, 10_000_000, 20_000_000])
-  for direction in Direction.all {
-    name = "the grid with a hundred paces, {direction}"
-    coverage = timed(name, network, sources, budget, limits, direction)
-    audit.check(reach.grow(copy network, copy sources, direction), budget, limits, coverage)
-  }
-}
-
-// Every edge is cut at fractions, and every denominator there can be goes into the same few totals.
-fn every_pace() {
-  count = 1_000_000
-  var rng = random.new(3)
-  edges = List.filled_by(count, _ => {
-    (pace, backward_pace) = (rng.between(1, reach.max_pace), rng.between(1, reach.max_pace))
-    Edge { from: 0, to: 1, length: 10_000_000, pace, backward_pace }
-  })
-
-  network = Network { node_count: 2, edges }
-  sources = [Source { place: :node(0) }, Source { place: :node(1) }]
-  coverage =
-    timed("a million edges cut at every pace", network, sources, 45_000_000_001, [1_000_003])
-  if "{coverage.territories[0].length}".size < 10_000 {
-    panic("the total is too plain to be a test")
-  }
 }
 
 fn crowded_edge() {
@@ -122,7 +50,6 @@ fn banded_chain() {
 
 fn main() {
   city()
-  every_pace()
   crowded_edge()
   star()
   banded_chain()

@@ -1,0 +1,47 @@
+// What the scripts that run large networks share.
+
+import random
+import reach { Coverage, Direction, Edge, Length, Network, Source }
+
+// Maps a network, and panics unless every bit of its length is accounted for.
+pub fn timed(
+  name: Str,
+  network: Network,
+  sources: [Source],
+  budget: Int,
+  limits: [Int],
+  direction: Direction = :outward,
+) -> Coverage {
+  start = Clock.monotonic()
+  grown = reach.grow(network, sources, direction)
+  middle = Clock.monotonic()
+  coverage = grown.within(budget, limits)
+  Console.print(
+    "{name}: grow {(middle - start).ms()} ms, within {(Clock.monotonic() - middle).ms()} ms"
+  )
+
+  served = Length.sum(coverage.territories.map(territory => territory.length))
+  whole = Length(network.edges.sum(edge => edge.length))
+  if served.add(coverage.unserved_length) != whole { panic("the totals don't add up") }
+  coverage
+}
+
+// A grid of 2 million edges, with 1,000 sources.
+pub fn grid() -> (Network, List<Source>) {
+  side = 1000
+  var rng = random.new(1), edges = List<Edge>()
+  for from in 0..side * side {
+    for to in [if (from + 1) % side == 0 { -1 } else { from + 1 }, from - side] {
+      if to < 0 { continue }
+      edges.push(Edge { from, to, length: rng.between(50, 250), is_one_way: rng.chance(0.2) })
+    }
+  }
+
+  sources = List.filled_by(1000, _ => Source {
+    place: :along(rng.below(edges.size), rng.below(50)),
+    head_start: rng.below(500),
+  })
+
+  network = Network { node_count: side * side, edges }
+  (network, sources)
+}

@@ -1,0 +1,46 @@
+// Runs large networks with many paces, checks their maps, and prints their times.
+
+import random
+import reach { Direction, Edge, Network, Source }
+import ./audit
+import ./maps { grid, timed }
+
+// Gives the grid a hundred paces, on hills, so that its totals have thousands of denominators.
+fn city_by_time(take network: Network, sources: [Source]) {
+  var rng = random.new(2)
+  for edit edge in network.edges {
+    edge.pace = rng.between(9901, 10_000)
+    edge.backward_pace = rng.between(9901, 10_000)
+  }
+
+  (budget, limits) = (30_000_000, [5_000_000, 10_000_000, 20_000_000])
+  for direction in Direction.all {
+    name = "the grid with a hundred paces, {direction}"
+    coverage = timed(name, network, sources, budget, limits, direction)
+    audit.check(reach.grow(copy network, copy sources, direction), budget, limits, coverage)
+  }
+}
+
+// Every edge is cut at fractions, and every denominator there can be goes into the same few totals.
+fn every_pace() {
+  count = 1_000_000
+  var rng = random.new(3)
+  edges = List.filled_by(count, _ => {
+    (pace, backward_pace) = (rng.between(1, reach.max_pace), rng.between(1, reach.max_pace))
+    Edge { from: 0, to: 1, length: 10_000_000, pace, backward_pace }
+  })
+
+  network = Network { node_count: 2, edges }
+  sources = [Source { place: :node(0) }, Source { place: :node(1) }]
+  coverage =
+    timed("a million edges cut at every pace", network, sources, 45_000_000_001, [1_000_003])
+  if "{coverage.territories[0].length}".size < 10_000 {
+    panic("the total is too plain to be a test")
+  }
+}
+
+fn main() {
+  (network, sources) = grid()
+  city_by_time(network, sources)
+  every_pace()
+}
