@@ -1,7 +1,7 @@
 # Notes
 
 ## Open questions
-None.
+- Should the totals in whole units add up? The ticket only says to prefer the nearer whole number, but that alone would report thirds of 10 as 3, 3 and 3, and break rule 9. So they add up, as 4, 3 and 3, and a figure is the farther whole number only where a sum needs it.
 
 ## Rules that must always hold
 They hold at any paces, both outward and inward.
@@ -13,7 +13,8 @@ They hold at any paces, both outward and inward.
 6. The totals, the unserved stretches and the borders agree with the pieces.
 7. Every call finishes without a panic, given the memory. It fails only on bad input, with a `Problem` that names what's wrong.
 8. `nearest` stays quick, however large the network is and however many sources share an edge.
-9. Nothing is rounded, or refused because a fraction grew large. The totals add up to the network's length exactly.
+9. Nothing in a map is rounded, and nothing is refused because a fraction grew large. The totals add up to the network's length exactly, and each territory's bands add up to its total. Their figures in whole units do too.
+10. Each figure in whole units is less than one unit from its exact length, and the same map always gives the same figures.
 
 ## Other rules
 - Pieces always have some length. An edge of length 0 has none, and a source that only wins a single point has no territory and is on no border, though `nearest` names it.
@@ -22,3 +23,4 @@ They hold at any paces, both outward and inward.
 - On an edge of length 0, offset 0 is the `from` node, inward as well as outward.
 - A budget or a band limit can be any Int, even a negative one, since a head start makes costs negative. A band that's beyond the budget is empty.
 - Edges are checked in order, each for its nodes, its length, its paces, the total length so far and the total cost so far. So an edge that takes both totals over the limit gives `network_too_long`, as it does without paces.
+- Figures in whole units depend only on a `Coverage`'s totals. If a caller has edited those so that they don't add up, each figure is still less than one unit from its length, and the sums come as near as that allows.
