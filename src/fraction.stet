@@ -33,6 +33,11 @@ pub fn Fraction.neg(self) -> Fraction {
   Fraction { numerator: @numerator.neg(), denominator: @denominator }
 }
 
+// Multiplies by `scale`, and rounds down. Returns none if that doesn't fit in an Int.
+pub fn Fraction.floor_times(self, scale: Int) -> Int? {
+  divide(@numerator.mul_int(scale), @denominator).quotient.to_int()
+}
+
 // Reduces a fraction that's short enough to need no allocation.
 pub inline fn lowest_terms(numerator: i128, denominator: Int) -> (i128, Int) {
   spec found = euclid(numerator, denominator)

@@ -100,6 +100,15 @@ pub fn Length.to_float(self) -> F64 {
     else F64(exact.numerator.sign()) * F64.infinity()
 }
 
+// Multiplies by `scale`, and rounds down. Returns none if that doesn't fit in an Int.
+internal fn Length.floor_times(self, scale: Int) -> Int? {
+  match @form {
+    :small(units, 1) => units.checked_mul(scale)
+    :small(numerator, denominator) => Int.of((i128(numerator) * scale).floor_div(denominator))
+    :large(exact) => exact.floor_times(scale)
+  }
+}
+
 // A whole number of tenths prints like 2.0 or 3.5, and any other length like 275/3.
 pub Length is Shown {
   fn text(self) -> Text {

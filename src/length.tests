@@ -57,3 +57,20 @@ test "summing many lengths at once gives what adding them one by one does" (
 ) {
   expect Length.sum(groups.map(terms => sum_of(terms))) == sum_of(groups.flat_map(terms => terms))
 }
+
+test "a multiple of a length is rounded down, however long its fraction is" {
+  expect Length(7).floor_times(1) == 7 and Length(7).floor_times(10) == 70
+  expect Length(275, 3).floor_times(1) == 91 and Length(275, 3).floor_times(10) == 916
+  expect Length(-1, 3).floor_times(1) == -1
+
+  long = sum_of(primes.map(prime => (5000, prime)))
+  expect long.floor_times(1) == 3 and long.floor_times(10_000) == 30_155
+  expect Length(0).sub(long).floor_times(1) == -4
+}
+
+test "a multiple that no Int can hold is none" {
+  most = Length(Int.max_value())
+  expect most.add(Length(1, 2)).floor_times(1) == Int.max_value()
+  expect most.add(Length(1)).floor_times(1) == none
+  expect each(most, Length(Int.max_value(), 2)).floor_times(3) == none
+}
