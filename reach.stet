@@ -15,6 +15,7 @@ import ./src/rules
 import ./src/runs
 import ./src/search
 import ./src/totals
+import ./src/whole_totals
 
 pub type Denominator = length.Denominator
 
@@ -34,6 +35,8 @@ pub type Service = pieces.Service
 pub type Piece = pieces.Piece
 pub type Territory = totals.Territory
 pub type Stretch = totals.Stretch
+pub type WholeTotals = whole_totals.WholeTotals
+pub type WholeTerritory = whole_totals.WholeTerritory
 pub type Point = borders.Point
 pub type Border = borders.Border
 
@@ -158,6 +161,12 @@ pub fn Reach.within(self, budget: Int, band_limits: [Int] = []) -> Coverage fail
   unserved_length = totals.length_of(unserved)
   found_borders = borders.find(@network, by_edge)
   Coverage { pieces: by_edge, territories, unserved, unserved_length, borders: found_borders }
+}
+
+// Returns the totals in whole units, which add up as the exact ones do. Each is less than one unit
+// from its exact length. It never fails on a map that `within` made.
+pub fn Coverage.whole_totals(self) -> WholeTotals fails Problem {
+  whole_totals.round(@territories, @unserved_length)
 }
 
 fn Reach.nearest_along(self, number: Int, offset: Int) -> Arrival? {

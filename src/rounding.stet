@@ -6,7 +6,11 @@ import ./length { Length }
 // A length's whole units, and what's left, which is less than one.
 pub data Split { units: Int, rest: Length }
 
-pub fn split(length: Length) -> Split fails Problem {
+pub fn split_all(lengths: [Length]) -> List<Split> fails Problem {
+  lengths.map(length => split(length))
+}
+
+fn split(length: Length) -> Split fails Problem {
   units = length.floor_times(1) else fail :network_too_long
   rest = length.sub(Length(units))
   most = if rest == Length(0) { max_distance } else { max_distance - 1 }

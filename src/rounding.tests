@@ -1,5 +1,5 @@
 fn figures_of(lengths: [Length]) -> List<Int> {
-  splits = lengths.map(length => split(length))
+  splits = split_all(lengths)
   to_total(splits, whole_sum(splits))
 }
 
@@ -38,7 +38,7 @@ test "fractions that differ by less than a step aren't a tie" {
 }
 
 test "a total that's out of reach moves no figure by a whole unit" {
-  splits = tenths([15, 20, -15]).map(length => split(length))
+  splits = split_all(tenths([15, 20, -15]))
   expect to_total(splits, 100) == [2, 2, -1] and to_total(splits, -100) == [1, 2, -2]
 }
 

@@ -1,13 +1,7 @@
 // Maps by travel time, worked out by hand.
 
-import reach { Arrival, Border, Coverage, Direction, Edge, Length, Network, Source, max_distance }
-
-fn network_of(take edges: List<Edge>) -> Network {
-  last_node = edges.map(edge => max(edge.from, edge.to)).max() else 0
-  Network { node_count: last_node + 1, edges }
-}
-
-fn at_nodes(nodes: [Int]) -> List<Source> { nodes.map(node => Source { place: :node(node) }) }
+import reach { Arrival, Border, Coverage, Direction, Edge, Length, Source, max_distance }
+import ./worlds { at_nodes, network_of }
 
 // Each piece's band and end.
 fn bands_on(coverage: Coverage, edge: Int) -> Text {

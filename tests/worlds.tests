@@ -1,4 +1,4 @@
-// Networks for generated tests.
+// Networks for tests, generated or written by hand.
 
 import random
 import reach { Direction, Edge, Network, Place, Source }
@@ -64,3 +64,10 @@ pub fn whole_places(network: Network) -> List<Place> {
 
   places
 }
+
+pub fn network_of(take edges: List<Edge>) -> Network {
+  last_node = edges.map(edge => max(edge.from, edge.to)).max() else 0
+  Network { node_count: last_node + 1, edges }
+}
+
+pub fn at_nodes(nodes: [Int]) -> List<Source> { nodes.map(node => Source { place: :node(node) }) }
