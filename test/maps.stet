@@ -16,14 +16,33 @@ pub fn timed(
   grown = reach.grow(network, sources, direction)
   middle = Clock.monotonic()
   coverage = grown.within(budget, limits)
-  Console.print(
-    "{name}: grow {(middle - start).ms()} ms, within {(Clock.monotonic() - middle).ms()} ms"
-  )
+  end = Clock.monotonic()
+  totals = coverage.whole_totals()
+  rounding_time = Clock.monotonic() - end
+  map_times = "grow {(middle - start).ms()} ms, within {(end - middle).ms()} ms"
+  Console.print("{name}: {map_times}, whole_totals {rounding_time.ms()} ms")
 
   served = Length.sum(coverage.territories.map(territory => territory.length))
-  whole = Length(network.edges.sum(edge => edge.length))
-  if served.add(coverage.unserved_length) != whole { panic("the totals don't add up") }
+  whole = network.edges.sum(edge => edge.length)
+  if served.add(coverage.unserved_length) != Length(whole) { panic("the totals don't add up") }
+  check_figures(
+    totals.territories.map(territory => territory.length) + [totals.unserved_length],
+    coverage.territories.map(territory => territory.length) + [coverage.unserved_length],
+    whole,
+  )
+  for source, territory in totals.territories {
+    check_figures(territory.by_band, coverage.territories[source].by_band, territory.length)
+  }
+
   coverage
+}
+
+fn check_figures(figures: [Int], lengths: [Length], total: Int) {
+  if figures.size != lengths.size or figures.sum() != total { panic("the figures don't add up") }
+  for index, length in lengths {
+    (below, above) = (Length(figures[index] - 1), Length(figures[index] + 1))
+    if length.compare(below) <= 0 or length.compare(above) >= 0 { panic("a figure is a unit out") }
+  }
 }
 
 // A grid of 2 million edges, with 1,000 sources.
