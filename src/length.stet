@@ -201,7 +201,7 @@ inline fn whole(units: Int) -> Length {
   Length { form: :small(units, 1) }
 }
 
-inline fn Length.to_int(self) -> Int? {
+internal inline fn Length.to_int(self) -> Int? {
   claim if result is some(units) { @ticks() == in_ticks(units) }
 
   if @form is :small(units, 1) { units } else { none }

@@ -10,12 +10,15 @@ pub fn split_all(lengths: [Length]) -> List<Split> fails Problem {
   lengths.map(length => split(length))
 }
 
-fn split(length: Length) -> Split fails Problem {
+inline fn split(length: Length) -> Split fails Problem {
+  // There can be millions of bands, and most are empty.
+  if length.to_int() is some(units) and -max_distance <= units <= max_distance {
+    return Split { units, rest: Length(0) }
+  }
+
   units = length.floor_times(1) else fail :network_too_long
-  rest = length.sub(Length(units))
-  most = if rest == Length(0) { max_distance } else { max_distance - 1 }
-  if not -max_distance <= units <= most { fail :network_too_long }
-  Split { units, rest }
+  if not -max_distance <= units < max_distance { fail :network_too_long }
+  Split { units, rest: length.sub(Length(units)) }
 }
 
 // Rounds each length down, and then rounds up those with the largest rests until they reach the
