@@ -1,10 +1,12 @@
 // Laws about what must never happen. This file is only here for its proofs, and the package's users
 // can't import it.
 
-import ./reach { Direction, Edge, Network, Piece, Reach, Service, Source }
+import ./reach { Coverage, Direction, Edge, Network, Piece, Reach, Service, Source }
 import ./src/length { in_ticks }
+import ./src/rounding_rules { are_in_range, figures_add_up, lengths_add_up }
 import ./src/rules {
-  Entry, are_right, covers, gets_to_node, is_right, paces_on, unserved_stretches,
+  Entry, add_up, are_right, covers, gets_to_node, is_right, paces_on, ticks_with,
+  unserved_stretches,
 }
 
 // Raising the budget never uncovers anything, or changes its owner or band. The pieces of both maps
@@ -116,6 +118,19 @@ pub proof fn unserved_is_out_of_reach(grown: Reach, budget: Int, limits: [Int]) 
   }
 
   if grown.within(budget, limits) returns coverage { stretches_are_pieces(coverage.pieces) }
+}
+
+// Every map has totals in whole units, and a report of them never loses or invents a unit.
+pub proof fn every_report_adds_up(grown: Reach, budget: Int, limits: [Int]) {
+  claim if grown.within(budget, limits) returns coverage { not (coverage.whole_totals() fails _) }
+
+  claim if grown.within(budget, limits) returns coverage and coverage.whole_totals() returns whole {
+    figures_add_up(whole, grown.network.edges.sum(edge => edge.length))
+  }
+
+  total = grown.network.edges.sum(edge => edge.length)
+  length_is_at_most_cost(grown.network)
+  if grown.within(budget, limits) returns coverage { totals_are_in_range(coverage, total) }
 }
 
 // The rest are steps toward those laws.
@@ -258,5 +273,36 @@ proof fn stretches_are_pieces(by_edge: [List<Piece>]) {
     by_edge.get(stretch.edge) is some(pieces) and any piece in pieces {
       piece.service is none and piece.start == stretch.start and piece.end == stretch.end
     }
+  }
+}
+
+proof fn length_is_at_most_cost(network: Network) {
+  require every edge in network.edges { rules.joins_nodes(network, edge) }
+  claim network.edges.sum(edge => edge.length)
+    <= network.edges.sum(edge => rules.greatest_cost(edge))
+
+  prove every edge in network.edges { edge.length <= rules.greatest_cost(edge) }
+}
+
+// No total is negative, so none is more than their sum.
+proof fn totals_are_in_range(coverage: Coverage, total: Int) {
+  require total <= reach.max_distance, add_up(coverage.territories, coverage.pieces)
+  require lengths_add_up(coverage.territories, coverage.unserved_length, total)
+  require coverage.unserved_length.ticks() == ticks_with(coverage.pieces, none)
+  require every pieces in coverage.pieces {
+    every piece in pieces { piece.start.ticks() < piece.end.ticks() }
+  }
+
+  claim are_in_range(coverage.territories, coverage.unserved_length)
+
+  length.ticks_keep_order(total, reach.max_distance)
+  prove every answer: Service? { ticks_with(coverage.pieces, answer) >= 0 }
+  prove every territory in coverage.territories {
+    every band in territory.by_band { band.ticks() >= 0 }
+  }
+
+  prove every territory in coverage.territories {
+    territory.length.ticks() >= 0
+      and every band in territory.by_band { band.ticks() <= territory.length.ticks() }
   }
 }

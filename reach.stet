@@ -11,6 +11,7 @@ import ./src/input
 import ./src/length { in_ticks }
 import ./src/origins { Origin }
 import ./src/pieces
+import ./src/rounding_rules
 import ./src/rules
 import ./src/runs
 import ./src/search
@@ -166,6 +167,20 @@ pub fn Reach.within(self, budget: Int, band_limits: [Int] = []) -> Coverage fail
 // Returns the totals in whole units, which add up as the exact ones do. Each is less than one unit
 // from its exact length. It never fails on a map that `within` made.
 pub fn Coverage.whole_totals(self) -> WholeTotals fails Problem {
+  claim succeeds == rounding_rules.are_in_range(@territories, @unserved_length)
+  claim if fails problem { problem is :network_too_long }
+  claim if succeeds {
+    rounding_rules.stand_for(result, @territories, @unserved_length)
+  }
+
+  claim if succeeds {
+    every total: Int {
+      if rounding_rules.lengths_add_up(@territories, @unserved_length, total) {
+        rounding_rules.figures_add_up(result, total)
+      }
+    }
+  }
+
   whole_totals.round(@territories, @unserved_length)
 }
 

@@ -35,6 +35,10 @@ pub fn Fraction.neg(self) -> Fraction {
 
 // Multiplies by `scale`, and rounds down. Returns none if that doesn't fit in an Int.
 pub fn Fraction.floor_times(self, scale: Int) -> Int? {
+  spec floor = floor_quotient(@ratio().top * scale, @ratio().bottom)
+
+  claim if result is some(found) { found == floor } else { not -(1 << 63) <= floor < 1 << 63 }
+
   divide(@numerator.mul_int(scale), @denominator).quotient.to_int()
 }
 

@@ -102,6 +102,12 @@ pub fn Length.to_float(self) -> F64 {
 
 // Multiplies by `scale`, and rounds down. Returns none if that doesn't fit in an Int.
 internal fn Length.floor_times(self, scale: Int) -> Int? {
+  claim match result {
+    some(floor) => in_ticks(floor) <= @ticks() * scale < in_ticks(floor + 1)
+    none => not in_ticks(-(1 << 63)) <= @ticks() * scale < in_ticks(1 << 63)
+  }
+
+  proof floor_in_ticks(@ratio(), @ticks(), scale)
   match @form {
     :small(units, 1) => units.checked_mul(scale)
     :small(numerator, denominator) => Int.of((i128(numerator) * scale).floor_div(denominator))
@@ -203,6 +209,11 @@ inline fn whole(units: Int) -> Length {
 
 internal inline fn Length.to_int(self) -> Int? {
   claim if result is some(units) { @ticks() == in_ticks(units) }
+  claim if result is none {
+    every units in -(1 << 63)..1 << 63 { @ticks() != in_ticks(units) }
+  } by {
+    whole_is_small(self)
+  }
 
   if @form is :small(units, 1) { units } else { none }
 }

@@ -16,7 +16,7 @@ pub spec fn is_lowest(top: Int, bottom: Int) -> Bool {
   bottom > 0 and euclid(top, bottom).divisor == 1
 }
 
-spec fn floor_quotient(a: Int, b: Int) -> Int {
+pub spec fn floor_quotient(a: Int, b: Int) -> Int {
   require b > 0
 
   if a % b < 0 { a / b - 1 } else { a / b }

@@ -104,6 +104,18 @@ pub proof fn cross_multiply(a: Ratio, a_ticks: Int, b: Ratio, b_ticks: Int) {
   claim (a_ticks > b_ticks) == (a.top * b.bottom > b.top * a.bottom)
 }
 
+proof fn floor_in_ticks(ratio: Ratio, ticks: Int, scale: Int) {
+  spec floor = fraction.floor_quotient(ratio.top * scale, max(ratio.bottom, 1))
+
+  require has_ticks(ratio, ticks)
+
+  claim in_ticks(floor) <= ticks * scale < in_ticks(floor + 1)
+
+  scaled = Ratio { ..ratio, top: ratio.top * scale }
+  cross_multiply(scaled, ticks * scale, Ratio { top: floor, bottom: 1 }, in_ticks(floor))
+  cross_multiply(scaled, ticks * scale, Ratio { top: floor + 1, bottom: 1 }, in_ticks(floor + 1))
+}
+
 // `==` compares values.
 pub proof fn equal_by_ticks(a: Length, b: Length) {
   claim (a == b) == (a.ticks() == b.ticks())
@@ -119,4 +131,12 @@ pub proof fn equal_by_ticks(a: Length, b: Length) {
 
 pub proof fn ticks_keep_order(a: Int, b: Int) {
   claim (in_ticks(a) < in_ticks(b)) == (a < b) and (in_ticks(a) > in_ticks(b)) == (a > b)
+}
+
+proof fn whole_is_small(length: Length) {
+  claim every units in -(1 << 63)..1 << 63 {
+    if length.ticks() == in_ticks(units) { length.form is :small(_, 1) }
+  } by {
+    equal_by_ticks(length, whole(units))
+  }
 }
