@@ -39,10 +39,14 @@ pub fn timed(
 
 fn check_figures(figures: [Int], lengths: [Length], total: Int) {
   if figures.size != lengths.size or figures.sum() != total { panic("the figures don't add up") }
-  for index, length in lengths {
-    (below, above) = (Length(figures[index] - 1), Length(figures[index] + 1))
-    if length.compare(below) <= 0 or length.compare(above) >= 0 { panic("a figure is a unit out") }
+  var shortfalls = List.filled_by(lengths.size, index => lengths[index].sub(Length(figures[index])))
+  shortfalls.sort_with((a, b) => a.compare(b) < 0)
+  (least, most) = (shortfalls[0], shortfalls[shortfalls.size - 1])
+  if least.compare(Length(-1)) <= 0 or most.compare(Length(1)) >= 0 {
+    panic("a figure is a unit out")
   }
+
+  if most.compare(least.add(Length(1))) > 0 { panic("the wrong figure was rounded up") }
 }
 
 // A grid of 2 million edges, with 1,000 sources.

@@ -17,7 +17,16 @@ fn city_by_time(take network: Network, sources: [Source]) {
   for direction in Direction.all {
     name = "the grid with a hundred paces, {direction}"
     coverage = timed(name, network, sources, budget, limits, direction)
-    audit.check(reach.grow(copy network, copy sources, direction), budget, limits, coverage)
+
+    start = Clock.monotonic()
+    grown = reach.grow(copy network, copy sources, direction)
+    again = grown.within(budget, limits)
+    made = Clock.monotonic()
+    totals = again.whole_totals()
+    if Clock.monotonic() - made > made - start { panic("the figures took longer than the map") }
+    if totals != coverage.whole_totals() { panic("the same map gave other figures") }
+
+    audit.check(grown, budget, limits, coverage)
   }
 }
 
