@@ -74,12 +74,43 @@ hospital 0: 43400/39 m, or about 1112.8
 hospital 1: 19000/39 m, or about 487.2
 ```
 
+## In whole units, for a report
+`whole_totals` gives a map's totals as ordinary integers, which still add up. The map keeps its exact lengths.
+
+```stet
+import local/reach { Edge, Network, Source }
+
+fn main() {
+  road = Edge { from: 0, to: 1, length: 2000, pace: 70, backward_pace: 90 }
+  depots = [Source { place: :node(0) }, Source { place: :node(1) }]
+  grown = reach.grow(Network { node_count: 2, edges: [road] }, depots)
+  totals = grown.within(budget: 60_000, band_limits: [20_000]).whole_totals()
+  for depot, territory in totals.territories {
+    Console.print("depot {depot}   {territory.length} m, by band {territory.by_band}")
+  }
+
+  Console.print("unserved  {totals.unserved_length} m")
+}
+```
+```text
+depot 0   857 m, by band [286, 571]
+depot 1   667 m, by band [222, 445]
+unserved  476 m
+```
+- **Each figure is less than one unit from its exact length,** so a whole length is unchanged.
+- **The table adds up.** The territories and the unserved figure make the network's length, and each territory's bands make its figure.
+- **A figure is the nearer whole number, unless a sum needs the other.** Above, 444.4 is given as 445, so that the bands make 667. The territories and the unserved length are rounded down, and then those with the largest fractions are rounded up until they add up. Each territory's figure is then shared among its bands in the same way.
+- **Ties.** Of two equal fractions, the earlier source or band is rounded up first, and the unserved length comes last. So thirds of 10 are 4, 3 and 3.
+
+It works on every map that `within` makes. If you build or edit a `Coverage` so that a total is beyond ±10^17, it fails with `:network_too_long`.
+
 ## Calls
 | Call | What it returns |
 |-|-|
 | `reach.grow(network, sources, direction)` | A `Reach`, which you can ask about any number of budgets. The direction is `:outward` if you leave it out, or `:inward`. |
 | `grown.within(budget, band_limits)` | A `Coverage`. Leave out the limits for a single band. |
 | `grown.nearest(place)` | The cheapest source for one place and its cost, whatever the budget, or none if nothing can get there. It's quick, so you can call it for every customer. |
+| `coverage.whole_totals()` | A `WholeTotals`, whose `territories` and `unserved_length` are the map's in whole units. Each `WholeTerritory` has a `length` and `by_band`. |
 
 | In a `Coverage` | What it holds |
 |-|-|
@@ -88,7 +119,7 @@ hospital 1: 19000/39 m, or about 487.2
 | `unserved`, `unserved_length` | The stretches that nobody serves, and their total. |
 | `borders` | Each point where the pieces of two or more sources touch, at a node or inside an edge. |
 
-Every offset and total that comes back is a `Length`, which is an exact fraction, however long that has to be.
+Every offset and total in a `Coverage` is a `Length`, which is an exact fraction, however long that has to be.
 
 | With a `Length` | Write |
 |-|-|
@@ -108,7 +139,7 @@ Every offset and total that comes back is a `Length`, which is an exact fraction
 - **Bands.** With limits `[400, 800]`, band 0 has the costs up to 400, band 1 those up to 800, and band 2 the rest of the budget.
 - **Bad input** fails with a `Problem` that says which item is wrong: a missing node, a negative length, a pace that's out of range, a place that's off the network, or band limits that don't rise. The network's total length can be at most 10^17, and so can a head start or a delay. So can the sum of each edge's length times the greater of its two paces. A one-way edge's backward pace is checked and counted like any other. There can be at most 2^32 nodes. Loops, parallel edges and edges of length 0 are fine.
 
-On a grid of 2 million edges with 1,000 sources, `grow` takes about 0.7 s and `within` about 0.8 s. With a hundred different paces, `within` takes up to 2 s.
+On a grid of 2 million edges with 1,000 sources, `grow` takes about 0.7 s and `within` about 0.8 s. With a hundred different paces, `within` takes up to 2 s, and `whole_totals` about 0.01 s.
 
 ## If you used it before it had paces
 With no paces, outward, every answer has the same value and prints the same. But `Length` is no longer a `Decimal(1)`, so it has no literals, and no operators but `==` and `!=`.
@@ -126,13 +157,14 @@ With no paces, outward, every answer has the same value and prints the same. But
 - `Arrival.plus` was an inner helper, and is now hidden.
 
 ## What's proved
-src/rules.stet defines the rules in terms of trips over the network, which never go the wrong way along a one-way edge. src/border_rules.stet defines the borders in terms of the pieces. All of this holds at any paces, in both directions.
-- `grow`, `within` and `nearest` finish on every input, and never panic or overflow. `stet add` still mentions 2 guards that could panic and 4 loops that may not terminate, since it doesn't use the claims that rule those out. A caller can say `must terminate` and `must not panic`.
+src/rules.stet defines the rules in terms of trips over the network, which never go the wrong way along a one-way edge. src/border_rules.stet defines the borders in terms of the pieces, and src/rounding_rules.stet has the rules for whole units. All of this holds at any paces, in both directions.
+- `grow`, `within`, `nearest` and `whole_totals` finish on every input, and never panic or overflow. `stet add` still mentions 3 guards that could panic and 4 loops that may not terminate, since it doesn't use the claims that rule those out. A caller can say `must terminate` and `must not panic`.
 - Each served piece belongs to the source whose trip is cheapest, with ties going to the earlier source. It's within the budget, and in the band of its cost. No trip reaches an unserved piece within the budget. This is proved for every *tick* along every edge. A tick is 1/20,000! of a unit, so any point where an answer can change is a whole number of them.
 - An edge's pieces have no gaps or overlaps, and add up to its length exactly. None is empty, and neighbors always have different answers.
 - Raising the budget never uncovers anything, or changes its owner or band.
 - If all the sources are in a zone whose only links are one-way edges leading in, no edge that starts outside it is served outward. If they all lead out, no edge that ends outside it is served inward.
 - Each territory's lengths, and the unserved length, are the sums of their pieces. Together they add up to the network's length.
+- `whole_totals` never fails on a map that `within` made. It gives a figure for each territory, each of its bands and the unserved length, in the map's order, and each is less than one unit from its exact length. The bands add up to their territory's figure, and the territories and the unserved figure add up to the network's length. Which figures are rounded up is only tested.
 - `unserved` lists exactly the unserved pieces, in order. No trip covers a tick of one within the budget.
 - There's one border for each point that the pieces of two or more sources touch, and no others. Each names exactly those sources, in rising order. Those at nodes come first, by node, and then the rest, by edge and offset. Nodes that are joined by edges of length 0 count as one point, which is reported at the lowest of them.
 - `nearest` returns the winning source and its cost, and returns none only if there's no trip.
@@ -147,9 +179,11 @@ Where the proofs stop:
 ## What's only tested
 - If several things are wrong, the `Problem` is the first, with edges before sources. That's tested on generated bad input.
 - How a `Length` prints, and its floating-point value, are only tested.
+- `whole_totals` rounds up the largest fractions, and settles ties as described. That's tested by examples, and against a slow model that deals out one unit at a time.
+- `whole_totals` takes less time than making the map, on the grid with a hundred paces.
 - The wording of each `Problem` is tested by examples.
 - `nearest` stays quick however many sources share an edge. That's tested with 100,000 sources on a line, both as one edge and cut into many.
-- The search's queue gives the cheapest arrival first, which its speed depends on. test/large.stet and test/paced.stet run networks with millions of edges, and print their times. They set no limit on them.
+- The search's queue gives the cheapest arrival first, which its speed depends on. test/large.stet and test/paced.stet run networks with millions of edges, and print their times. They set no limit on `grow` or `within`.
 
 The proofs would share any mistake in their definitions, so tests check the answers in other ways too:
 - Generated networks of up to 60 nodes and 200 edges, with paces up to 4, are compared in both directions with a slow model that walks each edge in small steps.
