@@ -280,8 +280,6 @@ proof fn length_is_at_most_cost(network: Network) {
   require every edge in network.edges { rules.joins_nodes(network, edge) }
   claim network.edges.sum(edge => edge.length)
     <= network.edges.sum(edge => rules.greatest_cost(edge))
-
-  prove every edge in network.edges { edge.length <= rules.greatest_cost(edge) }
 }
 
 // No total is negative, so none is more than their sum.

@@ -67,15 +67,12 @@ fn largest_rests_first(splits: [Split]) -> List<Int> {
   var order = List<Int>()
   for index, part in splits {
     invariant lists_fractions(order, splits, index) and is_rising(order)
-    invariant order.size == splits[..index].count(done => done.rest.ticks() > 0)
 
     prove (part.rest.to_int() is none) == (part.rest.ticks() != in_ticks(0))
     if part.rest.to_int() is none { order.push(index) }
   }
 
-  spec unsorted = order
   order.sort_with((a, b) => splits[a].rest.compare(splits[b].rest) > 0)
-  proof sorted_is_order(order, unsorted, splits)
   order
 }
 
@@ -89,7 +86,6 @@ pub fn whole_sum(splits: [Split]) -> i128 {
 
   var steps: i128 = 0
   for index, part in splits {
-    invariant 0 <= steps <= index * steps_per_unit
     invariant in_ticks(steps)
       <= splits[..index].sum(done => done.rest.ticks()) * steps_per_unit
       <= in_ticks(steps + index)

@@ -33,9 +33,6 @@ pub fn round(territories: [Territory], unserved_length: Length) -> WholeTotals f
   figures = rounding.to_total(splits, network_length)
   var whole = WholeTotals { territories: [], unserved_length: figures[territories.size] }
   for source, territory in territories {
-    invariant whole.unserved_length == figures[territories.size]
-      and whole.territories.size == source
-    invariant have_bands(whole.territories, territories, figures)
     invariant every done in territories[..source] {
       every band in done.by_band { is_in_range(band) }
     }

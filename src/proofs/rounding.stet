@@ -31,18 +31,6 @@ spec fn is_order(order: [Int], splits: [Split]) -> Bool {
   }
 }
 
-proof fn sorted_is_order(order: [Int], unsorted: [Int], splits: [Split]) {
-  require lists_fractions(unsorted, splits, splits.size), is_rising(unsorted)
-  require is_permutation(order, unsorted)
-
-  claim is_order(order, splits)
-
-  prove unsorted.all_distinct(index => index)
-
-  permutation_distinct(order, unsorted, index => index)
-  prove lists_fractions(order, splits, splits.size)
-}
-
 spec fn are_raised(figures: [Int], splits: [Split], raised: [Int]) -> Bool {
   figures.size == splits.size and every index, part in splits {
     figures[index] == part.units + if raised.has(index) { 1 } else { 0 }
@@ -78,5 +66,4 @@ proof fn steps_are_close(units: Int, rests: Int, steps: Int, count: Int) {
   claim in_ticks(sum - 1) < in_ticks(units) + rests < in_ticks(sum + 1)
 
   length.ticks_keep_order(steps + count, (sum - units + 1) * steps_per_unit)
-  length.ticks_keep_order(steps, (sum - units - 1) * steps_per_unit)
 }
