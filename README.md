@@ -139,7 +139,7 @@ Every offset and total in a `Coverage` is a `Length`, which is an exact fraction
 - **Bands.** With limits `[400, 800]`, band 0 has the costs up to 400, band 1 those up to 800, and band 2 the rest of the budget.
 - **Bad input** fails with a `Problem` that says which item is wrong: a missing node, a negative length, a pace that's out of range, a place that's off the network, or band limits that don't rise. The network's total length can be at most 10^17, and so can a head start or a delay. So can the sum of each edge's length times the greater of its two paces. A one-way edge's backward pace is checked and counted like any other. There can be at most 2^32 nodes. Loops, parallel edges and edges of length 0 are fine.
 
-On a grid of 2 million edges with 1,000 sources, `grow` takes about 0.7 s and `within` about 0.8 s. With a hundred different paces, `within` takes up to 2 s, and `whole_totals` about 0.01 s.
+On a grid of 2 million edges with 1,000 sources, `grow` takes about 0.7 s and `within` about 0.8 s. With a hundred different paces, `within` takes up to 2 s, and `whole_totals` about 0.01 s. Those times are for 4 bands. With those paces and 300 bands, `within` takes about 40 s.
 
 ## If you used it before it had paces
 With no paces, outward, every answer has the same value and prints the same. But `Length` is no longer a `Decimal(1)`, so it has no literals, and no operators but `==` and `!=`.
@@ -157,29 +157,33 @@ With no paces, outward, every answer has the same value and prints the same. But
 - `Arrival.plus` was an inner helper, and is now hidden.
 
 ## What's proved
-src/rules.stet defines the rules in terms of trips over the network, which never go the wrong way along a one-way edge. src/border_rules.stet defines the borders in terms of the pieces, and src/rounding_rules.stet has the rules for whole units. All of this holds at any paces, in both directions.
-- `grow`, `within`, `nearest` and `whole_totals` finish on every input, and never panic or overflow. `stet add` still mentions 3 guards that could panic and 4 loops that may not terminate, since it doesn't use the claims that rule those out. A caller can say `must terminate` and `must not panic`.
-- Each served piece belongs to the source whose trip is cheapest, with ties going to the earlier source. It's within the budget, and in the band of its cost. No trip reaches an unserved piece within the budget. This is proved for every *tick* along every edge. A tick is 1/20,000! of a unit, so any point where an answer can change is a whole number of them.
+All of this holds at any paces, in both directions. A trip never goes the wrong way along a one-way edge.
+- `grow`, `within`, `nearest` and `whole_totals` finish on every input, and never panic or overflow.
+- All along a served piece, its source has the cheapest trip, with ties going to the earlier source. The cost is within the budget, and in the piece's band.
+- No trip within the budget travels any part of an unserved piece. `unserved` lists exactly those pieces, in order.
 - An edge's pieces have no gaps or overlaps, and add up to its length exactly. None is empty, and neighbors always have different answers.
-- Raising the budget never uncovers anything, or changes its owner or band.
-- If all the sources are in a zone whose only links are one-way edges leading in, no edge that starts outside it is served outward. If they all lead out, no edge that ends outside it is served inward.
+- Raising the budget never uncovers a stretch, or changes its owner or band. That's true of the exact map, but a territory's figure in whole units can fall by one.
+- If one-way edges let trips into a zone but never out, its sources serve nothing outside it outward. If they let trips out but never in, its sources serve nothing outside it inward.
 - Each territory's lengths, and the unserved length, are the sums of their pieces. Together they add up to the network's length.
-- `whole_totals` never fails on a map that `within` made. It gives a figure for each territory, each of its bands and the unserved length, in the map's order, and each is less than one unit from its exact length. The bands add up to their territory's figure, and the territories and the unserved figure add up to the network's length. Which figures are rounded up is only tested.
-- `unserved` lists exactly the unserved pieces, in order. No trip covers a tick of one within the budget.
+- `whole_totals` works on every map that `within` makes. It gives a figure for each territory, each band and the unserved length, in the map's order, and each is less than one unit from its exact length.
+- The bands' figures add up to their territory's, and the territories' and the unserved figure add up to the network's length.
 - There's one border for each point that the pieces of two or more sources touch, and no others. Each names exactly those sources, in rising order. Those at nodes come first, by node, and then the rest, by edge and offset. Nodes that are joined by edges of length 0 count as one point, which is reported at the lowest of them.
 - `nearest` returns the winning source and its cost, and returns none only if there's no trip.
 - Making, adding, subtracting, summing and comparing `Length`s is exact, and `==` compares their values.
 - A call fails exactly when its input is bad, as described above. The `Problem` is a real one, and any edge, source or band limit that it names is wrong in the way that it says.
 
+The rules are defined in src/rules.stet, src/border_rules.stet and src/rounding_rules.stet. `stet add` still mentions 3 guards that could panic and 4 loops that may not terminate, since it doesn't use the claims that rule those out. A caller can say `must terminate` and `must not panic`.
+
 Where the proofs stop:
-- They don't cover how long a call takes, or running out of memory. Memory grows with the nodes, the edges and the pieces, and with the number of sources times the number of bands.
+- They don't cover how long a call takes, or running out of memory. `within` gets slower as more bands cut more pieces. Memory grows with the nodes, the edges and the pieces, and with the number of sources times the number of bands.
+- A piece's answer needn't hold at the exact points where it starts and ends, since a neighbor may win there. To ask about one place, use `nearest`.
 - They take the claims of Stet's own libraries as given, such as those of its heap, its sorts, its union-find and its big integers.
 - `Length(numerator, denominator)` checks its denominator at run time. That's proved for the package's own calls, but one of yours that's out of range panics.
 
 ## What's only tested
 - If several things are wrong, the `Problem` is the first, with edges before sources. That's tested on generated bad input.
 - How a `Length` prints, and its floating-point value, are only tested.
-- `whole_totals` rounds up the largest fractions, and settles ties as described. That's tested by examples, and against a slow model that deals out one unit at a time.
+- Which figures `whole_totals` rounds up, and how it settles ties, are tested by examples, and against a slow model that deals out one unit at a time.
 - `whole_totals` takes less time than making the map, on the grid with a hundred paces.
 - The wording of each `Problem` is tested by examples.
 - `nearest` stays quick however many sources share an edge. That's tested with 100,000 sources on a line, both as one edge and cut into many.
