@@ -163,7 +163,7 @@ All of this holds at any paces, in both directions. A trip never goes the wrong 
 - No trip within the budget travels any part of an unserved piece. `unserved` lists exactly those pieces, in order.
 - An edge's pieces have no gaps or overlaps, and add up to its length exactly. None is empty, and neighbors always have different answers.
 - Raising the budget never uncovers a stretch, or changes its owner or band. That's true of the exact map, but a territory's figure in whole units can fall by one.
-- If one-way edges let trips into a zone but never out, its sources serve nothing outside it outward. If they let trips out but never in, its sources serve nothing outside it inward.
+- Say that all the sources are in a zone whose only links are one-way edges. If those all lead in, outward trips serve nothing outside the zone. If they all lead out, inward trips serve nothing outside it.
 - Each territory's lengths, and the unserved length, are the sums of their pieces. Together they add up to the network's length.
 - `whole_totals` works on every map that `within` makes. It gives a figure for each territory, each band and the unserved length, in the map's order, and each is less than one unit from its exact length.
 - The bands' figures add up to their territory's, and the territories' and the unserved figure add up to the network's length.
