@@ -17,3 +17,21 @@ These follow the README's rules, so they aren't counted as bugs, but each could 
 3. **`within` takes much longer than the README's "up to 2 s" when there are many bands.** On the grid with a hundred paces, it took 2 s with 4 bands, 8 to 10 s with 60, and 33 to 43 s with 300. The time grows about in step with the pieces, of which the last map has 23 million. With 10,000 paces and 60 bands, it took 21 s.
 
 The two limits on memory that the owner has already settled still apply. One edge to node 99,999,999 takes up to 2.4 GB, and so do 100,000 sources with 1,000 bands and their whole figures.
+
+## 2027-01-07, at fbae6e3
+**No bug found.** This looked where the review above didn't, again from outside projects.
+
+### What was tried
+- **Other builds.** 1,200 generated towns of up to 1,600 junctions gave the same pieces, totals, floats, borders and whole figures as a new model, which splits edges at sources and searches from each source alone. The longest fraction had over 700 digits. Development, optimized and release builds agreed byte for byte, and so did JavaScript and Wasm builds of a caller.
+- **Edited maps.** With half of each town's territories removed, the figures made the nearest whole sum. Where that was exactly a half, 7 went down and my model went up, and NOTES.md allows either.
+- **Old callers.** One unedited caller printed the same answers and problems for 100,000 networks without paces at 9c85be4 (before paces), at faa3d66 (before whole totals) and today.
+- **Other uses.** A `Reach` shared by 2,000 tasks, a `Reach` and a long `Length` as constants, a `Network` read from JSON that has no paces, `WholeTotals` written as JSON, and floats of lengths too small for an F64. The compiler refuses to let a caller edit a `Reach`, rebuild it or take its network.
+- **Speed.** A border of a million sources, a million tied thirds, and networks in which each edge or source beats the one before each took under 2 s. On the paced grid, summing, sorting, printing and making sets of a map's lengths each took under 2 s.
+- **Shipping.** `stet release --scripts` passes on a fresh clone.
+
+### For the owner to decide
+Neither breaks a rule, so they aren't counted as bugs. The three points above still stand.
+1. **A border can be reported at a node that nothing reaches.** Edge 0 is one-way from node 0 to 1, with length 0. Edges of length 10 join node 1 to nodes 2 and 3, which each have a source, and the budget is 100. The territories meet at node 1, at cost 10. The border is given as node 0, the lowest at that point, but `nearest` of node 0 is none. A caller that looks up each border's cost has to allow for that.
+2. **The README's times don't cover totals with thousands of digits, or a great many bands.**
+   - Take 1,000 pairs of nodes, with a source at every node, and join each pair by 1,000 edges with random paces from 1 to 10,000. `within` took 15 s for 4 million pieces in 2 bands, and `Length.sum` of the pieces' lengths took 13 s.
+   - On the paced grid with 100,000 empty bands, `whole_totals` took 1.3 to 1.4 s, and `within` usually 1.2 s. So it's only quicker than making the map if that includes `grow`'s 0.9 s.
