@@ -1,6 +1,6 @@
-import reach { Border, Edge, Length, Network, Source }
+import reach { Arrival, Border, Direction, Edge, Length, Network, Reach, Source }
 import ./model
-import ./worlds { Shape, World }
+import ./worlds { Shape, World, at_nodes, network_of }
 
 // Puts a source at each of these nodes.
 fn borders_of(edges: [Edge], nodes: [Int], budget: Int) -> List<Border> {
@@ -35,4 +35,60 @@ test "the borders are the model's" (seed: u32) {
   coverage =
     reach.grow(world.network, world.sources, world.direction).within(world.budget, world.limits)
   expect coverage.borders == model.borders(world)
+}
+
+// A one-way edge of length 0.
+fn valve(from: Int, to: Int) -> Edge { Edge { from, to, length: 0, is_one_way: true } }
+
+fn road(from: Int, to: Int) -> Edge { Edge { from, to, length: 10 } }
+
+fn at_node(node: Int, sources: [Int]) -> Border { Border { point: :node(node), sources } }
+
+// Sources at nodes 2 and 3 meet at node 1, which `link` joins to node 0.
+fn fork(link: Edge, direction: Direction = :outward) -> Reach {
+  reach.grow(network_of([link, road(1, 2), road(1, 3)]), at_nodes([2, 3]), direction)
+}
+
+test "a border is on the side of a valve that the sources reach" {
+  grown = fork(valve(0, 1))
+  expect grown.within(100).borders == [at_node(1, [0, 1])]
+  expect grown.nearest(:node(1)) == Arrival { cost: 10, source: 0 }
+  expect grown.nearest(:node(0)) == none
+}
+
+test "which side of a valve is reached depends on the map's direction" {
+  inward = fork(valve(0, 1), :inward)
+  expect inward.within(100).borders == [at_node(0, [0, 1])]
+  expect inward.nearest(:node(0)) == Arrival { cost: 10, source: 0 }
+
+  expect fork(valve(1, 0), :inward).within(100).borders == [at_node(1, [0, 1])]
+  expect fork(valve(1, 0), :outward).within(100).borders == [at_node(0, [0, 1])]
+
+  two_way = Edge { from: 0, to: 1, length: 0 }
+  expect fork(two_way, each(Direction.all)).within(100).borders == [at_node(0, [0, 1])]
+}
+
+test "a border moves to a lower node once the budget gets there" {
+  bypass = Edge { from: 2, to: 0, length: 50, is_one_way: true }
+  grown = reach.grow(network_of([valve(0, 1), road(1, 2), road(1, 3), bypass]), at_nodes([2, 3]))
+
+  short = grown.within(49)
+  expect short.borders == [at_node(1, [0, 1])]
+  expect short.territories.map(territory => territory.length) == [Length(59), Length(10)]
+  expect short.unserved_length == Length(1)
+
+  enough = grown.within(50)
+  expect enough.borders == [at_node(0, [0, 1])]
+  expect enough.territories.map(territory => territory.length) == [Length(60), Length(10)]
+}
+
+test "borders are in order of the nodes that they're reported at" {
+  network = network_of([valve(0, 2), road(2, 3), road(2, 4), road(1, 4), road(1, 5)])
+  expect reach.grow(network, at_nodes([3, 4, 5])).within(100).borders
+    == [at_node(1, [1, 2]), at_node(2, [0, 1])]
+}
+
+test "a border is at the lowest node that's reached, even if no piece touches that node" {
+  network = network_of([valve(0, 1), valve(2, 1), road(2, 3), road(2, 4)])
+  expect reach.grow(network, at_nodes([3, 4])).within(100).borders == [at_node(1, [0, 1])]
 }
