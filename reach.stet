@@ -154,6 +154,15 @@ pub fn Reach.within(self, budget: Int, band_limits: [Int] = []) -> Coverage fail
     border_rules.are_the_borders(@network.edges, result.pieces, result.borders)
   }
 
+  // A planner who looks up a border's node finds a source there, within the budget.
+  claim if succeeds {
+    every border in result.borders {
+      if border.point is :node(node) {
+        rules.is_reached(@network, @sources, @direction, budget, node)
+      }
+    }
+  }
+
   input.check_band_limits(band_limits)
   by_edge = List.filled_by(@network.edges.size, edge => @pieces_of(edge, budget, band_limits))
   proof totals.pieces_fit(@network, @sources, @direction, budget, band_limits, by_edge)

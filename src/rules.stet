@@ -187,6 +187,20 @@ pub spec fn wins_node(
   }
 }
 
+// Whether any trip gets to a node within the budget.
+pub spec fn is_reached(
+  network: Network,
+  sources: [Source],
+  direction: Direction,
+  budget: Int,
+  node: Int,
+) -> Bool {
+  any trip: Trip {
+    trip.cost <= budget
+      and gets_to_node(network, sources, direction, node, trip.source, trip.cost, trip.hops)
+  }
+}
+
 // A trip that has got onto an edge, at this offset.
 pub spec data Entry { offset: Int, source: Int, cost: Int, hops: Int }
 

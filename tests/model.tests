@@ -101,13 +101,14 @@ pub fn scaled_lengths(world: World) -> Map<Service?, Int> {
 // Lists the owners of the slices that touch each point, and keeps the points that have several.
 pub fn borders(world: World) -> List<Border> {
   network = world.network
+  reached = winners(world).filter((_, winner) => winner.scaled_cost <= scale * world.budget)
   var owners = Map<Mark, Set<Int>>()
   for node in 0..network.node_count { owners[:node(node)] = Set() }
   for edge, services in slices(world) {
     for slice, service in services {
       source = service?.source else continue
       for steps in [2 * slice, 2 * slice + 2] {
-        mark = lowest_at_same_point(network, mark_on(network, edge, steps))
+        mark = lowest_reached_at(network, reached, mark_on(network, edge, steps))
         owners.get_or_insert(mark, Set()).add(source)
       }
     }
@@ -126,19 +127,19 @@ pub fn borders(world: World) -> List<Border> {
   })
 }
 
-fn lowest_at_same_point(network: Network, mark: Mark) -> Mark {
+fn lowest_reached_at(network: Network, reached: Map<Mark, Winner>, mark: Mark) -> Mark {
   :node(node) = mark else return mark
-  var same = Set.of([node]), lowest = node
+  var same = Set.of([node])
   for _ in 0..network.node_count {
     for edge in network.edges {
       if edge.length == 0 and (same.has(edge.from) or same.has(edge.to)) {
         same.extend([edge.from, edge.to])
-        lowest = min(lowest, min(edge.from, edge.to))
       }
     }
   }
 
-  :node(lowest)
+  lowest = same.filter(other => reached.has(:node(other))).keys().min()
+  :node(lowest else panic("a served slice touches a point that isn't reached"))
 }
 
 fn steps_of(network: Network) -> List<Step> {
