@@ -15,10 +15,11 @@ They hold at any paces, both outward and inward.
 8. `nearest` stays quick, however large the network is and however many sources share an edge.
 9. Nothing in a map is rounded, and nothing is refused because a fraction grew large. The totals add up to the network's length exactly, and each territory's bands add up to its total. Their figures in whole units do too.
 10. Each figure in whole units is less than one unit from its exact length, and the same map always gives the same figures.
+11. A border at a node is always at one that some source reaches within the budget.
 
 ## Other rules
 - Pieces always have some length. An edge of length 0 has none, and a source that only wins a single point has no territory and is on no border, though `nearest` names it.
-- Nodes that are joined by edges of length 0 count as one point for borders, which is reported at the lowest of them.
+- Nodes that are joined by edges of length 0 count as one point for borders, which is reported at the lowest of them that a source reaches within the budget. So the same border can move to a lower node as the budget rises.
 - Where a territory ends at an unserved stretch, there's no border.
 - On an edge of length 0, offset 0 is the `from` node, inward as well as outward.
 - A budget or a band limit can be any Int, even a negative one, since a head start makes costs negative. A band that's beyond the budget is empty.

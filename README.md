@@ -167,7 +167,8 @@ All of this holds at any paces, in both directions. A trip never goes the wrong 
 - Each territory's lengths, and the unserved length, are the sums of their pieces. Together they add up to the network's length.
 - `whole_totals` works on every map that `within` makes. It gives a figure for each territory, each band and the unserved length, in the map's order, and each is less than one unit from its exact length.
 - The bands' figures add up to their territory's, and the territories' and the unserved figure add up to the network's length.
-- There's one border for each point that the pieces of two or more sources touch, and no others. Each names exactly those sources, in rising order. Those at nodes come first, by node, and then the rest, by edge and offset. Nodes that are joined by edges of length 0 count as one point, which is reported at the lowest of them.
+- There's one border for each point that the pieces of two or more sources touch, and no others. Each names exactly those sources, in rising order. Those at nodes come first, by node, and then the rest, by edge and offset. Nodes that are joined by edges of length 0 count as one point, which is reported at the lowest of them that a trip reaches within the budget. A cost that equals the budget is within it.
+- A border at a node is always at one that some source reaches within the budget.
 - `nearest` returns the winning source and its cost, and returns none only if there's no trip.
 - Making, adding, subtracting, summing and comparing `Length`s is exact, and `==` compares their values.
 - A call fails exactly when its input is bad, as described above. The `Problem` is a real one, and any edge, source or band limit that it names is wrong in the way that it says.

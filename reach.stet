@@ -151,7 +151,12 @@ pub fn Reach.within(self, budget: Int, band_limits: [Int] = []) -> Coverage fail
 
   claim if succeeds { result.unserved == rules.unserved_stretches(result.pieces) }
   claim if succeeds {
-    border_rules.are_the_borders(@network.edges, result.pieces, result.borders)
+    border_rules.are_the_borders(
+      @network.edges,
+      rules.reached_nodes(@network, @sources, @direction, budget),
+      result.pieces,
+      result.borders,
+    )
   }
 
   // A planner who looks up a border's node finds a source there, within the budget.
@@ -169,7 +174,11 @@ pub fn Reach.within(self, budget: Int, band_limits: [Int] = []) -> Coverage fail
   territories = totals.territories(by_edge, @sources.size, band_limits.size + 1)
   unserved = totals.unserved(by_edge)
   unserved_length = totals.length_of(unserved)
-  found_borders = borders.find(@network, by_edge)
+  reached = @reached_nodes(budget)
+  found_borders = borders.find(@network, reached, by_edge)
+  proof borders.borders_are_reached(
+    @network, @sources, @direction, budget, band_limits, reached, by_edge, found_borders,
+  )
   Coverage { pieces: by_edge, territories, unserved, unserved_length, borders: found_borders }
 }
 
@@ -205,6 +214,13 @@ fn Reach.nearest_along(self, number: Int, offset: Int) -> Arrival? {
     @network, @sources, @direction, @at_nodes, @on_edges, number, offset, neighbors, rivals, best,
   )
   best
+}
+
+// Says of each node whether a source gets there within the budget.
+fn Reach.reached_nodes(self, budget: Int) -> List<Bool> {
+  claim result == rules.reached_nodes(@network, @sources, @direction, budget)
+
+  @at_nodes.map(best => best is some(arrival) and arrival.cost <= budget)
 }
 
 fn Reach.pieces_of(self, number: Int, budget: Int, band_limits: [Int]) -> List<Piece> {

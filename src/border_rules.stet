@@ -10,6 +10,8 @@ import ./rules { is_rising }
 // Whether two nodes are joined by edges of length 0, in either direction. Such a path either does
 // without the last edge, or crosses it once.
 pub spec fn is_same_point(edges: [Edge], a: Int, b: Int) -> Bool {
+  claim if a == b { result }
+
   last = edges.last() else return a == b
   rest = edges[..edges.size - 1]
   is_same_point(rest, a, b)
@@ -18,10 +20,19 @@ pub spec fn is_same_point(edges: [Edge], a: Int, b: Int) -> Bool {
         or (is_same_point(rest, a, last.to) and is_same_point(rest, last.from, b))))
 }
 
-// A node's junction is the lowest node at its point.
-pub spec fn is_junction_of(edges: [Edge], node: Int, junction: Int) -> Bool {
+pub spec fn is_marked(reached: [Bool], node: Int) -> Bool { reached.get(node) else false }
+
+// A node's junction is the lowest node at its point that's reached. If none is, it's the lowest of
+// all, so that every point has a junction, and no border can be left out for the lack of one.
+pub spec fn is_junction_of(edges: [Edge], reached: [Bool], node: Int, junction: Int) -> Bool {
   is_same_point(edges, node, junction) and every other: Int {
-    if is_same_point(edges, node, other) { junction <= other }
+    if is_same_point(edges, node, other) {
+      if is_marked(reached, junction) == is_marked(reached, other) {
+        junction <= other
+      } else {
+        is_marked(reached, junction)
+      }
+    }
   }
 }
 
@@ -30,12 +41,19 @@ pub spec fn owns(source: Int, pieces: [Piece], index: Int) -> Bool {
 }
 
 // Whether one of a source's pieces touches a point. An edge's ends only count as nodes.
-pub spec fn touches(edges: [Edge], by_edge: [List<Piece>], source: Int, point: Point) -> Bool {
+pub spec fn touches(
+  edges: [Edge],
+  reached: [Bool],
+  by_edge: [List<Piece>],
+  source: Int,
+  point: Point,
+) -> Bool {
   match point {
     :node(junction) => any number, edge in edges {
       by_edge.get(number) is some(pieces)
-        and ((is_junction_of(edges, edge.from, junction) and owns(source, pieces, 0))
-          or (is_junction_of(edges, edge.to, junction) and owns(source, pieces, pieces.size - 1)))
+        and ((is_junction_of(edges, reached, edge.from, junction) and owns(source, pieces, 0))
+          or (is_junction_of(edges, reached, edge.to, junction)
+            and owns(source, pieces, pieces.size - 1)))
     }
     :along(number, offset) => edges.get(number) is some(edge)
       and 0 < offset.ticks() < in_ticks(edge.length)
@@ -47,19 +65,31 @@ pub spec fn touches(edges: [Edge], by_edge: [List<Piece>], source: Int, point: P
 }
 
 // A border lists exactly the sources that touch its point, and there are two or more.
-pub spec fn is_border(edges: [Edge], by_edge: [List<Piece>], border: Border) -> Bool {
+pub spec fn is_border(
+  edges: [Edge],
+  reached: [Bool],
+  by_edge: [List<Piece>],
+  border: Border,
+) -> Bool {
   border.sources.size >= 2
     and is_rising(border.sources)
-    and (every source in border.sources { touches(edges, by_edge, source, border.point) })
+    and (every source in border.sources { touches(edges, reached, by_edge, source, border.point) })
     and every source: Int {
-      if touches(edges, by_edge, source, border.point) { border.sources.has(source) }
+      if touches(edges, reached, by_edge, source, border.point) { border.sources.has(source) }
     }
 }
 
-pub spec fn is_shared(edges: [Edge], by_edge: [List<Piece>], point: Point) -> Bool {
+pub spec fn is_shared(
+  edges: [Edge],
+  reached: [Bool],
+  by_edge: [List<Piece>],
+  point: Point,
+) -> Bool {
   any one: Int {
     any other: Int {
-      one != other and touches(edges, by_edge, one, point) and touches(edges, by_edge, other, point)
+      one != other
+        and touches(edges, reached, by_edge, one, point)
+        and touches(edges, reached, by_edge, other, point)
     }
   }
 }
@@ -86,10 +116,15 @@ pub spec fn is_listed(borders: [Border], point: Point) -> Bool {
 }
 
 // There's one border for each point that several sources touch, and no others.
-pub spec fn are_the_borders(edges: [Edge], by_edge: [List<Piece>], borders: [Border]) -> Bool {
+pub spec fn are_the_borders(
+  edges: [Edge],
+  reached: [Bool],
+  by_edge: [List<Piece>],
+  borders: [Border],
+) -> Bool {
   are_in_order(borders)
-    and (every border in borders { is_border(edges, by_edge, border) })
+    and (every border in borders { is_border(edges, reached, by_edge, border) })
     and every point: Point {
-      if is_shared(edges, by_edge, point) { is_listed(borders, point) }
+      if is_shared(edges, reached, by_edge, point) { is_listed(borders, point) }
     }
 }

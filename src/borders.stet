@@ -4,13 +4,16 @@ part proofs/borders
 
 import graph
 import ./border_rules {
-  are_in_order, are_the_borders, is_border, is_junction_of, is_listed, is_same_point, is_shared,
-  owns, touches,
+  are_in_order, are_the_borders, is_border, is_junction_of, is_listed, is_marked, is_same_point,
+  is_shared, owns, touches,
 }
-import ./input { Edge, Network, max_nodes }
+import ./input { Direction, Edge, Network, Source, max_nodes }
 import ./length { Length, in_ticks }
 import ./pieces { Piece }
-import ./rules { all_tile, is_rising, joins_nodes, tile }
+import ./rules {
+  Entry, Trip, all_tile, are_right, cost_to_cover, cost_to_go, covers, gets_to_node, is_reached,
+  is_right, is_rising, is_sound, joins_nodes, may_go, paces_on, starts_on, tile,
+}
 
 // Like a Place, but it can be at a fraction, and one along an edge is never at either end.
 pub type Point = node(Int) | along(edge: Int, offset: Length)
@@ -29,25 +32,33 @@ Point is Shown {
 pub data Border { point: Point, sources: List<Int> }
 
 // Returns the borders at nodes in order of their nodes, and then the rest in order of their edges.
-pub fn find(network: Network, by_edge: [List<Piece>]) -> List<Border> {
-  proved require is_numbered(network), all_tile(network.edges, by_edge)
-  claim are_the_borders(network.edges, by_edge, result)
+// `reached` says of each node whether a source gets there within the budget.
+pub fn find(network: Network, reached: [Bool], by_edge: [List<Piece>]) -> List<Border> {
+  proved require is_numbered(network),
+    reached.size == network.node_count,
+    all_tile(network.edges, by_edge)
+  claim are_the_borders(network.edges, reached, by_edge, result)
 
-  at_nodes(network, by_edge) + inside_edges(proof_only(network.edges), by_edge)
+  at_nodes(network, reached, by_edge)
+    + inside_edges(proof_only(network.edges), proof_only(reached), by_edge)
 }
 
-fn at_nodes(network: Network, by_edge: [List<Piece>]) -> List<Border> {
-  proved require is_numbered(network), by_edge.size == network.edges.size
+fn at_nodes(network: Network, reached: [Bool], by_edge: [List<Piece>]) -> List<Border> {
+  proved require is_numbered(network),
+    reached.size == network.node_count,
+    by_edge.size == network.edges.size
   claim are_in_order(result)
   claim every border in result {
-    border.point is :node(_) and is_border(network.edges, by_edge, border)
+    border.point is :node(_) and is_border(network.edges, reached, by_edge, border)
   }
 
   claim every point: Point {
-    if point is :node(_) and is_shared(network.edges, by_edge, point) { is_listed(result, point) }
+    if point is :node(_) and is_shared(network.edges, reached, by_edge, point) {
+      is_listed(result, point)
+    }
   }
 
-  junction_of = junctions(network)
+  junction_of = junctions(network, reached)
   var owners = Owners { first: List.filled(network.node_count, none), shared: Map() }
   for number, edge in network.edges {
     invariant owners.lists_ends(network.edges, by_edge, junction_of, number)
@@ -56,7 +67,7 @@ fn at_nodes(network: Network, by_edge: [List<Piece>]) -> List<Border> {
     owners.add(junction_of[edge.to], by_edge[number].last()?.service?.source)
   }
 
-  proof owners_touch(network, by_edge, junction_of, owners)
+  proof owners_touch(network, reached, by_edge, junction_of, owners)
   owners.borders()
 }
 
@@ -100,14 +111,31 @@ fn Owners.border_at(self, junction: Int) -> Border {
   Border { point: :node(junction), sources: @shared[junction].keys().sorted() }
 }
 
-// Nodes that are joined by edges of length 0 are one point, or a border could hide between them.
-// This returns, for each node, the lowest node at its point.
-fn junctions(network: Network) -> List<Size> {
-  proved require is_numbered(network)
+// Returns, for each node, the one that a border at its point is reported at. That's the lowest one
+// that's reached, since a one-way edge of length 0 can keep the sources from part of a point.
+fn junctions(network: Network, reached: [Bool]) -> List<Size> {
+  proved require is_numbered(network), reached.size == network.node_count
   claim result.size == network.node_count
   claim every node, junction in result {
-    junction <= node and is_junction_of(network.edges, node, junction)
+    junction < result.size and is_junction_of(network.edges, reached, node, junction)
   }
+
+  lowest = lowest_at_points(network)
+  var chosen = copy lowest
+  for node, point in lowest {
+    invariant are_chosen(chosen, lowest, reached, node)
+
+    if reached[node] and not reached[chosen[point]] { chosen[point] = node }
+  }
+
+  lowest.map(point => chosen[point])
+}
+
+// Nodes that are joined by edges of length 0 are one point, or a border could hide between them.
+// This returns, for each node, the lowest node at its point.
+fn lowest_at_points(network: Network) -> List<Size> {
+  proved require is_numbered(network)
+  claim result.size == network.node_count and label_points(result, network.edges)
 
   var joined = graph.UnionFind.new()
   for number, edge in network.edges {
@@ -121,18 +149,25 @@ fn junctions(network: Network) -> List<Size> {
     if edge.length == 0 { _ = joined.union(edge.from, edge.to) }
   }
 
+  proof points_hold_nodes(network, network.edges)
   joined.labels(network.node_count)
 }
 
-fn inside_edges(edges: ProofOnly<List<Edge>>, by_edge: [List<Piece>]) -> List<Border> {
+fn inside_edges(
+  edges: ProofOnly<List<Edge>>,
+  reached: ProofOnly<List<Bool>>,
+  by_edge: [List<Piece>],
+) -> List<Border> {
   proved require all_tile(edges, by_edge)
   claim are_in_order(result)
   claim every border in result {
-    border.point is :along(_, _) and is_border(edges, by_edge, border)
+    border.point is :along(_, _) and is_border(edges, reached, by_edge, border)
   }
 
   claim every point: Point {
-    if point is :along(_, _) and is_shared(edges, by_edge, point) { is_listed(result, point) }
+    if point is :along(_, _) and is_shared(edges, reached, by_edge, point) {
+      is_listed(result, point)
+    }
   }
 
   var borders = List<Border>()
@@ -147,7 +182,7 @@ fn inside_edges(edges: ProofOnly<List<Edge>>, by_edge: [List<Piece>]) -> List<Bo
     for index in 1..edge_pieces.size {
       invariant are_in_order(borders)
         and are_before(borders, edge, edge_pieces.get(index - 1)?.end.ticks() else 0)
-      invariant every border in borders { is_border(edges, by_edge, border) }
+      invariant every border in borders { is_border(edges, reached, by_edge, border) }
       invariant every done in 0..edge {
         lists_changes(borders, done, by_edge[done], by_edge[done].size)
       }
@@ -164,9 +199,11 @@ fn inside_edges(edges: ProofOnly<List<Edge>>, by_edge: [List<Piece>]) -> List<Bo
   }
 
   prove every point: Point {
-    if point is :along(_, _) and is_shared(edges, by_edge, point) { is_listed(borders, point) }
+    if point is :along(_, _) and is_shared(edges, reached, by_edge, point) {
+      is_listed(borders, point)
+    }
   } by {
-    shared_point_is_change(edges, by_edge, borders, point)
+    shared_point_is_change(edges, reached, by_edge, borders, point)
   }
 
   borders

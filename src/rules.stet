@@ -201,6 +201,16 @@ pub spec fn is_reached(
   }
 }
 
+pub spec fn reached_nodes(
+  network: Network,
+  sources: [Source],
+  direction: Direction,
+  budget: Int,
+) -> [Bool] {
+  range_list(0, network.node_count)
+    .map(node => is_reached(network, sources, direction, budget, node))
+}
+
 // A trip that has got onto an edge, at this offset.
 pub spec data Entry { offset: Int, source: Int, cost: Int, hops: Int }
 

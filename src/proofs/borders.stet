@@ -6,6 +6,39 @@ pub spec fn is_numbered(network: Network) -> Bool {
   network.node_count <= max_nodes and every edge in network.edges { joins_nodes(network, edge) }
 }
 
+// Two nodes have the same label exactly when they're at one point, and it's the lowest node there.
+spec fn label_points(labels: [Size], edges: [Edge]) -> Bool {
+  every node, label in labels {
+    label <= node and labels[label] == label and every other: Int {
+      is_same_point(edges, node, other) == (0 <= other < labels.size and labels[other] == label)
+    }
+  }
+}
+
+proof fn points_hold_nodes(network: Network, edges: [Edge]) {
+  require every edge in edges { joins_nodes(network, edge) }
+  claim every a: Int {
+    every b: Int {
+      if is_same_point(edges, a, b) { rules.is_node(network, a) == rules.is_node(network, b) }
+    }
+  }
+
+  decreases edges.size
+
+  if edges.size > 0 { points_hold_nodes(network, edges[..edges.size - 1]) }
+}
+
+// Each point has chosen its lowest reached node below `count`, or else still has its lowest node.
+spec fn are_chosen(chosen: [Size], lowest: [Size], reached: [Bool], count: Int) -> Bool {
+  chosen.size == lowest.size and reached.size == lowest.size and every node, point in lowest {
+    point < chosen.size
+      and chosen[point] < lowest.size
+      and lowest[chosen[point]] == point
+      and (chosen[point] == point or (chosen[point] < count and reached[chosen[point]]))
+      and if node < count and reached[node] { reached[chosen[point]] and chosen[point] <= node }
+  }
+}
+
 spec fn Owners.has(self, junction: Int, source: Int) -> Bool {
   (0 <= junction < @first.size and @first[junction] == source)
     or (@shared.get(junction) is some(sources) and sources.has(source))
@@ -58,17 +91,22 @@ spec fn Owners.agrees_with(self, border: Border) -> Bool {
 
 proof fn owners_touch(
   network: Network,
+  reached: [Bool],
   by_edge: [List<Piece>],
   junction_of: [Size],
   owners: Owners,
 ) {
   require junction_of.size == network.node_count,
     every edge in network.edges { joins_nodes(network, edge) }
-  require every node, junction in junction_of { is_junction_of(network.edges, node, junction) }
+  require every node, junction in junction_of {
+    is_junction_of(network.edges, reached, node, junction)
+  }
+
   require owners.lists_ends(network.edges, by_edge, junction_of, network.edges.size)
   claim every junction: Int {
     every source: Int {
-      owners.has(junction, source) == touches(network.edges, by_edge, source, :node(junction))
+      owners.has(junction, source)
+        == touches(network.edges, reached, by_edge, source, :node(junction))
     }
   }
 }
@@ -113,11 +151,12 @@ proof fn pieces_are_in_order(pieces: [Piece], ticks: Int) {
 
 proof fn shared_point_is_change(
   edges: [Edge],
+  reached: [Bool],
   by_edge: [List<Piece>],
   borders: [Border],
   point: Point,
 ) {
-  require all_tile(edges, by_edge), point is :along(_, _), is_shared(edges, by_edge, point)
+  require all_tile(edges, by_edge), point is :along(_, _), is_shared(edges, reached, by_edge, point)
   require every edge, pieces in by_edge { lists_changes(borders, edge, pieces, pieces.size) }
   claim is_listed(borders, point)
 
@@ -127,5 +166,160 @@ proof fn shared_point_is_change(
     (piece.start == offset) == (piece.start.ticks() == offset.ticks())
   } by {
     length.equal_by_ticks(piece.start, offset)
+  }
+}
+
+// The trip that serves the very start or end of an edge gets to the node there.
+proof fn served_ends_are_reached(
+  network: Network,
+  sources: [Source],
+  direction: Direction,
+  budget: Int,
+  limits: [Int],
+  number: Int,
+  pieces: [Piece],
+) {
+  require is_sound(network, sources), 0 <= number < network.edges.size
+  require tile(pieces, in_ticks(network.edges[number].length))
+  require are_right(network, sources, direction, budget, limits, number, pieces)
+  claim if pieces.first()?.service is not none {
+    is_reached(network, sources, direction, budget, network.edges[number].from)
+  }
+
+  claim if pieces.last()?.service is not none {
+    is_reached(network, sources, direction, budget, network.edges[number].to)
+  }
+
+  edge = network.edges[number]
+  if pieces.size == 0 { return }
+  pieces_are_in_order(pieces, in_ticks(edge.length))
+  last_tick = in_ticks(edge.length) - 1
+  prove is_right(network, sources, direction, budget, limits, number, 0, pieces[0].service)
+  prove is_right(
+    network,
+    sources,
+    direction,
+    budget,
+    limits,
+    number,
+    last_tick,
+    pieces[pieces.size - 1].service,
+  )
+  prove every entry: Entry {
+    if covers(network, sources, direction, number, 0, entry)
+        and cost_to_cover(paces_on(edge, direction), entry.cost, entry.offset, 0)
+          <= in_ticks(budget) {
+      is_reached(network, sources, direction, budget, edge.from)
+    }
+  } by {
+    entry_goes_on(network, sources, direction, budget, number, entry, 0, edge.from, 0)
+  }
+
+  prove every entry: Entry {
+    if covers(network, sources, direction, number, last_tick, entry)
+        and cost_to_cover(paces_on(edge, direction), entry.cost, entry.offset, last_tick)
+          <= in_ticks(budget) {
+      is_reached(network, sources, direction, budget, edge.to)
+    }
+  } by {
+    entry_goes_on(
+      network, sources, direction, budget, number, entry, last_tick, edge.to, edge.length,
+    )
+  }
+}
+
+proof fn entry_goes_on(
+  network: Network,
+  sources: [Source],
+  direction: Direction,
+  budget: Int,
+  number: Int,
+  entry: Entry,
+  tick: Int,
+  node: Int,
+  offset: Int,
+) {
+  spec edge = network.edges[number]
+
+  require is_sound(network, sources), 0 <= number < network.edges.size, edge.length > 0
+  require covers(network, sources, direction, number, tick, entry)
+  require cost_to_cover(paces_on(edge, direction), entry.cost, entry.offset, tick)
+    <= in_ticks(budget)
+  require (node == edge.from and offset == 0 and tick == 0)
+    or (node == edge.to and offset == edge.length and tick == in_ticks(edge.length) - 1)
+
+  claim is_reached(network, sources, direction, budget, node)
+
+  paces = paces_on(edge, direction)
+  cost = entry.cost + cost_to_go(paces, entry.offset, offset)
+  prove 0 <= entry.offset <= edge.length
+  length.ticks_keep_order(entry.offset, offset)
+  prove may_go(paces, entry.offset, offset)
+  prove in_ticks(cost) <= in_ticks(budget)
+  length.ticks_keep_order(cost, budget)
+  hops = if starts_on(sources, number, entry.offset, entry.source, entry.cost) {
+    0
+  } else if entry.offset == offset {
+    entry.hops
+  } else {
+    max(entry.hops, 0) + 1
+  }
+
+  trip = Trip { source: entry.source, cost, hops }
+  prove gets_to_node(network, sources, direction, node, trip.source, trip.cost, trip.hops)
+  trip_reaches(network, sources, direction, budget, node, trip)
+}
+
+proof fn trip_reaches(
+  network: Network,
+  sources: [Source],
+  direction: Direction,
+  budget: Int,
+  node: Int,
+  trip: Trip,
+) {
+  require trip.cost <= budget,
+    gets_to_node(network, sources, direction, node, trip.source, trip.cost, trip.hops)
+  claim is_reached(network, sources, direction, budget, node)
+}
+
+// A border's point has a served piece, and so a node that's reached for the border to be at.
+pub proof fn borders_are_reached(
+  network: Network,
+  sources: [Source],
+  direction: Direction,
+  budget: Int,
+  limits: [Int],
+  reached: [Bool],
+  by_edge: [List<Piece>],
+  borders: [Border],
+) {
+  require is_sound(network, sources),
+    all_tile(network.edges, by_edge),
+    reached.size == network.node_count
+  require every number, pieces in by_edge {
+    are_right(network, sources, direction, budget, limits, number, pieces)
+  }
+
+  require every node, is_in in reached {
+    is_in == is_reached(network, sources, direction, budget, node)
+  }
+
+  require every border in borders { is_border(network.edges, reached, by_edge, border) }
+  claim every border in borders {
+    if border.point is :node(node) { is_reached(network, sources, direction, budget, node) }
+  }
+
+  prove every number, edge in network.edges {
+    (if by_edge[number].first()?.service is not none { reached[edge.from] })
+      and if by_edge[number].last()?.service is not none { reached[edge.to] }
+  } by {
+    served_ends_are_reached(network, sources, direction, budget, limits, number, by_edge[number])
+  }
+
+  prove every border in borders {
+    if border.point is :node(node) { is_marked(reached, node) }
+  } by {
+    prove touches(network.edges, reached, by_edge, border.sources[0], border.point)
   }
 }
