@@ -1,7 +1,7 @@
 # Notes
 
 ## Open questions
-- Should the totals in whole units add up? The ticket only says to prefer the nearer whole number, but that alone would report thirds of 10 as 3, 3 and 3, and break rule 9. So they add up, as 4, 3 and 3, and a figure is the farther whole number only where a sum needs it.
+None.
 
 ## Rules that must always hold
 They hold at any paces, both outward and inward.
