@@ -68,3 +68,14 @@ pub fn grid() -> (Network, List<Source>) {
   network = Network { node_count: side * side, edges }
   (network, sources)
 }
+
+// Gives each edge two of the hundred paces that end at `slowest`, one for each way.
+pub fn with_paces(take network: Network, slowest: Int) -> Network {
+  var rng = random.new(2)
+  for edit edge in network.edges {
+    edge.pace = rng.between(slowest - 99, slowest)
+    edge.backward_pace = rng.between(slowest - 99, slowest)
+  }
+
+  network
+}

@@ -3,16 +3,11 @@
 import random
 import reach { Direction, Edge, Network, Source }
 import ./audit
-import ./maps { grid, timed }
+import ./maps { grid, timed, with_paces }
 
 // Gives the grid a hundred paces, on hills, so that its totals have thousands of denominators.
-fn city_by_time(take network: Network, sources: [Source]) {
-  var rng = random.new(2)
-  for edit edge in network.edges {
-    edge.pace = rng.between(9901, 10_000)
-    edge.backward_pace = rng.between(9901, 10_000)
-  }
-
+fn city_by_time(take plain: Network, sources: [Source]) {
+  network = with_paces(plain, 10_000)
   (budget, limits) = (30_000_000, [5_000_000, 10_000_000, 20_000_000])
   for direction in Direction.all {
     name = "the grid with a hundred paces, {direction}"

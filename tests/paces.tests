@@ -50,6 +50,18 @@ test "a hill has a different pace each way" {
   expect "{coverage.territories[0].by_band}" == "[100/7, 100/3]"
 }
 
+test "a hundred bands on a hill each have their exact share" {
+  network = network_of([Edge { from: 0, to: 1, length: 100, pace: 3, backward_pace: 7 }])
+  limits = List.filled_by(99, index => index + 1)
+  coverage = reach.grow(network, [Source { place: :along(0, 50) }]).within(100, limits)
+  expect coverage.pieces[0].size == 201
+  expect totals_of(coverage) == "[1000/21], unserved 1100/21"
+  expect coverage.territories[0].by_band == List.filled(100, Length(10, 21))
+
+  figures = coverage.whole_totals().territories[0]
+  expect figures.length == 48 and figures.by_band == List.filled(48, 1) + List.filled(52, 0)
+}
+
 test "a head start is in units of cost" {
   network = network_of([Edge { from: 0, to: 1, length: 10, pace: 2, backward_pace: 5 }])
   sources = [Source { place: :node(0) }, Source { place: :node(1), head_start: 4 }]
