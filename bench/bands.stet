@@ -1,5 +1,6 @@
 // Times maps in many bands, with a hundred paces and without. test/bands.sh builds and runs it.
 
+import random
 import reach { Direction, Network, Reach, Source }
 import ../test/maps { grid, with_paces }
 
@@ -32,7 +33,23 @@ fn nanos_per_piece(grown: Reach, budget: Int, band_count: Int) -> Int {
   1000 * (Clock.monotonic() - start).micros() / coverage.pieces.sum(pieces => pieces.size)
 }
 
-fn main() {
+fn full_size() {
   (network, sources) = grid()
   for band_count in [60, 300] { check_cost_of_paces(network, sources, 10_000, band_count) }
+}
+
+// Other paces have other common factors, and other bands leave each total more or fewer fractions.
+fn drawn_maps() {
+  (network, sources) = grid(side: 250)
+  var rng = random.new(4)
+  for _ in 0..10 {
+    (slowest, band_count) = (rng.between(100, 10_000), rng.between(20, 600))
+    direction: Direction = if rng.chance(0.5) { :outward } else { :inward }
+    check_cost_of_paces(network, sources, slowest, band_count, direction)
+  }
+}
+
+fn main() {
+  drawn_maps()
+  full_size()
 }

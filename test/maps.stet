@@ -49,9 +49,8 @@ fn check_figures(figures: [Int], lengths: [Length], total: Int) {
   if most.compare(least.add(Length(1))) > 0 { panic("the wrong figure was rounded up") }
 }
 
-// A grid of 2 million edges, with 1,000 sources.
-pub fn grid() -> (Network, List<Source>) {
-  side = 1000
+// A grid with a source for every 1,000 nodes. At full size, it has 2 million edges.
+pub fn grid(side: Int = 1000) -> (Network, List<Source>) {
   var rng = random.new(1), edges = List<Edge>()
   for from in 0..side * side {
     for to in [if (from + 1) % side == 0 { -1 } else { from + 1 }, from - side] {
@@ -60,7 +59,7 @@ pub fn grid() -> (Network, List<Source>) {
     }
   }
 
-  sources = List.filled_by(1000, _ => Source {
+  sources = List.filled_by(side * side / 1000, _ => Source {
     place: :along(rng.below(edges.size), rng.below(50)),
     head_start: rng.below(500),
   })

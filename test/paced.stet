@@ -25,6 +25,18 @@ fn city_by_time(take plain: Network, sources: [Source]) {
   }
 }
 
+// Each band's total has its own mix of denominators.
+fn town_by_the_minute() {
+  (plain, sources) = grid(side: 100)
+  for slowest in [100, 1440, 10_000] {
+    network = with_paces(plain, slowest)
+    (budget, limits) = (3000 * slowest, List.filled_by(59, band => (band + 1) * 50 * slowest))
+    name = "a small grid in 60 bands, at paces up to {slowest}"
+    coverage = timed(name, network, sources, budget, limits)
+    audit.check(reach.grow(network, copy sources), budget, limits, coverage)
+  }
+}
+
 // Every edge is cut at fractions, and every denominator there can be goes into the same few totals.
 fn every_pace() {
   count = 1_000_000
@@ -46,5 +58,6 @@ fn every_pace() {
 fn main() {
   (network, sources) = grid()
   city_by_time(network, sources)
+  town_by_the_minute()
   every_pace()
 }
