@@ -187,7 +187,10 @@ fn Length.neg(self) -> Length {
 
   proof ticks_are_exact(self)
   match @form {
-    :small(numerator, denominator) => reduced(-i128(numerator), denominator)
+    :small(numerator, denominator) => {
+      proof fraction.negative_is_lowest(numerator, denominator)
+      of_lowest(-i128(numerator), denominator)
+    }
     :large(exact) => of_fraction(exact.neg())
   }
 }
@@ -228,6 +231,13 @@ inline fn reduced(numerator: i128, denominator: Int) -> Length {
     Ratio { top: numerator, bottom: denominator },
     numerator * ticks_per_unit() / denominator,
   )
+  of_lowest(top, bottom)
+}
+
+inline fn of_lowest(top: i128, bottom: Int) -> Length {
+  proved require is_lowest(top, bottom), is_whole_ticks(Ratio { top, bottom })
+  claim has_ticks(Ratio { top, bottom }, result.ticks())
+
   if Int.of(top) is some(small_top) and i32.of(bottom) is some(small_bottom) {
     return Length { form: :small(small_top, small_bottom) }
   }

@@ -51,7 +51,9 @@ pub fn cut(edge_runs: [Run], budget: Int, limits: [Int]) -> List<Piece> {
       decreases run.end.ticks() - start.ticks()
 
       (service, end) = service_from(run, start, budget, limits)
-      piece = Piece { start: start.to_length(), end: end.to_length(), service }
+
+      // Reducing a fraction is slow, and the piece before has already done it for `start`.
+      piece = Piece { start: pieces.last()?.end else Length(0), end: end.to_length(), service }
       proof piece_follows(edge_runs, index, budget, limits, piece)
       extend(edit pieces, piece)
       start = end

@@ -88,7 +88,7 @@ proof fn canceled_is_lowest(top: Int, bottom: Int) {
   lowest_by(found.a, found.b, found.x, found.y)
 }
 
-proof fn negative_is_lowest(top: Int, bottom: Int) {
+pub proof fn negative_is_lowest(top: Int, bottom: Int) {
   require is_lowest(top, bottom)
   claim is_lowest(-top, bottom)
 
