@@ -44,8 +44,6 @@ pub fn Fraction.floor_times(self, scale: Int) -> Int? {
 
 // Reduces a fraction that's short enough to need no allocation.
 pub inline fn lowest_terms(numerator: i128, denominator: Int) -> (i128, Int) {
-  spec found = euclid(numerator, denominator)
-
   proved require denominator > 0
   claim is_lowest(result.0, result.1) and result.0 * denominator == numerator * result.1
 
@@ -55,16 +53,36 @@ pub inline fn lowest_terms(numerator: i128, denominator: Int) -> (i128, Int) {
     return if numerator % 2 == 0 { (numerator / 2, 1) } else { (numerator, 2) }
   }
 
-  var divisor = denominator, rest = Int(numerator.floor_mod(denominator))
-  while rest != 0 {
-    invariant divisor > 0 and rest >= 0 and euclid(divisor, rest).divisor == found.divisor
-    decreases rest
+  proof canceled_is_lowest(numerator, denominator)
+  divisor = gcd(denominator, Int(numerator.floor_mod(denominator)))
+  if divisor == 1 { (numerator, denominator) } else { (numerator / divisor, denominator / divisor) }
+}
 
-    (divisor, rest) = (rest, divisor % rest)
+// Returns the greatest common divisor by Stein's method, which is quicker than an Int's own `gcd`
+// because it never divides.
+fn gcd(a: Int, b: Int) -> Int {
+  proved require a > 0, b >= 0
+  claim result == euclid(a, b).divisor and result > 0
+
+  if b == 0 { return a }
+  (a_twos, b_twos) = (a.trailing_zeros(), b.trailing_zeros())
+  var one = a >> a_twos, other = b >> b_twos
+  spec odd_divisor = euclid(one, other).divisor
+  proof twos_come_out(one, a_twos, other, b_twos)
+  while one != other {
+    invariant is_odd(one) and is_odd(other) and euclid(one, other).divisor == odd_divisor
+    invariant one <= max(a, b) and other <= max(a, b)
+    decreases one + other
+
+    gap = (one - other).abs()
+    twos = gap.trailing_zeros()
+    proof gap_keeps_divisor(one, other)
+    proof twos_come_out(min(one, other), 0, gap >> twos, twos)
+    (one, other) = (min(one, other), gap >> twos)
   }
 
-  proof canceled_is_lowest(numerator, denominator)
-  (numerator / divisor, denominator / divisor)
+  proof euclid_factors(a, b)
+  one << min(a_twos, b_twos)
 }
 
 // Returns each number divided by their greatest common divisor, and then that divisor. This doesn't
@@ -81,12 +99,19 @@ fn cancel(a: Integer, b: Integer) -> (Integer, Integer, Integer) {
     invariant euclid(divisor.value(), rest.value()).divisor == found.divisor
     decreases rest.value()
 
+    // Each step on big integers allocates, and most need no more than the first.
+    if divisor.to_int() is some(short) and rest.to_int() is some(shorter) {
+      divisor = Integer.from_int(gcd(short, shorter))
+      break
+    }
+
     next = divide(divisor, rest).remainder
     divisor = replace(edit rest, next)
   }
 
   proof euclid_factors(a.value(), b.value())
   proof exact_quotient(found.b, found.divisor)
+  if divisor.to_int() == 1 { return (a, b, divisor) }
   (divide(a, divisor).quotient, divide(b, divisor).quotient, divisor)
 }
 

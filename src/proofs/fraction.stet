@@ -67,13 +67,92 @@ proof fn euclid_factors(a: Int, b: Int) {
   if b > 0 { euclid_factors(b, floor_remainder(a, b)) }
 }
 
+// No other number divides both and has Bezout's identity.
+proof fn divisor_by(a: Int, b: Int, parts: Factors) {
+  require b > 0, parts.divisor > 0, a == parts.a * parts.divisor, b == parts.b * parts.divisor
+  require parts.a * parts.x + parts.b * parts.y == 1
+  claim euclid(a, b).divisor == parts.divisor
+
+  found = euclid(a, b)
+  euclid_factors(a, b)
+  prove parts.divisor == a * parts.x + b * parts.y and found.divisor == a * found.x + b * found.y
+  prove parts.divisor == found.divisor * (found.a * parts.x + found.b * parts.y)
+  prove found.divisor == parts.divisor * (parts.a * found.x + parts.b * found.y)
+}
+
+spec fn is_odd(number: Int) -> Bool { number > 0 and number % 2 == 1 }
+
+proof fn swap_keeps_divisor(a: Int, b: Int) {
+  require a > 0, b > 0
+  claim euclid(a, b).divisor == euclid(b, a).divisor
+
+  found = euclid(a, b)
+  euclid_factors(a, b)
+  divisor_by(b, a, Factors { ..found, a: found.b, b: found.a, x: found.y, y: found.x })
+}
+
+proof fn gap_keeps_divisor(a: Int, b: Int) {
+  spec low = min(a, b)
+  spec high = max(a, b)
+
+  require 0 < low < high
+
+  claim euclid(low, high - low).divisor == euclid(a, b).divisor
+
+  found = euclid(low, high)
+  euclid_factors(low, high)
+  swap_keeps_divisor(a, b)
+  divisor_by(low, high - low, Factors { ..found, b: found.b - found.a, x: found.x + found.y })
+}
+
+proof fn doubling_one_keeps_divisor(a: Int, odd: Int) {
+  require is_odd(odd)
+  claim euclid(2 * a, odd).divisor == euclid(a, odd).divisor
+
+  found = euclid(a, odd)
+  euclid_factors(a, odd)
+  half = (odd + 1) / 2
+  prove 2 * half - found.b * found.divisor == 1
+  x = found.x * half
+  y = found.y - found.a * found.x * found.divisor
+  divisor_by(2 * a, odd, Factors { ..found, a: 2 * found.a, x, y })
+}
+
+proof fn doubling_both_doubles_divisor(a: Int, b: Int) {
+  require b > 0
+  claim euclid(2 * a, 2 * b).divisor == 2 * euclid(a, b).divisor
+
+  found = euclid(a, b)
+  euclid_factors(a, b)
+  divisor_by(2 * a, 2 * b, Factors { ..found, divisor: 2 * found.divisor })
+}
+
+// Two numbers' greatest common divisor is that of their odd parts, times the twos that they share.
+proof fn twos_come_out(a: Int, a_twos: Int, b: Int, b_twos: Int) {
+  require is_odd(a), is_odd(b), 0 <= a_twos < 63, 0 <= b_twos < 63
+  claim euclid(a * (1 << a_twos), b * (1 << b_twos)).divisor
+    == euclid(a, b).divisor * (1 << min(a_twos, b_twos))
+  decreases a_twos + b_twos
+
+  if a_twos > 0 and b_twos > 0 {
+    twos_come_out(a, a_twos - 1, b, b_twos - 1)
+    doubling_both_doubles_divisor(a * (1 << (a_twos - 1)), b * (1 << (b_twos - 1)))
+  } else if a_twos > 0 {
+    twos_come_out(a, a_twos - 1, b, 0)
+    doubling_one_keeps_divisor(a * (1 << (a_twos - 1)), b)
+  } else if b_twos > 0 {
+    twos_come_out(a, 0, b, b_twos - 1)
+    doubling_one_keeps_divisor(b * (1 << (b_twos - 1)), a)
+    swap_keeps_divisor(a, b * (1 << (b_twos - 1)))
+    swap_keeps_divisor(a, b * (1 << b_twos))
+  }
+}
+
 proof fn lowest_by(top: Int, bottom: Int, x: Int, y: Int) {
   require bottom > 0, top * x + bottom * y == 1
   claim is_lowest(top, bottom)
 
-  found = euclid(top, bottom)
-  euclid_factors(top, bottom)
-  prove found.divisor * (found.a * x + found.b * y) == 1
+  divisor_by(top, bottom, Factors { divisor: 1, a: top, b: bottom, x, y })
 }
 
 proof fn canceled_is_lowest(top: Int, bottom: Int) {
