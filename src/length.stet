@@ -48,14 +48,16 @@ pub inline fn Length.add(self, other: Length) -> Length {
 fn Length.add_fractions(self, other: Length) -> Length {
   claim result.ticks() == @ticks() + other.ticks()
 
+  proof ticks_are_exact(self)
+  proof ticks_are_exact(other)
   if @form is :small(a, b) and other.form is :small(c, d) {
     (top, bottom) = (i128(a) * d + i128(c) * b, Int(b) * d)
-    proof sum_has_ticks(Ratio { top, bottom }, self, other)
+    proof sum_has_ticks(Ratio { top, bottom }, @ratio(), @ticks(), other.ratio(), other.ticks())
     return reduced(top, bottom)
   }
 
   sum = @to_fraction().add(other.to_fraction())
-  proof sum_has_ticks(sum.ratio(), self, other)
+  proof sum_has_ticks(sum.ratio(), @ratio(), @ticks(), other.ratio(), other.ticks())
   of_fraction(sum)
 }
 
@@ -130,32 +132,38 @@ pub Length is Shown {
 }
 
 // A running total. Lengths with different denominators are kept apart until the end, so that adding
-// one doesn't get slower as the total's fraction gets longer.
+// one takes no division, and doesn't get slower as the total's fraction gets longer.
 pub type Tally {
   halves: Length,
   // There can be millions of tallies, and most never need this.
-  by_denominator: Box<Map<Int?, Length>>?,
+  fractions: Box<Fractions>?,
 }
+
+// `rest` has what doesn't fit in a Part.
+type Fractions { by_denominator: Map<Int, Part>, rest: Length }
+  claim every denominator, part in @by_denominator { part.denominator == denominator }
+
+// A sum that hasn't been reduced.
+type Part { numerator: i128, denominator: Int }
+  claim is_whole_ticks(@ratio())
 
 pub inline fn Tally.new() -> Tally {
   claim result.ticks() == 0
 
-  Tally { halves: whole(0), by_denominator: none }
+  Tally { halves: whole(0), fractions: none }
 }
 
 pub fn Tally.add(edit self, length: Length) {
   claim @ticks() == (old self).ticks() + length.ticks()
 
-  denominator: Int? = if length.form is :small(_, short) { short } else { none }
-  if denominator == 1 or denominator == 2 {
+  if length.form is :small(_, 1 | 2) {
     @halves = @halves.add(length)
-  } else if edit @by_denominator is some(parts) {
-    edit part = parts.get_or_insert(denominator, Length(0))
-    part = part.add(length)
+  } else if edit @fractions is some(fractions) {
+    fractions.add(length)
   } else {
-    var parts = Map<Int?, Length>()
-    parts[denominator] = length
-    @by_denominator = Box.of(parts)
+    var fractions = Fractions { by_denominator: Map(), rest: whole(0) }
+    fractions.add(length)
+    @fractions = Box.of(fractions)
   }
 }
 
@@ -176,10 +184,85 @@ pub fn Tally.add_between(edit self, start: Length, end: Length) {
 pub inline fn Tally.total(self) -> Length {
   claim result.ticks() == @ticks()
 
-  parts = @by_denominator else return @halves
-  var total = @halves
-  for _, part in parts { total = total.add(part) }
-  total
+  fractions = @fractions else return @halves
+  fractions.added_to(@halves)
+}
+
+fn Fractions.add(edit self, length: Length) {
+  claim @ticks() == (old self).ticks() + length.ticks()
+
+  if length.to_part() is some(more) {
+    edit part = @by_denominator.get_or_insert(more.denominator, Part.zero(more.denominator))
+    if part.checked_add(more) is some(sum) {
+      part = sum
+      return
+    }
+  }
+
+  @rest = @rest.add(length)
+}
+
+// Adding anything to a long fraction is slow, so the parts go in batches that fill a machine word.
+fn Fractions.added_to(self, start: Length) -> Length {
+  claim result.ticks() == start.ticks() + @ticks()
+
+  var total = start, batch = Part.zero(1)
+  for _, part in @by_denominator {
+    if batch.checked_add(part) is some(sum) {
+      batch = sum
+    } else {
+      total = total.add(batch.to_length())
+      batch = part
+    }
+  }
+
+  total = total.add(batch.to_length())
+  if @rest.to_int() == 0 { total } else { total.add(@rest) }
+}
+
+inline fn Part.zero(denominator: Int) -> Part {
+  proved require denominator > 0
+  claim result.ticks() == 0 and result.denominator == denominator
+
+  Part { numerator: 0, denominator }
+}
+
+// Returns none if the sum doesn't fit.
+inline fn Part.checked_add(self, other: Part) -> Part? {
+  claim if result is some(sum) {
+    sum.ticks() == @ticks() + other.ticks()
+      and if @denominator == other.denominator { sum.denominator == @denominator }
+  }
+
+  (numerator, denominator) = if @denominator == other.denominator {
+    (try @numerator.checked_add(other.numerator), @denominator)
+  } else {
+    ours = try @numerator.checked_mul(other.denominator)
+    theirs = try other.numerator.checked_mul(@denominator)
+    (try ours.checked_add(theirs), try @denominator.checked_mul(other.denominator))
+  }
+
+  proof sum_has_ticks(
+    Ratio { top: numerator, bottom: denominator },
+    @ratio(),
+    @ticks(),
+    other.ratio(),
+    other.ticks(),
+  )
+  Part { numerator, denominator }
+}
+
+fn Part.to_length(self) -> Length {
+  claim result.ticks() == @ticks()
+
+  reduced(@numerator, @denominator)
+}
+
+inline fn Length.to_part(self) -> Part? {
+  claim if result is some(part) { part.ticks() == @ticks() }
+
+  proof ticks_are_exact(self)
+  if @form is :small(numerator, denominator) { Part { numerator, denominator } } else { none }
 }
 
 fn Length.neg(self) -> Length {

@@ -58,6 +58,17 @@ test "summing many lengths at once gives what adding them one by one does" (
   expect Length.sum(groups.map(terms => sum_of(terms))) == sum_of(groups.flat_map(terms => terms))
 }
 
+test "a sum of many batches cancels what they share, however large their numerators are" {
+  offset = each(0, Int.max_value() - 1, Int.min_value())
+
+  // Each of these is 1/n - 1/(n + 1).
+  gaps = List.filled_by(140, index => Length(1, (index + 1) * (index + 2)))
+  expect Length.sum(gaps) == Length(140, 141)
+
+  terms: List<(Int, Denominator)> = List.filled_by(300, index => (offset + 1, 20_000 - index % 100))
+  expect Length.sum(terms.map(((top, bottom)) => Length(top, bottom))) == sum_of(terms)
+}
+
 test "a multiple of a length is rounded down, however long its fraction is" {
   expect Length(7).floor_times(1) == 7 and Length(7).floor_times(10) == 70
   expect Length(275, 3).floor_times(1) == 91 and Length(275, 3).floor_times(10) == 916

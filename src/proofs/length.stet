@@ -21,9 +21,22 @@ pub spec fn Length.ticks(self) -> Int {
 pub spec fn in_ticks(units: Int) -> Int { units * ticks_per_unit() }
 
 pub spec fn Tally.ticks(self) -> Int {
-  @halves.ticks()
-    + if @by_denominator is some(parts) { parts.values().sum(part => part.ticks()) } else { 0 }
+  @halves.ticks() + if @fractions is some(fractions) { fractions.ticks() } else { 0 }
 }
+
+spec fn Fractions.ticks(self) -> Int {
+  @by_denominator.values().sum(part => part.ticks()) + @rest.ticks()
+}
+
+spec fn Part.ticks(self) -> Int {
+  opaque
+
+  claim has_ticks(@ratio(), result)
+
+  @numerator * ticks_per_unit() / @denominator
+}
+
+spec fn Part.ratio(self) -> Ratio { Ratio { top: @numerator, bottom: @denominator } }
 
 spec fn factorial(n: Int) -> Int {
   opaque
@@ -78,18 +91,12 @@ pub proof fn fraction_has_ticks(ratio: Ratio) {
 // Counting a Length in ticks doesn't round it.
 proof fn ticks_are_exact(length: Length) { claim has_ticks(length.ratio(), length.ticks()) }
 
-proof fn sum_has_ticks(sum: Ratio, a: Length, b: Length) {
-  require sum.bottom > 0, is_sum(sum, a.ratio(), b.ratio())
-  claim has_ticks(sum, a.ticks() + b.ticks()) and is_whole_ticks(sum)
+proof fn sum_has_ticks(sum: Ratio, a: Ratio, a_ticks: Int, b: Ratio, b_ticks: Int) {
+  require sum.bottom > 0, is_sum(sum, a, b), has_ticks(a, a_ticks), has_ticks(b, b_ticks)
+  claim has_ticks(sum, a_ticks + b_ticks) and is_whole_ticks(sum)
 
-  ticks_are_exact(a)
-  ticks_are_exact(b)
-  plain = Ratio {
-    top: a.ratio().top * b.ratio().bottom + b.ratio().top * a.ratio().bottom,
-    bottom: a.ratio().bottom * b.ratio().bottom,
-  }
-
-  equal_has_ticks(sum, plain, a.ticks() + b.ticks())
+  plain = Ratio { top: a.top * b.bottom + b.top * a.bottom, bottom: a.bottom * b.bottom }
+  equal_has_ticks(sum, plain, a_ticks + b_ticks)
 }
 
 proof fn equal_has_ticks(ratio: Ratio, other: Ratio, ticks: Int) {
