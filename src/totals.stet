@@ -79,16 +79,22 @@ fn territory_of(shares: [Share], band_count: Size) -> Territory {
   claim result.by_band.sum(total => total.ticks()) == ticks_shared(shares)
   claim every band, total in result.by_band { total.ticks() == ticks_in_band(shares, band) }
 
-  var in_all = Tally(), by_band = List.filled_by(band_count, _ => Tally())
+  var in_all = Tally(), last_end = Length(0)
+  var by_band = List.filled_by(band_count, _ => Tally())
   for index, share in shares {
-    invariant by_band.size == band_count and in_all.ticks() == ticks_shared(shares[..index])
-    invariant by_band.sum(tally => tally.ticks()) == in_all.ticks()
+    invariant by_band.size == band_count
+      and in_all.ticks() + last_end.ticks() == ticks_shared(shares[..index])
+    invariant by_band.sum(tally => tally.ticks()) == ticks_shared(shares[..index])
     invariant every band, tally in by_band { tally.ticks() == ticks_in_band(shares[..index], band) }
 
-    in_all.add_between(share.piece.start, share.piece.end)
+    // Each end is held back, since it cancels the next piece's start if only a band's limit is
+    // there.
+    if share.piece.start != last_end { in_all.add_between(share.piece.start, last_end) }
+    last_end = share.piece.end
     by_band[share.band].add_between(share.piece.start, share.piece.end)
   }
 
+  in_all.add(last_end)
   Territory { length: in_all.total(), by_band: by_band.map(tally => tally.total()) }
 }
 
