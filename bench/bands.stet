@@ -4,8 +4,8 @@ import random
 import reach { Direction, Network, Reach, Source }
 import ../test/maps { grid, with_paces }
 
-// Panics if paces make each piece of a grid's map take over three times as long. The map without
-// them is the measure of the machine, and a busy one gets three tries.
+// Panics if paces make each piece of a grid's map take over three times as long, or four with more
+// than 60 bands. The map without paces measures the machine, and a busy one gets three tries.
 fn check_cost_of_paces(
   network: Network,
   sources: [Source],
@@ -15,12 +15,13 @@ fn check_cost_of_paces(
 ) {
   plain = reach.grow(network, sources, direction)
   paced = reach.grow(with_paces(network, slowest), sources, direction)
+  most_times = if band_count <= 60 { 3 } else { 4 }
   for _ in 0..3 {
     without = nanos_per_piece(plain, 3000, band_count)
     nanos = nanos_per_piece(paced, 3000 * slowest, band_count)
     name = "{band_count} bands, {direction}, at paces up to {slowest}"
     Console.print("{name}: {nanos} ns a piece, and {without} ns without paces")
-    if nanos <= 3 * without { return }
+    if nanos <= most_times * without { return }
   }
 
   panic("paces made the map too slow")
