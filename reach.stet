@@ -174,10 +174,18 @@ pub fn Reach.within(self, budget: Int, band_limits: [Int] = []) -> Coverage fail
   territories = totals.territories(by_edge, @sources.size, band_limits.size + 1)
   unserved = totals.unserved(by_edge)
   unserved_length = totals.length_of(unserved)
-  reached = @reached_nodes(budget)
+  reached = borders.Reached { arrivals: @at_nodes, budget }
+  prove reached.marks() == rules.reached_nodes(@network, @sources, @direction, budget)
   found_borders = borders.find(@network, reached, by_edge)
   proof borders.borders_are_reached(
-    @network, @sources, @direction, budget, band_limits, reached, by_edge, found_borders,
+    @network,
+    @sources,
+    @direction,
+    budget,
+    band_limits,
+    reached.marks(),
+    by_edge,
+    found_borders,
   )
   Coverage { pieces: by_edge, territories, unserved, unserved_length, borders: found_borders }
 }
@@ -214,13 +222,6 @@ fn Reach.nearest_along(self, number: Int, offset: Int) -> Arrival? {
     @network, @sources, @direction, @at_nodes, @on_edges, number, offset, neighbors, rivals, best,
   )
   best
-}
-
-// Says of each node whether a source gets there within the budget.
-fn Reach.reached_nodes(self, budget: Int) -> List<Bool> {
-  claim result == rules.reached_nodes(@network, @sources, @direction, budget)
-
-  @at_nodes.map(best => best is some(arrival) and arrival.cost <= budget)
 }
 
 fn Reach.pieces_of(self, number: Int, budget: Int, band_limits: [Int]) -> List<Piece> {

@@ -10,6 +10,7 @@ import ./border_rules {
 import ./input { Direction, Edge, Network, Source, max_nodes }
 import ./length { Length, in_ticks }
 import ./pieces { Piece }
+import ./search { Arrival }
 import ./rules {
   Entry, Trip, all_tile, are_right, cost_to_cover, cost_to_go, covers, gets_to_node, is_reached,
   is_right, is_rising, is_sound, joins_nodes, may_go, paces_on, starts_on, tile,
@@ -31,29 +32,38 @@ Point is Shown {
 // `sources` has two or more, in rising order.
 pub data Border { point: Point, sources: List<Int> }
 
-// Returns the borders at nodes in order of their nodes, and then the rest in order of their edges.
-// `reached` says of each node whether a source gets there within the budget.
-pub fn find(network: Network, reached: [Bool], by_edge: [List<Piece>]) -> List<Border> {
-  proved require is_numbered(network),
-    reached.size == network.node_count,
-    all_tile(network.edges, by_edge)
-  claim are_the_borders(network.edges, reached, by_edge, result)
+// The nodes that a source gets to within the budget.
+pub data Reached { arrivals: [Arrival?], budget: Int }
 
-  at_nodes(network, reached, by_edge)
-    + inside_edges(proof_only(network.edges), proof_only(reached), by_edge)
+fn Reached.has(self, node: Int) -> Bool {
+  proved require 0 <= node < @arrivals.size
+  claim result == is_marked(@marks(), node)
+
+  @arrivals[node] is some(arrival) and arrival.cost <= @budget
 }
 
-fn at_nodes(network: Network, reached: [Bool], by_edge: [List<Piece>]) -> List<Border> {
+// Returns the borders at nodes in order of their nodes, and then the rest in order of their edges.
+pub fn find(network: Network, reached: Reached, by_edge: [List<Piece>]) -> List<Border> {
   proved require is_numbered(network),
-    reached.size == network.node_count,
+    reached.arrivals.size == network.node_count,
+    all_tile(network.edges, by_edge)
+  claim are_the_borders(network.edges, reached.marks(), by_edge, result)
+
+  at_nodes(network, reached, by_edge)
+    + inside_edges(proof_only(network.edges), proof_only(reached.marks()), by_edge)
+}
+
+fn at_nodes(network: Network, reached: Reached, by_edge: [List<Piece>]) -> List<Border> {
+  proved require is_numbered(network),
+    reached.arrivals.size == network.node_count,
     by_edge.size == network.edges.size
   claim are_in_order(result)
   claim every border in result {
-    border.point is :node(_) and is_border(network.edges, reached, by_edge, border)
+    border.point is :node(_) and is_border(network.edges, reached.marks(), by_edge, border)
   }
 
   claim every point: Point {
-    if point is :node(_) and is_shared(network.edges, reached, by_edge, point) {
+    if point is :node(_) and is_shared(network.edges, reached.marks(), by_edge, point) {
       is_listed(result, point)
     }
   }
@@ -67,7 +77,7 @@ fn at_nodes(network: Network, reached: [Bool], by_edge: [List<Piece>]) -> List<B
     owners.add(junction_of[edge.to], by_edge[number].last()?.service?.source)
   }
 
-  proof owners_touch(network, reached, by_edge, junction_of, owners)
+  proof owners_touch(network, reached.marks(), by_edge, junction_of, owners)
   owners.borders()
 }
 
@@ -113,22 +123,57 @@ fn Owners.border_at(self, junction: Int) -> Border {
 
 // Returns, for each node, the one that a border at its point is reported at. That's the lowest one
 // that's reached, since a one-way edge of length 0 can keep the sources from part of a point.
-fn junctions(network: Network, reached: [Bool]) -> List<Size> {
-  proved require is_numbered(network), reached.size == network.node_count
+fn junctions(network: Network, reached: Reached) -> List<Size> {
+  proved require is_numbered(network), reached.arrivals.size == network.node_count
   claim result.size == network.node_count
   claim every node, junction in result {
-    junction < result.size and is_junction_of(network.edges, reached, node, junction)
+    junction < result.size and is_junction_of(network.edges, reached.marks(), node, junction)
   }
 
-  lowest = lowest_at_points(network)
-  var chosen = copy lowest
-  for node, point in lowest {
-    invariant are_chosen(chosen, lowest, reached, node)
+  var junction_of = lowest_at_points(network)
+  spec lowest = junction_of
 
-    if reached[node] and not reached[chosen[point]] { chosen[point] = node }
+  // Any other node is alone at its point, and there may be far more nodes than edges.
+  joined = joined_nodes(network)
+
+  // If a point's lowest node isn't reached, its entry moves to the lowest one that is.
+  for index, node in joined {
+    invariant have_moved(junction_of, lowest, reached.marks(), joined[..index])
+
+    point = junction_of[node]
+    if not reached.has(node) or reached.has(point) { continue }
+    if junction_of[point] == point or node < junction_of[point] { junction_of[point] = node }
   }
 
-  lowest.map(point => chosen[point])
+  // The point's other nodes follow.
+  spec moved = junction_of
+  for index, node in joined {
+    invariant junction_of.size == lowest.size and every other, point in lowest {
+      junction_of[other] == if joined[..index].has(other) { moved[point] } else { moved[other] }
+    }
+
+    point = junction_of[node]
+    if not reached.has(point) { junction_of[node] = junction_of[point] }
+  }
+
+  proof points_are_joined(network.edges)
+  junction_of
+}
+
+// Returns both ends of each edge of length 0.
+fn joined_nodes(network: Network) -> List<Size> {
+  proved require is_numbered(network)
+  claim every node in result { node < network.node_count }
+  claim every edge in network.edges {
+    if edge.length == 0 { result.has(edge.from) and result.has(edge.to) }
+  }
+
+  var nodes = List<Size>()
+  for edge in network.edges {
+    if edge.length == 0 { nodes.extend([edge.from, edge.to]) }
+  }
+
+  nodes
 }
 
 // Nodes that are joined by edges of length 0 are one point, or a border could hide between them.
@@ -149,7 +194,7 @@ fn lowest_at_points(network: Network) -> List<Size> {
     if edge.length == 0 { _ = joined.union(edge.from, edge.to) }
   }
 
-  proof points_hold_nodes(network, network.edges)
+  proof points_are_joined(network.edges)
   joined.labels(network.node_count)
 }
 

@@ -1,6 +1,6 @@
 // Runs large networks of several shapes, checks their maps, and prints their times.
 
-import reach { Arrival, Edge, Length, Network, Source }
+import reach { Arrival, Edge, Length, Network, Point, Source }
 import ./audit
 import ./maps { grid, timed }
 
@@ -38,6 +38,24 @@ fn star() {
   if coverage.borders[0].sources.size != count { panic("a territory is missing") }
 }
 
+// Between each two sources is a junction, with a valve into it from a lower node.
+fn valves() {
+  count = 1_000_000
+  var edges = List<Edge>()
+  for at in 0..3 * count by 3 {
+    edges.push(Edge { from: at + 1, to: at + 2, length: 0, is_one_way: true })
+    for from in [at, at + 3] { edges.push(Edge { from, to: at + 2, length: 5 }) }
+  }
+
+  sources = List.filled_by(count + 1, index => Source { place: :node(3 * index) })
+  network = Network { node_count: 3 * count + 1, edges }
+  coverage = timed("a million borders at valves", network, sources, 5, [])
+  if coverage.borders.map(border => border.point)
+      != List.filled_by(count, index => Point.node(3 * index + 2)) {
+    panic("a border is on the wrong side of its valve")
+  }
+}
+
 fn banded_chain() {
   count = 1_000_000
   edges = List.filled_by(count, from => Edge { from, to: from + 1, length: from % 2 * 2 })
@@ -52,5 +70,6 @@ fn main() {
   city()
   crowded_edge()
   star()
+  valves()
   banded_chain()
 }

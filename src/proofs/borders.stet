@@ -15,28 +15,43 @@ spec fn label_points(labels: [Size], edges: [Edge]) -> Bool {
   }
 }
 
-proof fn points_hold_nodes(network: Network, edges: [Edge]) {
-  require every edge in edges { joins_nodes(network, edge) }
+// A node only shares its point if it's at an end of an edge of length 0.
+proof fn points_are_joined(edges: [Edge]) {
   claim every a: Int {
     every b: Int {
-      if is_same_point(edges, a, b) { rules.is_node(network, a) == rules.is_node(network, b) }
+      if a != b and is_same_point(edges, a, b) { is_joined(edges, a) and is_joined(edges, b) }
     }
   }
 
   decreases edges.size
 
-  if edges.size > 0 { points_hold_nodes(network, edges[..edges.size - 1]) }
+  if edges.size > 0 { points_are_joined(edges[..edges.size - 1]) }
 }
 
-// Each point has chosen its lowest reached node below `count`, or else still has its lowest node.
-spec fn are_chosen(chosen: [Size], lowest: [Size], reached: [Bool], count: Int) -> Bool {
-  chosen.size == lowest.size and reached.size == lowest.size and every node, point in lowest {
-    point < chosen.size
-      and chosen[point] < lowest.size
-      and lowest[chosen[point]] == point
-      and (chosen[point] == point or (chosen[point] < count and reached[chosen[point]]))
-      and if node < count and reached[node] { reached[chosen[point]] and chosen[point] <= node }
-  }
+spec fn is_joined(edges: [Edge], node: Int) -> Bool {
+  any edge in edges { edge.length == 0 and (edge.from == node or edge.to == node) }
+}
+
+pub spec fn Reached.marks(self) -> [Bool] {
+  @arrivals.map(best => best is some(arrival) and arrival.cost <= @budget)
+}
+
+// The only entries that differ from `lowest` are those of points whose lowest node isn't reached.
+// Each of those is a reached node at that point, and none of `seen` is a lower one.
+spec fn have_moved(entries: [Size], lowest: [Size], reached: [Bool], seen: [Size]) -> Bool {
+  entries.size == lowest.size
+    and (every node, entry in entries {
+      entry == lowest[node]
+        or (lowest[node] == node
+          and lowest.get(entry) == node
+          and is_marked(reached, entry)
+          and not is_marked(reached, node))
+    })
+    and every node in seen {
+      if lowest.get(node) is some(point) and is_marked(reached, node) {
+        entries.get(point) is some(entry) and is_marked(reached, entry) and entry <= node
+      }
+    }
 }
 
 spec fn Owners.has(self, junction: Int, source: Int) -> Bool {
