@@ -206,8 +206,12 @@ fn Fractions.add(edit self, length: Length) {
 fn Fractions.added_to(self, start: Length) -> Length {
   claim result.ticks() == start.ticks() + @ticks()
 
+  parts = @by_denominator.values()
   var total = start, batch = Part.zero(1)
-  for _, part in @by_denominator {
+  for index, part in parts {
+    invariant total.ticks() + batch.ticks()
+      == start.ticks() + parts[..index].sum(done => done.ticks())
+
     if batch.checked_add(part) is some(sum) {
       batch = sum
     } else {
