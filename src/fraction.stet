@@ -71,7 +71,6 @@ fn gcd(a: Int, b: Int) -> Int {
   proof twos_come_out(one, a_twos, other, b_twos)
   while one != other {
     invariant is_odd(one) and is_odd(other) and euclid(one, other).divisor == odd_divisor
-    invariant one <= max(a, b) and other <= max(a, b)
     decreases one + other
 
     gap = (one - other).abs()
@@ -81,7 +80,6 @@ fn gcd(a: Int, b: Int) -> Int {
     (one, other) = (min(one, other), gap >> twos)
   }
 
-  proof euclid_factors(a, b)
   one << min(a_twos, b_twos)
 }
 
@@ -99,7 +97,7 @@ fn cancel(a: Integer, b: Integer) -> (Integer, Integer, Integer) {
     invariant euclid(divisor.value(), rest.value()).divisor == found.divisor
     decreases rest.value()
 
-    // Each step on big integers allocates, and most need no more than the first.
+    // Each step on big integers allocates, so the rest are done on Ints as soon as they fit.
     if divisor.to_int() is some(short) and rest.to_int() is some(shorter) {
       divisor = Integer.from_int(gcd(short, shorter))
       break

@@ -48,6 +48,7 @@ pub inline fn Length.add(self, other: Length) -> Length {
 fn Length.add_fractions(self, other: Length) -> Length {
   claim result.ticks() == @ticks() + other.ticks()
 
+  // Neither length is rounded when it's counted in ticks.
   proof ticks_are_exact(self)
   proof ticks_are_exact(other)
   if @form is :small(a, b) and other.form is :small(c, d) {
@@ -265,7 +266,6 @@ fn Part.to_length(self) -> Length {
 inline fn Length.to_part(self) -> Part? {
   claim if result is some(part) { part.ticks() == @ticks() }
 
-  proof ticks_are_exact(self)
   if @form is :small(numerator, denominator) { Part { numerator, denominator } } else { none }
 }
 

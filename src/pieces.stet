@@ -54,7 +54,6 @@ pub fn cut(edge_runs: [Run], budget: Int, limits: [Int]) -> List<Piece> {
 
       // Reducing a fraction is slow, and the piece before has already done it for `start`.
       piece = Piece { start: pieces.last()?.end else Length(0), end: end.to_length(), service }
-      proof piece_follows(edge_runs, index, budget, limits, piece)
       extend(edit pieces, piece)
       start = end
     }

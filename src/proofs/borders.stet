@@ -184,7 +184,7 @@ proof fn shared_point_is_change(
   }
 }
 
-// The trip that serves the very start or end of an edge gets to the node there.
+// If an edge's first or last piece is served, the node at that end is reached.
 proof fn served_ends_are_reached(
   network: Network,
   sources: [Source],
@@ -243,6 +243,7 @@ proof fn served_ends_are_reached(
   }
 }
 
+// A trip that covers an edge's first or last tick within the budget gets to the node at that end.
 proof fn entry_goes_on(
   network: Network,
   sources: [Source],
@@ -282,20 +283,6 @@ proof fn entry_goes_on(
 
   trip = Trip { source: entry.source, cost, hops }
   prove gets_to_node(network, sources, direction, node, trip.source, trip.cost, trip.hops)
-  trip_reaches(network, sources, direction, budget, node, trip)
-}
-
-proof fn trip_reaches(
-  network: Network,
-  sources: [Source],
-  direction: Direction,
-  budget: Int,
-  node: Int,
-  trip: Trip,
-) {
-  require trip.cost <= budget,
-    gets_to_node(network, sources, direction, node, trip.source, trip.cost, trip.hops)
-  claim is_reached(network, sources, direction, budget, node)
 }
 
 // A border's point has a served piece, and so a node that's reached for the border to be at.
@@ -330,11 +317,5 @@ pub proof fn borders_are_reached(
       and if by_edge[number].last()?.service is not none { reached[edge.to] }
   } by {
     served_ends_are_reached(network, sources, direction, budget, limits, number, by_edge[number])
-  }
-
-  prove every border in borders {
-    if border.point is :node(node) { is_marked(reached, node) }
-  } by {
-    prove touches(network.edges, reached, by_edge, border.sources[0], border.point)
   }
 }

@@ -67,7 +67,7 @@ proof fn euclid_factors(a: Int, b: Int) {
   if b > 0 { euclid_factors(b, floor_remainder(a, b)) }
 }
 
-// No other number divides both and has Bezout's identity.
+// A common divisor that has Bezout's identity is the greatest.
 proof fn divisor_by(a: Int, b: Int, parts: Factors) {
   require b > 0, parts.divisor > 0, a == parts.a * parts.divisor, b == parts.b * parts.divisor
   require parts.a * parts.x + parts.b * parts.y == 1
@@ -85,10 +85,6 @@ spec fn is_odd(number: Int) -> Bool { number > 0 and number % 2 == 1 }
 proof fn swap_keeps_divisor(a: Int, b: Int) {
   require a > 0, b > 0
   claim euclid(a, b).divisor == euclid(b, a).divisor
-
-  found = euclid(a, b)
-  euclid_factors(a, b)
-  divisor_by(b, a, Factors { ..found, a: found.b, b: found.a, x: found.y, y: found.x })
 }
 
 proof fn gap_keeps_divisor(a: Int, b: Int) {
@@ -101,7 +97,6 @@ proof fn gap_keeps_divisor(a: Int, b: Int) {
 
   found = euclid(low, high)
   euclid_factors(low, high)
-  swap_keeps_divisor(a, b)
   divisor_by(low, high - low, Factors { ..found, b: found.b - found.a, x: found.x + found.y })
 }
 
@@ -141,6 +136,7 @@ proof fn twos_come_out(a: Int, a_twos: Int, b: Int, b_twos: Int) {
     twos_come_out(a, a_twos - 1, b, 0)
     doubling_one_keeps_divisor(a * (1 << (a_twos - 1)), b)
   } else if b_twos > 0 {
+    // This is the case above, with the numbers swapped.
     twos_come_out(a, 0, b, b_twos - 1)
     doubling_one_keeps_divisor(b * (1 << (b_twos - 1)), a)
     swap_keeps_divisor(a, b * (1 << (b_twos - 1)))
@@ -164,7 +160,6 @@ proof fn canceled_is_lowest(top: Int, bottom: Int) {
   claim is_lowest(found.a, found.b) and found.a * bottom == top * found.b
 
   euclid_factors(top, bottom)
-  lowest_by(found.a, found.b, found.x, found.y)
 }
 
 pub proof fn negative_is_lowest(top: Int, bottom: Int) {

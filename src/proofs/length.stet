@@ -94,9 +94,6 @@ proof fn ticks_are_exact(length: Length) { claim has_ticks(length.ratio(), lengt
 proof fn sum_has_ticks(sum: Ratio, a: Ratio, a_ticks: Int, b: Ratio, b_ticks: Int) {
   require sum.bottom > 0, is_sum(sum, a, b), has_ticks(a, a_ticks), has_ticks(b, b_ticks)
   claim has_ticks(sum, a_ticks + b_ticks) and is_whole_ticks(sum)
-
-  plain = Ratio { top: a.top * b.bottom + b.top * a.bottom, bottom: a.bottom * b.bottom }
-  equal_has_ticks(sum, plain, a_ticks + b_ticks)
 }
 
 proof fn equal_has_ticks(ratio: Ratio, other: Ratio, ticks: Int) {

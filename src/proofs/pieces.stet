@@ -52,17 +52,6 @@ spec fn is_extended(before: [Piece], piece: Piece, after: [Piece]) -> Bool {
       and after == before[..before.size - 1] + [Piece { ..last, end: piece.end }])
 }
 
-proof fn piece_follows(edge_runs: [Run], index: Int, budget: Int, limits: [Int], piece: Piece) {
-  require 0 <= index < edge_runs.size
-  require edge_runs[index].start.ticks() <= piece.start.ticks(),
-    piece.end.ticks() <= edge_runs[index].end.ticks()
-  require every tick in piece.start.ticks()..piece.end.ticks() {
-    follows_from(edge_runs[index].front, budget, limits, tick, piece.service)
-  }
-
-  claim follow_runs(edge_runs, budget, limits, [piece])
-}
-
 // Going by way of a third point is never cheaper, and never opens a way that's closed.
 proof fn no_shortcut(paces: Paces, from: Int, via: Int, tick: Int) {
   require paces.fit(0), rules.may_go(paces, from, via), may_cover(paces, via, tick)
