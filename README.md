@@ -139,7 +139,18 @@ Every offset and total in a `Coverage` is a `Length`, which is an exact fraction
 - **Bands.** With limits `[400, 800]`, band 0 has the costs up to 400, band 1 those up to 800, and band 2 the rest of the budget.
 - **Bad input** fails with a `Problem` that says which item is wrong: a missing node, a negative length, a pace that's out of range, a place that's off the network, or band limits that don't rise. The network's total length can be at most 10^17, and so can a head start or a delay. So can the sum of each edge's length times the greater of its two paces. A one-way edge's backward pace is checked and counted like any other. There can be at most 2^32 nodes. Loops, parallel edges and edges of length 0 are fine.
 
-On a grid of 2 million edges with 1,000 sources, `grow` takes about 0.7 s and `within` about 0.8 s. With a hundred different paces, `within` takes up to 2 s, and `whole_totals` about 0.01 s. Those times are for 4 bands. With those paces and 300 bands, `within` takes about 40 s.
+## How long it takes
+On a grid of 2 million edges with 1,000 sources, `grow` takes about 0.8 s. The time of `within` mostly depends on how many pieces the bands cut:
+
+| Bands | Pieces | Without paces | With a hundred paces |
+|-|-|-|-|
+| 4 | 2 million | 0.7 s | 1 s |
+| 60 | 6 million | 1.5 s | 3.5 s |
+| 300 | 23 million | 5.5 s | 12 to 15 s |
+
+With those paces and 4 bands, `whole_totals` takes about 0.01 s.
+
+**A map whose totals run to thousands of digits takes longer than its pieces suggest.** Take a thousand pairs of sources, and join each pair by a thousand long edges at paces from 1 to 10,000. That map has 4 million pieces, and takes about 5 s.
 
 ## If you used it before it had paces
 With no paces, outward, every answer has the same value and prints the same. But `Length` is no longer a `Decimal(1)`, so it has no literals, and no operators but `==` and `!=`.
@@ -176,7 +187,7 @@ All of this holds at any paces, in both directions. A trip never goes the wrong 
 The rules are defined in src/rules.stet, src/border_rules.stet and src/rounding_rules.stet. `stet add` still mentions 3 guards that could panic and 4 loops that may not terminate, since it doesn't use the claims that rule those out. A caller can say `must terminate` and `must not panic`.
 
 Where the proofs stop:
-- They don't cover how long a call takes, or running out of memory. `within` gets slower as more bands cut more pieces. Memory grows with the nodes, the edges and the pieces, and with the number of sources times the number of bands.
+- They don't cover how long a call takes, or running out of memory. Memory grows with the nodes, the edges and the pieces, and with the number of sources times the number of bands.
 - A piece's answer needn't hold at the exact points where it starts and ends, since a neighbor may win there. To ask about one place, use `nearest`.
 - They take the claims of Stet's own libraries as given, such as those of its heap, its sorts, its union-find and its big integers.
 - `Length(numerator, denominator)` checks its denominator at run time. That's proved for the package's own calls, but one of yours that's out of range panics.
@@ -189,8 +200,9 @@ Where the proofs stop:
 - The wording of each `Problem` is tested by examples.
 - `nearest` stays quick however many sources share an edge. That's tested with 100,000 sources on a line, both as one edge and cut into many.
 - The search's queue gives the cheapest arrival first, which its speed depends on. test/large.stet and test/paced.stet run networks with millions of edges, and print their times. They set no limit on `grow` or `within`.
+- On grids with a hundred paces, a piece takes at most three times as long as it does without paces in 60 bands, and four times in hundreds of bands. test/bands.sh times that.
 
 The proofs would share any mistake in their definitions, so tests check the answers in other ways too:
 - Generated networks of up to 60 nodes and 200 edges, with paces up to 4, are compared in both directions with a slow model that walks each edge in small steps.
 - The same networks are scaled up to the largest lengths and head starts, and have to give the same `Coverage` and `nearest`, scaled up. Slowed down to the largest paces, they have to give the same `Coverage`.
-- The whole map of a grid of 2 million edges is compared with a plain version (test/audit.stet), without paces, and with a hundred of them in each direction.
+- The whole map of a grid of 2 million edges is compared with a plain version (test/audit.stet), without paces, and with a hundred of them in each direction. So are smaller grids in 60 bands.
