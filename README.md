@@ -184,7 +184,7 @@ All of this holds at any paces, in both directions. A trip never goes the wrong 
 - Making, adding, subtracting, summing and comparing `Length`s is exact, and `==` compares their values.
 - A call fails exactly when its input is bad, as described above. The `Problem` is a real one, and any edge, source or band limit that it names is wrong in the way that it says.
 
-The rules are defined in src/rules.stet, src/border_rules.stet and src/rounding_rules.stet. `stet add` still mentions 3 guards that could panic and 4 loops that may not terminate, since it doesn't use the claims that rule those out. A caller can say `must terminate` and `must not panic`.
+The rules are defined in src/rules.stet, src/border_rules.stet and src/rounding_rules.stet. `stet add` still mentions 2 guards that could panic and 4 loops that may not terminate, since it doesn't use the claims that rule those out. A caller can say `must terminate` and `must not panic`.
 
 Where the proofs stop:
 - They don't cover how long a call takes, or running out of memory. Memory grows with the nodes, the edges and the pieces, and with the number of sources times the number of bands.

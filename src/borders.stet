@@ -10,11 +10,11 @@ import ./border_rules {
 import ./input { Direction, Edge, Network, Source, max_nodes }
 import ./length { Length, in_ticks }
 import ./pieces { Piece }
-import ./search { Arrival }
 import ./rules {
   Entry, Trip, all_tile, are_right, cost_to_cover, cost_to_go, covers, gets_to_node, is_reached,
   is_right, is_rising, is_sound, joins_nodes, may_go, paces_on, starts_on, tile,
 }
+import ./search { Arrival }
 
 // Like a Place, but it can be at a fraction, and one along an edge is never at either end.
 pub type Point = node(Int) | along(edge: Int, offset: Length)
