@@ -58,6 +58,13 @@ test "summing many lengths at once gives what adding them one by one does" (
   expect Length.sum(groups.map(terms => sum_of(terms))) == sum_of(groups.flat_map(terms => terms))
 }
 
+test "a sum of many lengths can outgrow an Int, and a sum of none is zero" {
+  most = Length(Int.max_value())
+  expect "{Length.sum([most, most, Length(1, 2), Length(1, 3), Length(1, 6)])}"
+    == "18446744073709551615.0"
+  expect "{Length.sum([])}" == "0.0"
+}
+
 test "a sum of many batches cancels what they share, however large their numerators are" {
   offset = each(0, Int.max_value() - 1, Int.min_value())
 

@@ -30,6 +30,29 @@ test "an edge of length 0 doesn't hide a border" {
   expect borders_of(edges, [0, 3], 5) == [Border { point: :node(1), sources: [0, 1] }]
 }
 
+test "a source at the end of a one-way edge wins only that node, and is on no border" {
+  network = network_of([Edge { from: 0, to: 1, length: 10, is_one_way: true }])
+  grown = reach.grow(network, at_nodes([0, 1]))
+  coverage = grown.within(100)
+  expect coverage.territories.map(territory => territory.length) == [Length(10), Length(0)]
+  expect coverage.borders.is_empty()
+  expect grown.nearest(:node(1)) == Arrival { cost: 0, source: 1 }
+  expect grown.nearest(:along(0, 9)) == Arrival { cost: 9, source: 0 }
+}
+
+test "two sources on a loop meet twice, and not at the node that one of them spans" {
+  network = network_of([Edge { from: 0, to: 0, length: 10 }])
+  sources = [Source { place: :along(0, 2) }, Source { place: :along(0, 7) }]
+  coverage = reach.grow(network, sources).within(100)
+  expect coverage.pieces[0].map(piece => (piece.service?.source, piece.end))
+    == [(0, Length(9, 2)), (1, Length(19, 2)), (0, Length(10))]
+  expect coverage.territories.map(territory => territory.length) == [Length(5), Length(5)]
+  expect coverage.borders == [
+    Border { point: :along(0, Length(9, 2)), sources: [0, 1] },
+    Border { point: :along(0, Length(19, 2)), sources: [0, 1] },
+  ]
+}
+
 test "the borders are the model's" (seed: u32) {
   world = worlds.world_of(each(Shape.all), seed)
   coverage =
@@ -80,6 +103,23 @@ test "a border moves to a lower node once the budget gets there" {
   enough = grown.within(50)
   expect enough.borders == [at_node(0, [0, 1])]
   expect enough.territories.map(territory => territory.length) == [Length(60), Length(10)]
+}
+
+test "a border moves down through all three nodes of its point as the budget rises" {
+  network = network_of([
+    valve(0, 2),
+    valve(1, 2),
+    road(2, 3),
+    road(2, 4),
+    Edge { from: 3, to: 1, length: 30, is_one_way: true },
+    Edge { from: 3, to: 0, length: 50, is_one_way: true },
+  ])
+
+  grown = reach.grow(network, at_nodes([3, 4]))
+  expect grown.within(9).borders.is_empty()
+  for (budget, node) in [(10, 2), (29, 2), (30, 1), (49, 1), (50, 0)] {
+    expect grown.within(budget).borders == [at_node(node, [0, 1])]
+  }
 }
 
 test "borders are in order of the nodes that they're reported at" {

@@ -41,6 +41,19 @@ test "a source partway along spreads both ways, unless the edge is one-way" {
   ]
 }
 
+test "a head start leaves room for a negative budget and negative band limits" {
+  grown = reach.grow(street(10), [Source { place: :node(0), head_start: 10 }])
+  coverage = grown.within(-3, [-8, -5, 0])
+  expect coverage.pieces[0] == [
+    served(Length(0), Length(2), 0, 0),
+    served(Length(2), Length(5), 0, 1),
+    served(Length(5), Length(7), 0, 2),
+    unserved(Length(7), Length(10)),
+  ]
+  expect coverage.territories[0].length == Length(7)
+  expect coverage.territories[0].by_band == [Length(2), Length(3), Length(2), Length(0)]
+}
+
 test "pieces, stretches and points print by their parts" {
   (start, end) = (Length(0), Length(9, 2))
   expect "{served(start, end, 1, 2)}"

@@ -102,6 +102,18 @@ test "a damaged world is refused for its first problem, or else mapped in full" 
   }
 }
 
+test "an edge that takes a total over its limit is refused before a later edge is looked at" {
+  costly = Edge { from: 0, to: 1, length: 60_000_000_000_000_000, pace: 2 }
+  dangling = Edge { from: 0, to: 5, length: 1 }
+  expect reach.grow(
+    Network { node_count: 2, edges: [costly, dangling] },
+    [],
+  ) fails :network_too_costly
+
+  long = Edge { ..costly, length: max_distance + 1 }
+  expect reach.grow(Network { node_count: 2, edges: [long, dangling] }, []) fails :network_too_long
+}
+
 test "64-bit ids that are used as node numbers are refused, and don't crash the caller" {
   id = each(1 << 32, 1 << 55)
   network = Network { node_count: id + 1, edges: [Edge { from: 0, to: id, length: 0 }] }

@@ -1,6 +1,6 @@
 import reach { Edge, Length, Network, Service, Source, Stretch, Territory }
 import ./model
-import ./worlds { Shape, World }
+import ./worlds { Shape, World, at_nodes, network_of }
 
 test "each source has a total, and what's left over is unserved" {
   edges = [Edge { from: 0, to: 1, length: 9 }, Edge { from: 1, to: 2, length: 8 }]
@@ -14,6 +14,25 @@ test "each source has a total, and what's left over is unserved" {
 
   expect coverage.unserved == [Stretch { edge: 1, start: Length(5), end: Length(8) }]
   expect coverage.unserved_length == Length(3)
+}
+
+test "a total is right when a piece starts at the offset where one on another edge ended" {
+  network = network_of([
+    Edge { from: 0, to: 1, length: 10, pace: 3 },
+    Edge { from: 2, to: 0, length: 5, pace: 6 },
+  ])
+
+  coverage = reach.grow(network, at_nodes([0])).within(10, [5])
+  expect coverage.unserved == [
+    Stretch { edge: 0, start: Length(10, 3), end: Length(10) },
+    Stretch { edge: 1, start: Length(0), end: Length(10, 3) },
+  ]
+  expect coverage.territories
+    == [Territory { length: Length(5), by_band: [Length(5, 2), Length(5, 2)] }]
+  expect coverage.unserved_length == Length(10)
+
+  figures = coverage.whole_totals().territories[0]
+  expect figures.length == 5 and figures.by_band == [3, 2]
 }
 
 test "the totals and the unserved stretches are the model's" (seed: u32) {

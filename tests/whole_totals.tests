@@ -1,5 +1,5 @@
 import reach {
-  Coverage, Direction, Edge, Length, Source, WholeTerritory, WholeTotals, max_distance,
+  Coverage, Direction, Edge, Length, Source, Territory, WholeTerritory, WholeTotals, max_distance,
 }
 import ./worlds { Shape, at_nodes, network_of }
 
@@ -81,6 +81,15 @@ test "bands give way to their territory's figure" {
   // The territory is 1.2, and each band is 0.4.
   network = network_of([Edge { from: 0, to: 1, length: 2, pace: 5 }])
   expect table_of(reach.grow(network, at_nodes([0])).within(6, [2, 4])) == "1 [1, 0, 0], unserved 1"
+}
+
+test "bands that are edited so that they don't add up stay within a unit of their lengths" {
+  (band, figure) = each((Length(1, 2), 1), (Length(15, 2), 7))
+  network = network_of([Edge { from: 0, to: 1, length: 10 }])
+  coverage = reach.grow(network, at_nodes([0])).within(100)
+  territory = Territory { length: Length(10), by_band: [band, band] }
+  expect table_of(Coverage { ..coverage, territories: [territory] })
+    == "10 [{figure}, {figure}], unserved 0"
 }
 
 test "a world's figures add up, and are those of a slow model" (seed: u32) {
