@@ -3,6 +3,8 @@
 part proofs/length
 
 import ./fraction { Fraction, Ratio, is_lowest, is_sum }
+import ./tally { Tally }
+import ./unreduced { Unreduced }
 
 // Two fronts meet at a fraction whose denominator is the sum of their paces.
 pub const max_denominator = 20_000
@@ -132,144 +134,14 @@ pub Length is Shown {
   }
 }
 
-// A running total. Lengths with different denominators are kept apart until the end, so that adding
-// one takes no division, and doesn't get slower as the total's fraction gets longer.
-pub type Tally {
-  halves: Length,
-  // There can be millions of tallies, and most never need this.
-  fractions: Box<Fractions>?,
+// Returns none if the length is in the large form.
+internal inline fn Length.to_unreduced(self) -> Unreduced? {
+  claim if result is some(short) { short.ticks() == @ticks() }
+
+  if @form is :small(numerator, denominator) { Unreduced(numerator, denominator) } else { none }
 }
 
-// `rest` has what doesn't fit in a Part.
-type Fractions { by_denominator: Map<Int, Part>, rest: Length }
-  claim every denominator, part in @by_denominator { part.denominator == denominator }
-
-// A sum that hasn't been reduced.
-type Part { numerator: i128, denominator: Int }
-  claim is_whole_ticks(@ratio())
-
-pub inline fn Tally.new() -> Tally {
-  claim result.ticks() == 0
-
-  Tally { halves: whole(0), fractions: none }
-}
-
-pub fn Tally.add(edit self, length: Length) {
-  claim @ticks() == (old self).ticks() + length.ticks()
-
-  if length.form is :small(_, 1 | 2) {
-    @halves = @halves.add(length)
-  } else if edit @fractions is some(fractions) {
-    fractions.add(length)
-  } else {
-    var fractions = Fractions { by_denominator: Map(), rest: whole(0) }
-    fractions.add(length)
-    @fractions = Box.of(fractions)
-  }
-}
-
-// Adds the length between two offsets. They go in separately, since offsets have few denominators
-// and their differences have many.
-pub fn Tally.add_between(edit self, start: Length, end: Length) {
-  claim @ticks() == (old self).ticks() + end.ticks() - start.ticks()
-
-  if start.to_int() is some(a) and end.to_int() is some(b) and b.checked_sub(a) is some(units) {
-    @halves = @halves.add(whole(units))
-    return
-  }
-
-  @add(end)
-  @add(start.neg())
-}
-
-pub inline fn Tally.total(self) -> Length {
-  claim result.ticks() == @ticks()
-
-  fractions = @fractions else return @halves
-  fractions.added_to(@halves)
-}
-
-fn Fractions.add(edit self, length: Length) {
-  claim @ticks() == (old self).ticks() + length.ticks()
-
-  if length.to_part() is some(more) {
-    edit part = @by_denominator.get_or_insert(more.denominator, Part.zero(more.denominator))
-    if part.checked_add(more) is some(sum) {
-      part = sum
-      return
-    }
-  }
-
-  @rest = @rest.add(length)
-}
-
-// Adding anything to a long fraction is slow, so the parts go in batches that fill a machine word.
-fn Fractions.added_to(self, start: Length) -> Length {
-  claim result.ticks() == start.ticks() + @ticks()
-
-  parts = @by_denominator.values()
-  var total = start, batch = Part.zero(1)
-  for index, part in parts {
-    invariant total.ticks() + batch.ticks()
-      == start.ticks() + parts[..index].sum(done => done.ticks())
-
-    if batch.checked_add(part) is some(sum) {
-      batch = sum
-    } else {
-      total = total.add(batch.to_length())
-      batch = part
-    }
-  }
-
-  total = total.add(batch.to_length())
-  if @rest.to_int() == 0 { total } else { total.add(@rest) }
-}
-
-inline fn Part.zero(denominator: Int) -> Part {
-  proved require denominator > 0
-  claim result.ticks() == 0 and result.denominator == denominator
-
-  Part { numerator: 0, denominator }
-}
-
-// Returns none if the sum doesn't fit.
-inline fn Part.checked_add(self, other: Part) -> Part? {
-  claim if result is some(sum) {
-    sum.ticks() == @ticks() + other.ticks()
-      and if @denominator == other.denominator { sum.denominator == @denominator }
-  }
-
-  (numerator, denominator) = if @denominator == other.denominator {
-    (try @numerator.checked_add(other.numerator), @denominator)
-  } else {
-    ours = try @numerator.checked_mul(other.denominator)
-    theirs = try other.numerator.checked_mul(@denominator)
-    (try ours.checked_add(theirs), try @denominator.checked_mul(other.denominator))
-  }
-
-  proof sum_has_ticks(
-    Ratio { top: numerator, bottom: denominator },
-    @ratio(),
-    @ticks(),
-    other.ratio(),
-    other.ticks(),
-  )
-  Part { numerator, denominator }
-}
-
-fn Part.to_length(self) -> Length {
-  claim result.ticks() == @ticks()
-
-  reduced(@numerator, @denominator)
-}
-
-inline fn Length.to_part(self) -> Part? {
-  claim if result is some(part) { part.ticks() == @ticks() }
-
-  if @form is :small(numerator, denominator) { Part { numerator, denominator } } else { none }
-}
-
-fn Length.neg(self) -> Length {
+internal fn Length.neg(self) -> Length {
   claim result.ticks() == -@ticks()
 
   proof ticks_are_exact(self)
@@ -291,7 +163,7 @@ fn Length.to_fraction(self) -> Fraction {
   }
 }
 
-inline fn whole(units: Int) -> Length {
+pub inline fn whole(units: Int) -> Length {
   claim result.ticks() == in_ticks(units)
 
   Length { form: :small(units, 1) }
@@ -308,7 +180,7 @@ internal inline fn Length.to_int(self) -> Int? {
   if @form is :small(units, 1) { units } else { none }
 }
 
-inline fn reduced(numerator: i128, denominator: Int) -> Length {
+pub inline fn reduced(numerator: i128, denominator: Int) -> Length {
   proved require denominator > 0, is_whole_ticks(Ratio { top: numerator, bottom: denominator })
   claim result.ticks() * denominator == numerator * ticks_per_unit()
 

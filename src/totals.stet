@@ -3,12 +3,13 @@
 part proofs/totals
 
 import ./input { Direction, Network, Source }
-import ./length { Length, Tally, in_ticks }
+import ./length { Length, in_ticks }
 import ./pieces { Piece, Service }
 import ./rules {
   Entry, add_up, all_tile, are_right, covers, edge_ticks_with, gets_to_node, is_right, paces_on,
   ticks_with, unserved_on, unserved_stretches,
 }
+import ./tally { Tally }
 
 // How much one source serves, in all and in each band.
 pub data Territory { length: Length, by_band: List<Length> }

@@ -20,24 +20,6 @@ pub spec fn Length.ticks(self) -> Int {
 
 pub spec fn in_ticks(units: Int) -> Int { units * ticks_per_unit() }
 
-pub spec fn Tally.ticks(self) -> Int {
-  @halves.ticks() + if @fractions is some(fractions) { fractions.ticks() } else { 0 }
-}
-
-spec fn Fractions.ticks(self) -> Int {
-  @by_denominator.values().sum(part => part.ticks()) + @rest.ticks()
-}
-
-spec fn Part.ticks(self) -> Int {
-  opaque
-
-  claim has_ticks(@ratio(), result)
-
-  @numerator * ticks_per_unit() / @denominator
-}
-
-spec fn Part.ratio(self) -> Ratio { Ratio { top: @numerator, bottom: @denominator } }
-
 spec fn factorial(n: Int) -> Int {
   opaque
 
@@ -59,7 +41,7 @@ pub spec fn has_ticks(ratio: Ratio, ticks: Int) -> Bool {
   ratio.bottom > 0 and ticks * ratio.bottom == ratio.top * ticks_per_unit()
 }
 
-spec fn is_whole_ticks(ratio: Ratio) -> Bool {
+pub spec fn is_whole_ticks(ratio: Ratio) -> Bool {
   ratio.bottom > 0 and ratio.top * ticks_per_unit() % ratio.bottom == 0
 }
 
@@ -91,7 +73,7 @@ pub proof fn fraction_has_ticks(ratio: Ratio) {
 // Counting a Length in ticks doesn't round it.
 proof fn ticks_are_exact(length: Length) { claim has_ticks(length.ratio(), length.ticks()) }
 
-proof fn sum_has_ticks(sum: Ratio, a: Ratio, a_ticks: Int, b: Ratio, b_ticks: Int) {
+pub proof fn sum_has_ticks(sum: Ratio, a: Ratio, a_ticks: Int, b: Ratio, b_ticks: Int) {
   require sum.bottom > 0, is_sum(sum, a, b), has_ticks(a, a_ticks), has_ticks(b, b_ticks)
   claim has_ticks(sum, a_ticks + b_ticks) and is_whole_ticks(sum)
 }
