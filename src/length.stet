@@ -27,15 +27,6 @@ pub fn Length.new(numerator: Int, denominator: Denominator = 1) -> Length {
   of_ratio(numerator, denominator)
 }
 
-pub inline fn of_ratio(numerator: i128, denominator: Denominator) -> Length {
-  claim result.ticks() * denominator == in_ticks(numerator)
-
-  if denominator == 1 and Int.of(numerator) is some(units) { return whole(units) }
-
-  proof fraction_has_ticks(Ratio { top: numerator, bottom: denominator })
-  reduced(numerator, denominator)
-}
-
 pub inline fn Length.add(self, other: Length) -> Length {
   claim result.ticks() == @ticks() + other.ticks()
 
@@ -45,23 +36,6 @@ pub inline fn Length.add(self, other: Length) -> Length {
   }
 
   @add_fractions(other)
-}
-
-fn Length.add_fractions(self, other: Length) -> Length {
-  claim result.ticks() == @ticks() + other.ticks()
-
-  // Neither length is rounded when it's counted in ticks.
-  proof ticks_are_exact(self)
-  proof ticks_are_exact(other)
-  if @form is :small(a, b) and other.form is :small(c, d) {
-    (top, bottom) = (i128(a) * d + i128(c) * b, Int(b) * d)
-    proof sum_has_ticks(Ratio { top, bottom }, @ratio(), @ticks(), other.ratio(), other.ticks())
-    return reduced(top, bottom)
-  }
-
-  sum = @to_fraction().add(other.to_fraction())
-  proof sum_has_ticks(sum.ratio(), @ratio(), @ticks(), other.ratio(), other.ticks())
-  of_fraction(sum)
 }
 
 pub fn Length.sub(self, other: Length) -> Length {
@@ -105,21 +79,6 @@ pub fn Length.to_float(self) -> F64 {
     else F64(exact.numerator.sign()) * F64.infinity()
 }
 
-// Multiplies by `scale`, and rounds down. Returns none if that doesn't fit in an Int.
-internal fn Length.floor_times(self, scale: Int) -> Int? {
-  claim match result {
-    some(floor) => in_ticks(floor) <= @ticks() * scale < in_ticks(floor + 1)
-    none => not in_ticks(-(1 << 63)) <= @ticks() * scale < in_ticks(1 << 63)
-  }
-
-  proof floor_in_ticks(@ratio(), @ticks(), scale)
-  match @form {
-    :small(units, 1) => units.checked_mul(scale)
-    :small(numerator, denominator) => Int.of((i128(numerator) * scale).floor_div(denominator))
-    :large(exact) => exact.floor_times(scale)
-  }
-}
-
 // A whole number of tenths prints like 2.0 or 3.5, and any other length like 275/3.
 pub Length is Shown {
   fn text(self) -> Text {
@@ -132,6 +91,47 @@ pub Length is Shown {
 
     "{exact.numerator}/{exact.denominator}"
   }
+}
+
+// The rest is for the package's own use.
+
+pub inline fn whole(units: Int) -> Length {
+  claim result.ticks() == in_ticks(units)
+
+  Length { form: :small(units, 1) }
+}
+
+pub inline fn of_ratio(numerator: i128, denominator: Denominator) -> Length {
+  claim result.ticks() * denominator == in_ticks(numerator)
+
+  if denominator == 1 and Int.of(numerator) is some(units) { return whole(units) }
+
+  proof fraction_has_ticks(Ratio { top: numerator, bottom: denominator })
+  reduced(numerator, denominator)
+}
+
+pub inline fn reduced(numerator: i128, denominator: Int) -> Length {
+  proved require denominator > 0, is_whole_ticks(Ratio { top: numerator, bottom: denominator })
+  claim result.ticks() * denominator == numerator * ticks_per_unit()
+
+  (top, bottom) = fraction.lowest_terms(numerator, denominator)
+  proof equal_has_ticks(
+    Ratio { top, bottom },
+    Ratio { top: numerator, bottom: denominator },
+    numerator * ticks_per_unit() / denominator,
+  )
+  of_lowest(top, bottom)
+}
+
+internal inline fn Length.to_int(self) -> Int? {
+  claim if result is some(units) { @ticks() == in_ticks(units) }
+  claim if result is none {
+    every units in -(1 << 63)..1 << 63 { @ticks() != in_ticks(units) }
+  } by {
+    whole_is_small(self)
+  }
+
+  if @form is :small(units, 1) { units } else { none }
 }
 
 // Returns none if the length is in the large form.
@@ -154,6 +154,38 @@ internal fn Length.neg(self) -> Length {
   }
 }
 
+// Multiplies by `scale`, and rounds down. Returns none if that doesn't fit in an Int.
+internal fn Length.floor_times(self, scale: Int) -> Int? {
+  claim match result {
+    some(floor) => in_ticks(floor) <= @ticks() * scale < in_ticks(floor + 1)
+    none => not in_ticks(-(1 << 63)) <= @ticks() * scale < in_ticks(1 << 63)
+  }
+
+  proof floor_in_ticks(@ratio(), @ticks(), scale)
+  match @form {
+    :small(units, 1) => units.checked_mul(scale)
+    :small(numerator, denominator) => Int.of((i128(numerator) * scale).floor_div(denominator))
+    :large(exact) => exact.floor_times(scale)
+  }
+}
+
+fn Length.add_fractions(self, other: Length) -> Length {
+  claim result.ticks() == @ticks() + other.ticks()
+
+  if @to_unreduced() is some(a)
+      and other.to_unreduced() is some(b)
+      and a.checked_add(b) is some(sum) {
+    return sum.to_length()
+  }
+
+  // Neither length is rounded when it's counted in ticks.
+  proof ticks_are_exact(self)
+  proof ticks_are_exact(other)
+  sum = @to_fraction().add(other.to_fraction())
+  proof sum_has_ticks(sum.ratio(), @ratio(), @ticks(), other.ratio(), other.ticks())
+  of_fraction(sum)
+}
+
 fn Length.to_fraction(self) -> Fraction {
   claim result.ratio() == @ratio()
 
@@ -163,45 +195,11 @@ fn Length.to_fraction(self) -> Fraction {
   }
 }
 
-pub inline fn whole(units: Int) -> Length {
-  claim result.ticks() == in_ticks(units)
-
-  Length { form: :small(units, 1) }
-}
-
-internal inline fn Length.to_int(self) -> Int? {
-  claim if result is some(units) { @ticks() == in_ticks(units) }
-  claim if result is none {
-    every units in -(1 << 63)..1 << 63 { @ticks() != in_ticks(units) }
-  } by {
-    whole_is_small(self)
-  }
-
-  if @form is :small(units, 1) { units } else { none }
-}
-
-pub inline fn reduced(numerator: i128, denominator: Int) -> Length {
-  proved require denominator > 0, is_whole_ticks(Ratio { top: numerator, bottom: denominator })
-  claim result.ticks() * denominator == numerator * ticks_per_unit()
-
-  (top, bottom) = fraction.lowest_terms(numerator, denominator)
-  proof equal_has_ticks(
-    Ratio { top, bottom },
-    Ratio { top: numerator, bottom: denominator },
-    numerator * ticks_per_unit() / denominator,
-  )
-  of_lowest(top, bottom)
-}
-
 inline fn of_lowest(top: i128, bottom: Int) -> Length {
   proved require is_lowest(top, bottom), is_whole_ticks(Ratio { top, bottom })
   claim has_ticks(Ratio { top, bottom }, result.ticks())
 
-  if Int.of(top) is some(small_top) and i32.of(bottom) is some(small_bottom) {
-    return Length { form: :small(small_top, small_bottom) }
-  }
-
-  Length { form: :large(Box.of(Fraction(top, bottom))) }
+  Length { form: small_form(top, bottom) else :large(Box.of(Fraction(top, bottom))) }
 }
 
 fn of_fraction(take exact: Fraction) -> Length {
@@ -210,9 +208,14 @@ fn of_fraction(take exact: Fraction) -> Length {
 
   if exact.numerator.to_int() is some(top)
       and exact.denominator.to_int() is some(bottom)
-      and i32.of(bottom) is some(small_bottom) {
-    return Length { form: :small(top, small_bottom) }
+      and small_form(top, bottom) is some(form) {
+    return Length { form }
   }
 
   Length { form: :large(Box.of(exact)) }
+}
+
+// Decides which form a fraction takes. It returns none if that's the large one.
+inline fn small_form(top: i128, bottom: Int) -> Form? {
+  :small(try Int.of(top), try i32.of(bottom))
 }
