@@ -8,6 +8,7 @@ must terminate
 import ./src/border_rules
 import ./src/borders
 import ./src/input
+import ./src/junctions { Reached }
 import ./src/length { in_ticks }
 import ./src/origins { Origin }
 import ./src/pieces
@@ -174,7 +175,7 @@ pub fn Reach.within(self, budget: Int, band_limits: [Int] = []) -> Coverage fail
   territories = totals.territories(by_edge, @sources.size, band_limits.size + 1)
   unserved = totals.unserved(by_edge)
   unserved_length = totals.length_of(unserved)
-  reached = borders.Reached { arrivals: @at_nodes, budget }
+  reached = Reached { arrivals: @at_nodes, budget }
   prove reached.marks() == rules.reached_nodes(@network, @sources, @direction, budget)
   found_borders = borders.find(@network, reached, by_edge)
   proof borders.borders_are_reached(

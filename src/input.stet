@@ -8,7 +8,7 @@ pub const max_distance = 100_000_000_000_000_000
 
 pub const max_pace = 10_000
 
-// The limit on a network's nodes. It's the most that the UnionFind in borders.stet can number.
+// The limit on a network's nodes. It's the most that the UnionFind in junctions.stet can number.
 pub const max_nodes = 1 << 32
 
 // Nodes are numbered from 0. An edge's number is its index in `edges`.

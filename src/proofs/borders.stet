@@ -2,58 +2,6 @@
 
 part of borders
 
-pub spec fn is_numbered(network: Network) -> Bool {
-  network.node_count <= max_nodes and every edge in network.edges { joins_nodes(network, edge) }
-}
-
-// Two nodes have the same label exactly when they're at one point, and it's the lowest node there.
-spec fn label_points(labels: [Size], edges: [Edge]) -> Bool {
-  every node, label in labels {
-    label <= node and labels[label] == label and every other: Int {
-      is_same_point(edges, node, other) == (0 <= other < labels.size and labels[other] == label)
-    }
-  }
-}
-
-// A node only shares its point if it's at an end of an edge of length 0.
-proof fn points_are_joined(edges: [Edge]) {
-  claim every a: Int {
-    every b: Int {
-      if a != b and is_same_point(edges, a, b) { is_joined(edges, a) and is_joined(edges, b) }
-    }
-  }
-
-  decreases edges.size
-
-  if edges.size > 0 { points_are_joined(edges[..edges.size - 1]) }
-}
-
-spec fn is_joined(edges: [Edge], node: Int) -> Bool {
-  any edge in edges { edge.length == 0 and (edge.from == node or edge.to == node) }
-}
-
-pub spec fn Reached.marks(self) -> [Bool] {
-  @arrivals.map(best => best is some(arrival) and arrival.cost <= @budget)
-}
-
-// The only entries that differ from `lowest` are those of points whose lowest node isn't reached.
-// Each of those is a reached node at that point, and none of `seen` is a lower one.
-spec fn have_moved(entries: [Size], lowest: [Size], reached: [Bool], seen: [Size]) -> Bool {
-  entries.size == lowest.size
-    and (every node, entry in entries {
-      entry == lowest[node]
-        or (lowest[node] == node
-          and lowest.get(entry) == node
-          and is_marked(reached, entry)
-          and not is_marked(reached, node))
-    })
-    and every node in seen {
-      if lowest.get(node) is some(point) and is_marked(reached, node) {
-        entries.get(point) is some(entry) and is_marked(reached, entry) and entry <= node
-      }
-    }
-}
-
 spec fn Owners.has(self, junction: Int, source: Int) -> Bool {
   (0 <= junction < @first.size and @first[junction] == source)
     or (@shared.get(junction) is some(sources) and sources.has(source))
@@ -64,7 +12,7 @@ spec fn owns_end(
   source: Int,
   edge: Edge,
   pieces: [Piece],
-  junction_of: [Size],
+  junction_of: [Int],
   junction: Int,
 ) -> Bool {
   (0 <= edge.from < junction_of.size
@@ -80,7 +28,7 @@ spec fn Owners.lists_ends(
   self,
   edges: [Edge],
   by_edge: [List<Piece>],
-  junction_of: [Size],
+  junction_of: [Int],
   count: Int,
 ) -> Bool {
   every junction: Int {
@@ -108,7 +56,7 @@ proof fn owners_touch(
   network: Network,
   reached: [Bool],
   by_edge: [List<Piece>],
-  junction_of: [Size],
+  junction_of: [Int],
   owners: Owners,
 ) {
   require junction_of.size == network.node_count,
