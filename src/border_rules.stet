@@ -20,17 +20,18 @@ pub spec fn is_same_point(edges: [Edge], a: Int, b: Int) -> Bool {
         or (is_same_point(rest, a, last.to) and is_same_point(rest, last.from, b))))
 }
 
-pub spec fn is_marked(reached: [Bool], node: Int) -> Bool { reached.get(node) else false }
+// `marks` says of each node whether a trip reaches it within the budget.
+pub spec fn is_marked(marks: [Bool], node: Int) -> Bool { marks.get(node) else false }
 
 // A node's junction is the lowest node at its point that's reached. If none is, it's the lowest of
 // all, so that every point has a junction, and no border can be left out for the lack of one.
-pub spec fn is_junction_of(edges: [Edge], reached: [Bool], node: Int, junction: Int) -> Bool {
+pub spec fn is_junction_of(edges: [Edge], marks: [Bool], node: Int, junction: Int) -> Bool {
   is_same_point(edges, node, junction) and every other: Int {
     if is_same_point(edges, node, other) {
-      if is_marked(reached, junction) == is_marked(reached, other) {
+      if is_marked(marks, junction) == is_marked(marks, other) {
         junction <= other
       } else {
-        is_marked(reached, junction)
+        is_marked(marks, junction)
       }
     }
   }
@@ -43,7 +44,7 @@ pub spec fn owns(source: Int, pieces: [Piece], index: Int) -> Bool {
 // Whether one of a source's pieces touches a point. An edge's ends only count as nodes.
 pub spec fn touches(
   edges: [Edge],
-  reached: [Bool],
+  marks: [Bool],
   by_edge: [List<Piece>],
   source: Int,
   point: Point,
@@ -51,8 +52,8 @@ pub spec fn touches(
   match point {
     :node(junction) => any number, edge in edges {
       by_edge.get(number) is some(pieces)
-        and ((is_junction_of(edges, reached, edge.from, junction) and owns(source, pieces, 0))
-          or (is_junction_of(edges, reached, edge.to, junction)
+        and ((is_junction_of(edges, marks, edge.from, junction) and owns(source, pieces, 0))
+          or (is_junction_of(edges, marks, edge.to, junction)
             and owns(source, pieces, pieces.size - 1)))
     }
     :along(number, offset) => edges.get(number) is some(edge)
@@ -67,29 +68,24 @@ pub spec fn touches(
 // A border lists exactly the sources that touch its point, and there are two or more.
 pub spec fn is_border(
   edges: [Edge],
-  reached: [Bool],
+  marks: [Bool],
   by_edge: [List<Piece>],
   border: Border,
 ) -> Bool {
   border.sources.size >= 2
     and is_rising(border.sources)
-    and (every source in border.sources { touches(edges, reached, by_edge, source, border.point) })
+    and (every source in border.sources { touches(edges, marks, by_edge, source, border.point) })
     and every source: Int {
-      if touches(edges, reached, by_edge, source, border.point) { border.sources.has(source) }
+      if touches(edges, marks, by_edge, source, border.point) { border.sources.has(source) }
     }
 }
 
-pub spec fn is_shared(
-  edges: [Edge],
-  reached: [Bool],
-  by_edge: [List<Piece>],
-  point: Point,
-) -> Bool {
+pub spec fn is_shared(edges: [Edge], marks: [Bool], by_edge: [List<Piece>], point: Point) -> Bool {
   any one: Int {
     any other: Int {
       one != other
-        and touches(edges, reached, by_edge, one, point)
-        and touches(edges, reached, by_edge, other, point)
+        and touches(edges, marks, by_edge, one, point)
+        and touches(edges, marks, by_edge, other, point)
     }
   }
 }
@@ -118,13 +114,13 @@ pub spec fn is_listed(borders: [Border], point: Point) -> Bool {
 // There's one border for each point that several sources touch, and no others.
 pub spec fn are_the_borders(
   edges: [Edge],
-  reached: [Bool],
+  marks: [Bool],
   by_edge: [List<Piece>],
   borders: [Border],
 ) -> Bool {
   are_in_order(borders)
-    and (every border in borders { is_border(edges, reached, by_edge, border) })
+    and (every border in borders { is_border(edges, marks, by_edge, border) })
     and every point: Point {
-      if is_shared(edges, reached, by_edge, point) { is_listed(borders, point) }
+      if is_shared(edges, marks, by_edge, point) { is_listed(borders, point) }
     }
 }

@@ -37,8 +37,10 @@ pub fn find(network: Network, reached: Reached, by_edge: [List<Piece>]) -> List<
     all_tile(network.edges, by_edge)
   claim are_the_borders(network.edges, reached.marks(), by_edge, result)
 
-  at_nodes(network, reached, by_edge)
-    + inside_edges(proof_only(network.edges), proof_only(reached.marks()), by_edge)
+  at_junctions = at_nodes(network, reached, by_edge)
+  inside = inside_edges(proof_only(network.edges), by_edge)
+  proof changes_are_borders(network.edges, reached.marks(), by_edge, inside)
+  at_junctions + inside
 }
 
 fn at_nodes(network: Network, reached: Reached, by_edge: [List<Piece>]) -> List<Border> {
@@ -115,22 +117,11 @@ fn Owners.border_at(self, junction: Int) -> Border {
   Border { point: :node(junction), sources: @shared[junction].keys().sorted() }
 }
 
-fn inside_edges(
-  edges: ProofOnly<List<Edge>>,
-  reached: ProofOnly<List<Bool>>,
-  by_edge: [List<Piece>],
-) -> List<Border> {
+// Returns a border wherever one piece of an edge has a different owner from the next.
+fn inside_edges(edges: ProofOnly<List<Edge>>, by_edge: [List<Piece>]) -> List<Border> {
   proved require all_tile(edges, by_edge)
-  claim are_in_order(result)
-  claim every border in result {
-    border.point is :along(_, _) and is_border(edges, reached, by_edge, border)
-  }
-
-  claim every point: Point {
-    if point is :along(_, _) and is_shared(edges, reached, by_edge, point) {
-      is_listed(result, point)
-    }
-  }
+  claim are_in_order(result) and every border in result { is_at_change(by_edge, border) }
+  claim every edge, pieces in by_edge { lists_changes(result, edge, pieces, pieces.size) }
 
   var borders = List<Border>()
   for edge, edge_pieces in by_edge {
@@ -144,7 +135,7 @@ fn inside_edges(
     for index in 1..edge_pieces.size {
       invariant are_in_order(borders)
         and are_before(borders, edge, edge_pieces.get(index - 1)?.end.ticks() else 0)
-      invariant every border in borders { is_border(edges, reached, by_edge, border) }
+      invariant every border in borders { is_at_change(by_edge, border) }
       invariant every done in 0..edge {
         lists_changes(borders, done, by_edge[done], by_edge[done].size)
       }
@@ -158,14 +149,6 @@ fn inside_edges(
       point = Point.along(edge, edge_pieces[index].start)
       borders.push(Border { point, sources: [min(before, after), max(before, after)] })
     }
-  }
-
-  prove every point: Point {
-    if point is :along(_, _) and is_shared(edges, reached, by_edge, point) {
-      is_listed(borders, point)
-    }
-  } by {
-    shared_point_is_change(edges, reached, by_edge, borders, point)
   }
 
   borders

@@ -54,7 +54,7 @@ spec fn Owners.agrees_with(self, border: Border) -> Bool {
 
 proof fn owners_touch(
   network: Network,
-  reached: [Bool],
+  marks: [Bool],
   by_edge: [List<Piece>],
   junction_of: [Int],
   owners: Owners,
@@ -62,14 +62,14 @@ proof fn owners_touch(
   require junction_of.size == network.node_count,
     every edge in network.edges { joins_nodes(network, edge) }
   require every node, junction in junction_of {
-    is_junction_of(network.edges, reached, node, junction)
+    is_junction_of(network.edges, marks, node, junction)
   }
 
   require owners.lists_ends(network.edges, by_edge, junction_of, network.edges.size)
   claim every junction: Int {
     every source: Int {
       owners.has(junction, source)
-        == touches(network.edges, reached, by_edge, source, :node(junction))
+        == touches(network.edges, marks, by_edge, source, :node(junction))
     }
   }
 }
@@ -88,6 +88,19 @@ spec fn changes_owner(pieces: [Piece], index: Int) -> Bool {
     and pieces[index - 1].service is some(before)
     and pieces[index].service is some(after)
     and before.source != after.source
+}
+
+// The border is where an edge's pieces change owner, and it names those two sources.
+spec fn is_at_change(by_edge: [List<Piece>], border: Border) -> Bool {
+  border.point is :along(edge, offset)
+    and by_edge.get(edge) is some(pieces)
+    and border.sources is [low, high]
+    and low < high
+    and any index, piece in pieces {
+      piece.start == offset
+        and ((owns(low, pieces, index - 1) and owns(high, pieces, index))
+          or (owns(high, pieces, index - 1) and owns(low, pieces, index)))
+    }
 }
 
 // There's a border at each change of owner among an edge's first `count` pieces.
@@ -112,14 +125,44 @@ proof fn pieces_are_in_order(pieces: [Piece], ticks: Int) {
   claim every piece in pieces { 0 <= piece.start.ticks() and piece.end.ticks() <= ticks }
 }
 
+// Inside edges, the changes of owner are exactly the borders, whichever nodes are reached.
+proof fn changes_are_borders(
+  edges: [Edge],
+  marks: [Bool],
+  by_edge: [List<Piece>],
+  borders: [Border],
+) {
+  require all_tile(edges, by_edge), every border in borders { is_at_change(by_edge, border) }
+  require every edge, pieces in by_edge { lists_changes(borders, edge, pieces, pieces.size) }
+  claim every border in borders { is_border(edges, marks, by_edge, border) } by {
+    change_is_border(edges, marks, by_edge, border)
+  }
+
+  claim every point: Point {
+    if point is :along(_, _) and is_shared(edges, marks, by_edge, point) {
+      is_listed(borders, point)
+    }
+  } by {
+    shared_point_is_change(edges, marks, by_edge, borders, point)
+  }
+}
+
+proof fn change_is_border(edges: [Edge], marks: [Bool], by_edge: [List<Piece>], border: Border) {
+  require all_tile(edges, by_edge), is_at_change(by_edge, border)
+  claim is_border(edges, marks, by_edge, border)
+
+  :along(edge, _) = border.point else return
+  pieces_are_in_order(by_edge[edge], in_ticks(edges[edge].length))
+}
+
 proof fn shared_point_is_change(
   edges: [Edge],
-  reached: [Bool],
+  marks: [Bool],
   by_edge: [List<Piece>],
   borders: [Border],
   point: Point,
 ) {
-  require all_tile(edges, by_edge), point is :along(_, _), is_shared(edges, reached, by_edge, point)
+  require all_tile(edges, by_edge), point is :along(_, _), is_shared(edges, marks, by_edge, point)
   require every edge, pieces in by_edge { lists_changes(borders, edge, pieces, pieces.size) }
   claim is_listed(borders, point)
 
@@ -240,29 +283,29 @@ pub proof fn borders_are_reached(
   direction: Direction,
   budget: Int,
   limits: [Int],
-  reached: [Bool],
+  marks: [Bool],
   by_edge: [List<Piece>],
   borders: [Border],
 ) {
   require is_sound(network, sources),
     all_tile(network.edges, by_edge),
-    reached.size == network.node_count
+    marks.size == network.node_count
   require every number, pieces in by_edge {
     are_right(network, sources, direction, budget, limits, number, pieces)
   }
 
-  require every node, is_in in reached {
-    is_in == is_reached(network, sources, direction, budget, node)
+  require every node, mark in marks {
+    mark == is_reached(network, sources, direction, budget, node)
   }
 
-  require every border in borders { is_border(network.edges, reached, by_edge, border) }
+  require every border in borders { is_border(network.edges, marks, by_edge, border) }
   claim every border in borders {
     if border.point is :node(node) { is_reached(network, sources, direction, budget, node) }
   }
 
   prove every number, edge in network.edges {
-    (if by_edge[number].first()?.service is not none { reached[edge.from] })
-      and if by_edge[number].last()?.service is not none { reached[edge.to] }
+    (if by_edge[number].first()?.service is not none { marks[edge.from] })
+      and if by_edge[number].last()?.service is not none { marks[edge.to] }
   } by {
     served_ends_are_reached(network, sources, direction, budget, limits, number, by_edge[number])
   }
