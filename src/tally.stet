@@ -38,6 +38,7 @@ pub fn Tally.add(edit self, length: Length) {
 // Adds the length between two offsets. They go in separately, since offsets have few denominators
 // and their differences have many.
 pub fn Tally.add_between(edit self, start: Length, end: Length) {
+  proved require start.ticks() <= end.ticks()
   claim @ticks() == (old self).ticks() + end.ticks() - start.ticks()
 
   if start.to_int() is some(a) and end.to_int() is some(b) and b.checked_sub(a) is some(units) {

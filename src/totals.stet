@@ -40,13 +40,17 @@ pub fn territories(
 // A piece that's part of a territory.
 data Share { band: Int, piece: read Piece }
 
+// The pieces come edge by edge, with the sources mixed up. Regrouping them lets each territory be
+// finished before the next is begun, so only one source's tallies are in memory at a time. With
+// many paces, each tally has a map of denominators, and there's a tally for every band.
 fn shares_by_source(
   by_edge: [List<Piece>],
   source_count: Size,
   band_count: Size,
 ) -> List<List<Share>> {
   proved require every pieces in by_edge { are_countable(pieces, source_count, band_count) }
-  claim result.size == source_count and every shares in result { have_bands(shares, band_count) }
+  claim result.size == source_count
+    and every shares in result { are_valid_shares(shares, band_count) }
   claim result.sum(shares => ticks_shared(shares)) + ticks_with(by_edge, none)
     == ticks_in_all(by_edge)
   claim shares_out(result, by_edge, [])
@@ -54,13 +58,13 @@ fn shares_by_source(
   var by_source = List.filled(source_count, List<Share>())
   for edge, edge_pieces in by_edge {
     invariant by_source.size == source_count
-      and every shares in by_source { have_bands(shares, band_count) }
+      and every shares in by_source { are_valid_shares(shares, band_count) }
     invariant shares_out(by_source, by_edge[..edge], [])
 
     spec before = by_source.sum(shares => ticks_shared(shares))
     for index, piece in edge_pieces {
       invariant by_source.size == source_count
-        and every shares in by_source { have_bands(shares, band_count) }
+        and every shares in by_source { are_valid_shares(shares, band_count) }
       invariant shares_out(by_source, by_edge[..edge], edge_pieces[..index])
       invariant by_source.sum(shares => ticks_shared(shares))
           + edge_ticks_with(edge_pieces[..index], none)
@@ -75,27 +79,34 @@ fn shares_by_source(
 }
 
 fn territory_of(shares: [Share], band_count: Size) -> Territory {
-  proved require have_bands(shares, band_count)
+  proved require are_valid_shares(shares, band_count)
   claim result.by_band.size == band_count and result.length.ticks() == ticks_shared(shares)
   claim result.by_band.sum(total => total.ticks()) == ticks_shared(shares)
   claim every band, total in result.by_band { total.ticks() == ticks_in_band(shares, band) }
 
-  var in_all = Tally(), last_end = Length(0)
+  // Pieces that follow on from each other, as they do at a band's limit, go into `in_all` as one
+  // span, which saves adding and taking away the fraction between them. They needn't be on the same
+  // edge, since a to b and b to c are as long as a to c wherever they are.
+  var in_all = Tally(), span_start = Length(0), span_end = Length(0)
   var by_band = List.filled_by(band_count, _ => Tally())
   for index, share in shares {
+    invariant span_start.ticks() <= span_end.ticks()
+    invariant in_all.ticks() + span_end.ticks() - span_start.ticks()
+      == ticks_shared(shares[..index])
     invariant by_band.size == band_count
-      and in_all.ticks() + last_end.ticks() == ticks_shared(shares[..index])
     invariant by_band.sum(tally => tally.ticks()) == ticks_shared(shares[..index])
     invariant every band, tally in by_band { tally.ticks() == ticks_in_band(shares[..index], band) }
 
-    // Each end is held back, since it cancels the next piece's start if only a band's limit is
-    // there.
-    if share.piece.start != last_end { in_all.add_between(share.piece.start, last_end) }
-    last_end = share.piece.end
+    if share.piece.start != span_end {
+      in_all.add_between(span_start, span_end)
+      span_start = share.piece.start
+    }
+
+    span_end = share.piece.end
     by_band[share.band].add_between(share.piece.start, share.piece.end)
   }
 
-  in_all.add(last_end)
+  in_all.add_between(span_start, span_end)
   Territory { length: in_all.total(), by_band: by_band.map(tally => tally.total()) }
 }
 
@@ -129,6 +140,7 @@ pub fn unserved(by_edge: [List<Piece>]) -> List<Stretch> {
 }
 
 pub fn length_of(stretches: [Stretch]) -> Length {
+  proved require every stretch in stretches { stretch.start.ticks() < stretch.end.ticks() }
   claim result.ticks() == stretches.sum(stretch => stretch.end.ticks() - stretch.start.ticks())
 
   var tally = Tally()

@@ -18,8 +18,8 @@ spec fn ticks_in_band(shares: [Share], band: Int) -> Int {
   shares.sum(share => if share.band == band { share.ticks() } else { 0 })
 }
 
-spec fn have_bands(shares: [Share], band_count: Int) -> Bool {
-  every share in shares { 0 <= share.band < band_count }
+spec fn are_valid_shares(shares: [Share], band_count: Int) -> Bool {
+  every share in shares { share.ticks() > 0 and 0 <= share.band < band_count }
 }
 
 // In each band, each source's shares are as long as its pieces of these edges and of one more.
