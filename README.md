@@ -199,10 +199,10 @@ Where the proofs stop:
 - `whole_totals` takes less time than making the map, on the grid with a hundred paces.
 - The wording of each `Problem` is tested by examples.
 - `nearest` stays quick however many sources share an edge. That's tested with 100,000 sources on a line, both as one edge and cut into many.
-- The search's queue gives the cheapest arrival first, which its speed depends on. test/large.stet and test/paced.stet run networks with millions of edges, and print their times. They set no limit on `grow` or `within`.
-- On grids with a hundred paces, a piece takes at most three times as long as it does without paces in 60 bands, and four times in hundreds of bands. test/bands.sh times that.
+- The search's queue gives the cheapest arrival first, which its speed depends on. checks/large/shapes.stet and checks/large/paces.stet run networks with millions of edges, and print their times. They set no limit on `grow` or `within`.
+- On grids with a hundred paces, a piece takes at most three times as long as it does without paces in 60 bands, and four times in hundreds of bands. checks/large/bands.stet times that.
 
 The proofs would share any mistake in their definitions, so tests check the answers in other ways too:
 - Generated networks of up to 60 nodes and 200 edges, with paces up to 4, are compared in both directions with a slow model that walks each edge in small steps.
 - The same networks are scaled up to the largest lengths and head starts, and have to give the same `Coverage` and `nearest`, scaled up. Slowed down to the largest paces, they have to give the same `Coverage`.
-- The whole map of a grid of 2 million edges is compared with a plain version (test/audit.stet), without paces, and with a hundred of them in each direction. So are smaller grids in 60 bands.
+- The whole map of a grid of 2 million edges is compared with a plain version (checks/large/audit.stet), without paces, and with a hundred of them in each direction. So are smaller grids in 60 bands.

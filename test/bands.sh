@@ -1,6 +1,6 @@
 #!/bin/sh
-# A script in Stet isn't optimized, so its times aren't those that a caller would see.
+# This builds the check, since `stet run` doesn't optimize, and its times aren't a caller's.
 set -e
 mkdir -p tmp
-stet build bench/bands.stet -o tmp/bands
+stet build checks/large/bands.stet -o tmp/bands
 tmp/bands

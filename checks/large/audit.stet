@@ -1,5 +1,5 @@
 // Works a large map out again in a plain way, and panics where the package's differs. Unlike the
-// model in tests/, it copes with millions of edges. They all have to have some length.
+// model in checks/small/, it copes with millions of edges. They all have to have some length.
 
 import reach {
   Arrival, Border, Coverage, Direction, Edge, Length, Network, Piece, Reach, Service, Source,

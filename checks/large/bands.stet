@@ -1,8 +1,8 @@
-// Times maps in many bands, with a hundred paces and without. test/bands.sh builds and runs it.
+// Times maps in many bands, with a hundred paces and without.
 
 import random
 import reach { Direction, Network, Reach, Source }
-import ../test/maps { grid, with_paces }
+import ./maps { grid, with_paces }
 
 // Panics if paces make each piece of a grid's map take over three times as long, or four with more
 // than 60 bands. The map without paces measures the machine, and a busy one gets three tries.
