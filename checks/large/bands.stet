@@ -2,7 +2,7 @@
 
 import random
 import reach { Direction, Network, Reach, Source }
-import ./maps { grid, with_paces }
+import ./grids { grid, with_paces }
 
 // Panics if paces make each piece of a grid's map take over three times as long, or four with more
 // than 60 bands. The map without paces measures the machine, and a busy one gets three tries.

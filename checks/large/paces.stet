@@ -2,26 +2,27 @@
 
 import random
 import reach { Direction, Edge, Network, Source }
-import ./audit
-import ./maps { grid, timed, with_paces }
+import ./grids { grid, with_paces }
+import ./trial { Trial }
 
 // Gives the grid a hundred paces, on hills, so that its totals have thousands of denominators.
-fn city_by_time(take plain: Network, sources: [Source]) {
+fn city_by_time() {
+  (plain, sources) = grid()
   network = with_paces(plain, 10_000)
-  (budget, limits) = (30_000_000, [5_000_000, 10_000_000, 20_000_000])
   for direction in Direction.all {
-    name = "the grid with a hundred paces, {direction}"
-    coverage = timed(name, network, sources, budget, limits, direction)
+    trial =
+      Trial(copy network, copy sources, 30_000_000, [5_000_000, 10_000_000, 20_000_000], direction)
+    trial.print_times("the grid with a hundred paces, {direction}")
+    trial.check_totals()
+    trial.audit()
+    if trial.times.whole_totals > trial.times.grow + trial.times.within {
+      panic("the figures took longer than the map")
+    }
 
-    start = Clock.monotonic()
-    grown = reach.grow(copy network, copy sources, direction)
-    again = grown.within(budget, limits)
-    made = Clock.monotonic()
-    totals = again.whole_totals()
-    if Clock.monotonic() - made > made - start { panic("the figures took longer than the map") }
-    if totals != coverage.whole_totals() { panic("the same map gave other figures") }
-
-    audit.check(grown, budget, limits, coverage)
+    // The map is made again on purpose, to see that its figures depend on nothing else.
+    if trial.grown.within(trial.budget, trial.limits).whole_totals() != trial.totals {
+      panic("the same map gave other figures")
+    }
   }
 }
 
@@ -29,11 +30,11 @@ fn city_by_time(take plain: Network, sources: [Source]) {
 fn town_by_the_minute() {
   (plain, sources) = grid(side: 100)
   for slowest in [100, 1440, 10_000] {
-    network = with_paces(plain, slowest)
-    (budget, limits) = (3000 * slowest, List.filled_by(59, band => (band + 1) * 50 * slowest))
-    name = "a small grid in 60 bands, at paces up to {slowest}"
-    coverage = timed(name, network, sources, budget, limits)
-    audit.check(reach.grow(network, copy sources), budget, limits, coverage)
+    limits = List.filled_by(59, band => (band + 1) * 50 * slowest)
+    trial = Trial(with_paces(copy plain, slowest), copy sources, 3000 * slowest, limits)
+    trial.print_times("a small grid in 60 bands, at paces up to {slowest}")
+    trial.check_totals()
+    trial.audit()
   }
 }
 
@@ -48,16 +49,16 @@ fn every_pace() {
 
   network = Network { node_count: 2, edges }
   sources = [Source { place: :node(0) }, Source { place: :node(1) }]
-  coverage =
-    timed("a million edges cut at every pace", network, sources, 45_000_000_001, [1_000_003])
-  if "{coverage.territories[0].length}".size < 10_000 {
+  trial = Trial(network, sources, 45_000_000_001, [1_000_003])
+  trial.print_times("a million edges cut at every pace")
+  trial.check_totals()
+  if "{trial.coverage.territories[0].length}".size < 10_000 {
     panic("the total is too plain to be a test")
   }
 }
 
 fn main() {
-  (network, sources) = grid()
-  city_by_time(network, sources)
+  city_by_time()
   town_by_the_minute()
   every_pace()
 }

@@ -1,30 +1,32 @@
 // Runs large networks of several shapes, checks their maps, and prints their times.
 
 import reach { Arrival, Edge, Length, Network, Point, Source }
-import ./audit
-import ./maps { grid, timed }
+import ./grids { grid }
+import ./trial { Trial }
 
 fn city() {
   (network, sources) = grid()
-  (budget, limits) = (3000, [500, 1000, 2000])
-  coverage = timed("a grid of 2 million edges", network, sources, budget, limits)
-  if coverage.borders.is_empty() or coverage.unserved.is_empty() {
+  trial = Trial(network, sources, 3000, [500, 1000, 2000])
+  trial.print_times("a grid of 2 million edges")
+  trial.check_totals()
+  if trial.coverage.borders.is_empty() or trial.coverage.unserved.is_empty() {
     panic("the grid is too plain to be a test")
   }
 
-  audit.check(reach.grow(network, sources), budget, limits, coverage)
+  trial.audit()
 }
 
 fn crowded_edge() {
   count = 1_000_000
   network = Network { node_count: 2, edges: [Edge { from: 0, to: 1, length: 3 * count }] }
   sources = List.filled_by(count, index => Source { place: :along(0, 3 * (count - index)) })
-  coverage = timed("a million sources on one edge", network, sources, 3, [])
-  if coverage.borders.size != count - 1 { panic("a border is missing") }
+  trial = Trial(network, sources, 3)
+  trial.print_times("a million sources on one edge")
+  trial.check_totals()
+  if trial.coverage.borders.size != count - 1 { panic("a border is missing") }
 
-  grown = reach.grow(network, sources)
   for source in 0..count {
-    found = grown.nearest(:along(0, 3 * (count - source) - 1))
+    found = trial.grown.nearest(:along(0, 3 * (count - source) - 1))
     if found != Arrival { cost: 1, source } { panic("a place's nearest source is wrong") }
   }
 }
@@ -34,8 +36,10 @@ fn star() {
   edges = List.filled_by(count, index => Edge { from: index + 1, to: 0, length: 5 })
   sources = List.filled_by(count, index => Source { place: :node(count - index) })
   network = Network { node_count: count + 1, edges }
-  coverage = timed("a million territories at one node", network, sources, 5, [])
-  if coverage.borders[0].sources.size != count { panic("a territory is missing") }
+  trial = Trial(network, sources, 5)
+  trial.print_times("a million territories at one node")
+  trial.check_totals()
+  if trial.coverage.borders[0].sources.size != count { panic("a territory is missing") }
 }
 
 // Between each two sources is a junction, with a valve into it from a lower node.
@@ -49,8 +53,10 @@ fn valves() {
 
   sources = List.filled_by(count + 1, index => Source { place: :node(3 * index) })
   network = Network { node_count: 3 * count + 1, edges }
-  coverage = timed("a million borders at valves", network, sources, 5, [])
-  if coverage.borders.map(border => border.point)
+  trial = Trial(network, sources, 5)
+  trial.print_times("a million borders at valves")
+  trial.check_totals()
+  if trial.coverage.borders.map(border => border.point)
       != List.filled_by(count, index => Point.node(3 * index + 2)) {
     panic("a border is on the wrong side of its valve")
   }
@@ -61,9 +67,12 @@ fn banded_chain() {
   edges = List.filled_by(count, from => Edge { from, to: from + 1, length: from % 2 * 2 })
   network = Network { node_count: count + 1, edges }
   limits = List.filled_by(count - 1, index => index + 1)
-  coverage =
-    timed("a million bands along a chain", network, [Source { place: :node(0) }], count, limits)
-  if coverage.territories[0].by_band.any(length => length != Length(1)) { panic("a band is wrong") }
+  trial = Trial(network, [Source { place: :node(0) }], count, limits)
+  trial.print_times("a million bands along a chain")
+  trial.check_totals()
+  if trial.coverage.territories[0].by_band.any(length => length != Length(1)) {
+    panic("a band is wrong")
+  }
 }
 
 fn main() {
