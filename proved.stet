@@ -277,7 +277,7 @@ proof fn stretches_are_pieces(by_edge: [List<Piece>]) {
 }
 
 proof fn length_is_at_most_cost(network: Network) {
-  require every edge in network.edges { rules.joins_nodes(network, edge) }
+  require every edge in network.edges { rules.is_sound_edge(network, edge) }
   claim network.edges.sum(edge => edge.length)
     <= network.edges.sum(edge => rules.greatest_cost(edge))
 }

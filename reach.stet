@@ -52,7 +52,8 @@ pub type Reach {
   on_edges: Map<Int, List<Origin>>,
 }
   claim origins.describes(@network, @sources, @direction, @at_nodes, @on_edges)
-  claim rules.is_in_range(@network, @sources) and search.cost_at_most(@at_nodes, search.max_cost)
+  claim rules.is_within_limits(@network, @sources)
+    and search.cost_at_most(@at_nodes, search.max_cost)
 
 // What the sources serve within one budget.
 pub data Coverage {
@@ -75,7 +76,8 @@ pub fn grow(
   direction: Direction = :outward,
 ) -> Reach fails Problem {
   claim succeeds
-    == (rules.is_sound(old network, old sources) and rules.is_in_range(old network, old sources))
+    == (rules.is_sound(old network, old sources)
+      and rules.is_within_limits(old network, old sources))
   claim if succeeds {
     result.network == old network
       and result.sources == old sources
@@ -197,7 +199,7 @@ pub fn Coverage.whole_totals(self) -> WholeTotals fails Problem {
   claim succeeds == rounding_rules.are_in_range(@territories, @unserved_length)
   claim if fails problem { problem is :network_too_long }
   claim if succeeds {
-    rounding_rules.stand_for(result, @territories, @unserved_length)
+    rounding_rules.are_figures_for(result, @territories, @unserved_length)
   }
 
   claim if succeeds {

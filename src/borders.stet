@@ -6,12 +6,12 @@ import ./border_rules {
   are_in_order, are_the_borders, is_border, is_junction_of, is_listed, is_shared, owns, touches,
 }
 import ./input { Direction, Edge, Network, Source }
-import ./junctions { Junctions, Reached, is_numbered }
+import ./junctions { Junctions, Reached, is_sound_network }
 import ./length { Length, in_ticks }
 import ./pieces { Piece }
 import ./rules {
   Entry, Trip, all_tile, are_right, cost_to_cover, cost_to_go, covers, gets_to_node, is_reached,
-  is_right, is_rising, is_sound, joins_nodes, may_go, paces_on, starts_on, tile,
+  is_right, is_rising, is_sound, is_sound_edge, may_go, paces_on, starts_on, tile,
 }
 
 // Like a Place, but it can be at a fraction, and one along an edge is never at either end.
@@ -32,7 +32,7 @@ pub data Border { point: Point, sources: List<Int> }
 
 // Returns the borders at nodes in order of their nodes, and then the rest in order of their edges.
 pub fn find(network: Network, reached: Reached, by_edge: [List<Piece>]) -> List<Border> {
-  proved require is_numbered(network),
+  proved require is_sound_network(network),
     reached.arrivals.size == network.node_count,
     all_tile(network.edges, by_edge)
   claim are_the_borders(network.edges, reached.marks(), by_edge, result)
@@ -44,7 +44,7 @@ pub fn find(network: Network, reached: Reached, by_edge: [List<Piece>]) -> List<
 }
 
 fn at_nodes(network: Network, reached: Reached, by_edge: [List<Piece>]) -> List<Border> {
-  proved require is_numbered(network),
+  proved require is_sound_network(network),
     reached.arrivals.size == network.node_count,
     by_edge.size == network.edges.size
   claim are_in_order(result)

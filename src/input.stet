@@ -120,7 +120,7 @@ spec fn pace_fits(given: Int?, distance: Int) -> Bool {
 pub fn check_network(network: Network) fails Problem {
   claim succeeds
     == (network.node_count <= max_nodes
-      and network.edges.all(edge => rules.joins_nodes(network, edge))
+      and network.edges.all(edge => rules.is_sound_edge(network, edge))
       and network.edges.sum(edge => rules.greatest_cost(edge)) <= max_distance)
 
   if network.node_count > max_nodes { fail :too_many_nodes }

@@ -8,7 +8,7 @@ part proofs/junctions
 import graph { UnionFind }
 import ./border_rules { is_junction_of, is_marked, is_same_point }
 import ./input { Edge, Network, max_nodes }
-import ./rules { joins_nodes }
+import ./rules { is_sound_edge }
 import ./search { Arrival }
 
 // The nodes that a source gets to within the budget.
@@ -29,7 +29,7 @@ pub type Junctions {
 }
 
 pub fn Junctions.new(network: Network, reached: Reached) -> Junctions {
-  proved require is_numbered(network), reached.arrivals.size == network.node_count
+  proved require is_sound_network(network), reached.arrivals.size == network.node_count
   claim result.by_node().size == network.node_count
   claim every node, junction in result.by_node() {
     0 <= junction < network.node_count
@@ -65,7 +65,7 @@ pub inline fn Junctions.of_node(edit self, node: Int) -> Int {
 }
 
 fn group_nodes(network: Network) -> UnionFind {
-  proved require is_numbered(network)
+  proved require is_sound_network(network)
   claim label_points(lowest_nodes(result, network.node_count), network.edges)
 
   var groups = UnionFind.new()
@@ -86,7 +86,7 @@ fn group_nodes(network: Network) -> UnionFind {
 
 // Returns both ends of each edge of length 0.
 fn zero_length_ends(network: Network) -> List<Size> {
-  proved require is_numbered(network)
+  proved require is_sound_network(network)
   claim every node in result { node < network.node_count }
   claim every edge in network.edges {
     if edge.length == 0 { result.has(edge.from) and result.has(edge.to) }

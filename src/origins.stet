@@ -7,7 +7,7 @@ part proofs/origins
 
 import ./input { Direction, Edge, Network, Paces, Source, max_distance, paces_of }
 import ./rules {
-  Entry, Trip, cost_to_go, enters, gets_to_node, holds_off, is_in_range, is_no_worse, is_sound,
+  Entry, Trip, cost_to_go, enters, gets_to_node, holds_off, is_within_limits, is_no_worse, is_sound,
   may_go, paces_on, starts_on, wins_node, wins_offset,
 }
 import ./search { Arrival }
@@ -35,7 +35,7 @@ pub fn contenders_by_edge(
   sources: [Source],
   direction: Direction,
 ) -> Map<Int, List<Origin>> {
-  proved require is_sound(network, sources), is_in_range(network, sources)
+  proved require is_sound(network, sources), is_within_limits(network, sources)
   claim lists_contenders(network, sources, direction, result)
 
   var by_edge = sources_by_edge(sources)

@@ -30,7 +30,12 @@ pub spec fn make_total(figures: [Int], lengths: [Int], total: Int) -> Bool {
   if in_ticks(total - 1) < lengths.sum() < in_ticks(total + 1) { figures.sum() == total }
 }
 
-pub spec fn stand_for(whole: WholeTotals, territories: [Territory], unserved: Length) -> Bool {
+// Each territory, each band and the unserved length has a figure that's close to it.
+pub spec fn are_figures_for(
+  whole: WholeTotals,
+  territories: [Territory],
+  unserved: Length,
+) -> Bool {
   figures = whole.territories.map(territory => territory.length) + [whole.unserved_length]
   lengths = territories.map(territory => territory.length.ticks()) + [unserved.ticks()]
   are_close(figures, lengths) and every source, territory in territories {

@@ -7,7 +7,8 @@ import ./pieces { Piece, Service }
 import ./search { Arrival }
 import ./totals { Stretch, Territory }
 
-pub spec fn joins_nodes(network: Network, edge: Edge) -> Bool {
+// The edge joins two of the network's nodes, its length isn't negative, and its paces are in range.
+pub spec fn is_sound_edge(network: Network, edge: Edge) -> Bool {
   is_node(network, edge.from) and is_node(network, edge.to) and edge.length >= 0 and has_paces(edge)
 }
 
@@ -34,14 +35,15 @@ pub spec fn paces_on(edge: Edge, direction: Direction) -> Paces {
   }
 }
 
-// Every edge joins two nodes, and every source is at a node or on an edge.
+// Every edge has valid nodes, a valid length and valid paces, and every source is at a node or on
+// an edge.
 pub spec fn is_sound(network: Network, sources: [Source]) -> Bool {
-  (every edge in network.edges { joins_nodes(network, edge) })
+  (every edge in network.edges { is_sound_edge(network, edge) })
     and every source in sources { is_place(network, source.place) }
 }
 
 // The limits that README.md gives.
-pub spec fn is_in_range(network: Network, sources: [Source]) -> Bool {
+pub spec fn is_within_limits(network: Network, sources: [Source]) -> Bool {
   network.node_count <= 4_294_967_296
     and network.edges.sum(edge => greatest_cost(edge)) <= 100_000_000_000_000_000
     and every source in sources { distance(0, source.head_start) <= 100_000_000_000_000_000 }

@@ -5,8 +5,8 @@ part proofs/costs, proofs/search
 
 import ./input { Direction, Edge, Network, Source, max_distance, paces_of }
 import ./rules {
-  Trip, gets_to_node, greatest_cost, holds_off, is_in_range, is_place, is_real, is_sound,
-  joins_nodes, paces_on, sets_out_to, wins_node,
+  Trip, gets_to_node, greatest_cost, holds_off, is_within_limits, is_place, is_real, is_sound,
+  is_sound_edge, paces_on, sets_out_to, wins_node,
 }
 
 // A source reaching a point. The cost is that of the trip, less the source's head start.
@@ -44,7 +44,7 @@ pub fn nearest_to_nodes(
   sources: [Source],
   direction: Direction,
 ) -> List<Arrival?> {
-  proved require is_sound(network, sources), is_in_range(network, sources)
+  proved require is_sound(network, sources), is_within_limits(network, sources)
   claim result.size == network.node_count and cost_at_most(result, max_cost)
   claim every node, best in result { wins_node(network, sources, direction, node, best) }
 
@@ -88,7 +88,7 @@ pub fn nearest_to_nodes(
 
 fn exits_by_node(network: Network, direction: Direction) -> List<List<Exit>> {
   proved require every edge in network.edges {
-    joins_nodes(network, edge) and greatest_cost(edge) <= max_distance
+    is_sound_edge(network, edge) and greatest_cost(edge) <= max_distance
   }
 
   claim lists_exits(network.edges, direction, result) and result.size == network.node_count
@@ -113,7 +113,7 @@ fn Search.set_out(edit self, network: Network, source: Source, direction: Direct
   proved require @best.size == network.node_count, is_place(network, source.place)
   proved require -max_distance <= source.head_start <= max_distance
   proved require every edge in network.edges {
-    joins_nodes(network, edge) and greatest_cost(edge) <= max_distance
+    is_sound_edge(network, edge) and greatest_cost(edge) <= max_distance
   }
 
   claim @improves_on(old self)

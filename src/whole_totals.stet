@@ -5,7 +5,7 @@ part proofs/whole_totals
 import ./input { Problem }
 import ./length { Length, in_ticks }
 import ./rounding_rules {
-  are_close, are_in_range, figures_add_up, is_in_range, lengths_add_up, make_total, stand_for,
+  are_close, are_in_range, figures_add_up, is_in_range, lengths_add_up, make_total, are_figures_for,
 }
 import ./rounding
 import ./totals { Territory }
@@ -21,7 +21,7 @@ pub data WholeTerritory { length: Int, by_band: List<Int> }
 pub fn round(territories: [Territory], unserved_length: Length) -> WholeTotals fails Problem {
   claim succeeds == are_in_range(territories, unserved_length)
   claim if fails problem { problem is :network_too_long }
-  claim if succeeds { stand_for(result, territories, unserved_length) }
+  claim if succeeds { are_figures_for(result, territories, unserved_length) }
   claim if succeeds {
     every total: Int {
       if lengths_add_up(territories, unserved_length, total) { figures_add_up(result, total) }

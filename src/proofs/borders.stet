@@ -60,7 +60,7 @@ proof fn owners_touch(
   owners: Owners,
 ) {
   require junction_of.size == network.node_count,
-    every edge in network.edges { joins_nodes(network, edge) }
+    every edge in network.edges { is_sound_edge(network, edge) }
   require every node, junction in junction_of {
     is_junction_of(network.edges, marks, node, junction)
   }

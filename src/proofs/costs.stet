@@ -14,15 +14,16 @@ pub spec fn cost_at_most(best: [Arrival?], limit: Int) -> Bool {
   }
 }
 
-spec fn is_reached(best: [Arrival?], node: Int) -> Bool {
+// Whether the search has got to a node yet, at any cost.
+spec fn has_arrival(best: [Arrival?], node: Int) -> Bool {
   0 <= node < best.size and best[node] is not none
 }
 
 spec fn explored_of(edge: Edge, best: [Arrival?]) -> Int {
-  if is_reached(best, edge.from) and is_reached(best, edge.to) { greatest_cost(edge) } else { 0 }
+  if has_arrival(best, edge.from) and has_arrival(best, edge.to) { greatest_cost(edge) } else { 0 }
 }
 
-// The total cost of the edges that have been reached at both ends.
+// The total cost of the edges that have an arrival at both ends.
 spec fn explored(edges: [Edge], best: [Arrival?]) -> Int {
   claim if every edge in edges { greatest_cost(edge) >= 0 } {
     0 <= result <= edges.sum(edge => greatest_cost(edge))

@@ -2,8 +2,9 @@
 
 part of junctions
 
-pub spec fn is_numbered(network: Network) -> Bool {
-  network.node_count <= max_nodes and every edge in network.edges { joins_nodes(network, edge) }
+// Its edges are sound, and a UnionFind can number its nodes.
+pub spec fn is_sound_network(network: Network) -> Bool {
+  network.node_count <= max_nodes and every edge in network.edges { is_sound_edge(network, edge) }
 }
 
 // Two nodes have the same label exactly when they're at one point, and it's the lowest node there.

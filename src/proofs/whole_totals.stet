@@ -9,7 +9,8 @@ spec fn has_bands_of(whole: WholeTerritory, territory: Territory) -> Bool {
   are_close(whole.by_band, bands) and make_total(whole.by_band, bands, whole.length)
 }
 
-spec fn have_bands(wholes: [WholeTerritory], territories: [Territory], figures: [Int]) -> Bool {
+// Each territory so far has the figure that it was given, and its bands are rounded to make that.
+spec fn are_rounded_to(wholes: [WholeTerritory], territories: [Territory], figures: [Int]) -> Bool {
   wholes.size <= territories.size < figures.size and every source, whole in wholes {
     whole.length == figures[source] and has_bands_of(whole, territories[source])
   }
@@ -39,8 +40,8 @@ proof fn parts_make_report(
   require whole.territories.size == territories.size, figures.last() == whole.unserved_length
   require are_close(figures, lengths)
   require figures.sum() == sum, in_ticks(sum - 1) < lengths.sum() < in_ticks(sum + 1)
-  require have_bands(whole.territories, territories, figures)
-  claim stand_for(whole, territories, unserved)
+  require are_rounded_to(whole.territories, territories, figures)
+  claim are_figures_for(whole, territories, unserved)
   claim every total: Int {
     if lengths_add_up(territories, unserved, total) { figures_add_up(whole, total) }
   }
