@@ -5,9 +5,9 @@ import ./reach { Coverage, Direction, Edge, Network, Piece, Reach, Service, Sour
 import ./src/length { in_ticks }
 import ./src/rounding_rules { are_in_range, figures_add_up, lengths_add_up }
 import ./src/rules {
-  Entry, add_up, are_right, covers, gets_to_node, is_right, paces_on, ticks_with,
-  unserved_stretches,
+  Entry, Trip, add_up, are_right, covers, is_right, ticks_with, unserved_stretches,
 }
+import ./src/trips { ends_at }
 
 // Raising the budget never uncovers anything, or changes its owner or band. The pieces of both maps
 // tile the edge, so it's enough to compare those that overlap.
@@ -180,64 +180,22 @@ proof fn answer_is_kept(
   claim before is none or after == before
 }
 
+// A trip sets out inside the zone, and no hop leads out of it.
 proof fn trip_stays_in(
   network: Network,
   sources: [Source],
   direction: Direction,
   zone: [Int],
   node: Int,
-  source: Int,
-  cost: Int,
-  hops: Int,
+  trip: Trip,
 ) {
   require is_trap(network, sources, direction, zone)
-  claim if gets_to_node(network, sources, direction, node, source, cost, hops) { zone.has(node) }
-  decreases hops
+  claim if ends_at(network, sources, direction, node, trip) { zone.has(node) }
+  decreases trip.hops
 
-  if hops > 0 {
-    prove every edge in network.edges {
-      (zone.has(edge.from)
-          or not gets_to_node(
-            network,
-            sources,
-            direction,
-            edge.from,
-            source,
-            cost - (paces_on(edge, direction).forward else 0) * edge.length,
-            hops - 1,
-          ))
-        and (zone.has(edge.to)
-          or not gets_to_node(
-            network,
-            sources,
-            direction,
-            edge.to,
-            source,
-            cost - (paces_on(edge, direction).backward else 0) * edge.length,
-            hops - 1,
-          ))
-    } by {
-      trip_stays_in(
-        network,
-        sources,
-        direction,
-        zone,
-        edge.from,
-        source,
-        cost - (paces_on(edge, direction).forward else 0) * edge.length,
-        hops - 1,
-      )
-      trip_stays_in(
-        network,
-        sources,
-        direction,
-        zone,
-        edge.to,
-        source,
-        cost - (paces_on(edge, direction).backward else 0) * edge.length,
-        hops - 1,
-      )
-    }
+  if trip.hops > 0 {
+    hop = trips.last_hop(network, sources, direction, node, trip)
+    trip_stays_in(network, sources, direction, zone, hop.from, trips.before(trip, hop))
   }
 }
 
@@ -260,10 +218,9 @@ proof fn outside_is_unserved(
 
   edge = network.edges[number]
   prove every entry: Entry { not covers(network, sources, direction, number, tick, entry) } by {
-    trip_stays_in(
-      network, sources, direction, zone, edge.from, entry.source, entry.cost, entry.hops,
-    )
-    trip_stays_in(network, sources, direction, zone, edge.to, entry.source, entry.cost, entry.hops)
+    trip = Trip { source: entry.source, cost: entry.cost, hops: entry.hops }
+    trip_stays_in(network, sources, direction, zone, edge.from, trip)
+    trip_stays_in(network, sources, direction, zone, edge.to, trip)
   }
 }
 

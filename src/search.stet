@@ -8,6 +8,7 @@ import ./rules {
   Trip, gets_to_node, greatest_cost, holds_off, is_within_limits, is_place, is_real, is_sound,
   is_sound_edge, paces_on, sets_out_to, wins_node,
 }
+import ./trips
 
 // A source reaching a point. The cost is that of the trip, less the source's head start.
 pub data Arrival { cost: Int, source: Int }

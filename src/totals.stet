@@ -6,10 +6,11 @@ import ./input { Direction, Network, Source }
 import ./length { Length, in_ticks }
 import ./pieces { Piece, Service }
 import ./rules {
-  Entry, add_up, all_tile, are_right, covers, edge_ticks_with, gets_to_node, is_right, paces_on,
-  ticks_with, unserved_on, unserved_stretches,
+  Entry, Trip, add_up, all_tile, are_right, covers, edge_ticks_with, is_right, ticks_with,
+  unserved_on, unserved_stretches,
 }
 import ./tally { Tally }
+import ./trips { ends_at }
 
 // How much one source serves, in all and in each band.
 pub data Territory { length: Length, by_band: List<Length> }

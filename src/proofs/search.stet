@@ -131,6 +131,7 @@ spec fn is_settled(
     }
 }
 
+// The arrival one edge earlier holds the trip off, and it has been passed on along that edge.
 proof fn no_trip_beats(
   network: Network,
   sources: [Source],
@@ -146,49 +147,8 @@ proof fn no_trip_beats(
   decreases trip.hops
 
   if trip.hops > 0 {
-    prove every edge in network.edges {
-      if edge.to == node
-          and paces_on(edge, direction).forward is not none
-          and gets_to_node(
-            network,
-            sources,
-            direction,
-            edge.from,
-            trip.source,
-            trip.cost - (paces_on(edge, direction).forward else 0) * edge.length,
-            trip.hops - 1,
-          ) {
-        holds_off(best[node], trip.cost, trip.source)
-      }
-    } by {
-      no_trip_beats(network, sources, direction, exits, best, edge.from, Trip {
-        source: trip.source,
-        cost: trip.cost - (paces_on(edge, direction).forward else 0) * edge.length,
-        hops: trip.hops - 1,
-      })
-    }
-
-    prove every edge in network.edges {
-      if edge.from == node
-          and paces_on(edge, direction).backward is not none
-          and gets_to_node(
-            network,
-            sources,
-            direction,
-            edge.to,
-            trip.source,
-            trip.cost - (paces_on(edge, direction).backward else 0) * edge.length,
-            trip.hops - 1,
-          ) {
-        holds_off(best[node], trip.cost, trip.source)
-      }
-    } by {
-      no_trip_beats(network, sources, direction, exits, best, edge.to, Trip {
-        source: trip.source,
-        cost: trip.cost - (paces_on(edge, direction).backward else 0) * edge.length,
-        hops: trip.hops - 1,
-      })
-    }
+    hop = trips.last_hop(network, sources, direction, node, trip)
+    no_trip_beats(network, sources, direction, exits, best, hop.from, trips.before(trip, hop))
   }
 }
 

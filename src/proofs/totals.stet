@@ -44,59 +44,20 @@ pub spec fn are_countable(pieces: [Piece], source_count: Int, band_count: Int) -
   }
 }
 
+// A trip keeps its source from hop to hop, and only a real source sets out.
 proof fn trip_has_source(
   network: Network,
   sources: [Source],
   direction: Direction,
   node: Int,
-  source: Int,
-  cost: Int,
-  hops: Int,
+  trip: Trip,
 ) {
-  require not 0 <= source < sources.size
-  claim not gets_to_node(network, sources, direction, node, source, cost, hops)
-  decreases hops
+  claim if ends_at(network, sources, direction, node, trip) { 0 <= trip.source < sources.size }
+  decreases trip.hops
 
-  if hops > 0 {
-    prove every edge in network.edges {
-      not gets_to_node(
-        network,
-        sources,
-        direction,
-        edge.from,
-        source,
-        cost - (paces_on(edge, direction).forward else 0) * edge.length,
-        hops - 1,
-      )
-        and not gets_to_node(
-          network,
-          sources,
-          direction,
-          edge.to,
-          source,
-          cost - (paces_on(edge, direction).backward else 0) * edge.length,
-          hops - 1,
-        )
-    } by {
-      trip_has_source(
-        network,
-        sources,
-        direction,
-        edge.from,
-        source,
-        cost - (paces_on(edge, direction).forward else 0) * edge.length,
-        hops - 1,
-      )
-      trip_has_source(
-        network,
-        sources,
-        direction,
-        edge.to,
-        source,
-        cost - (paces_on(edge, direction).backward else 0) * edge.length,
-        hops - 1,
-      )
-    }
+  if trip.hops > 0 {
+    hop = trips.last_hop(network, sources, direction, node, trip)
+    trip_has_source(network, sources, direction, hop.from, trips.before(trip, hop))
   }
 }
 
@@ -118,10 +79,9 @@ proof fn right_answer_is_known(
   prove every entry: Entry {
     if covers(network, sources, direction, number, tick, entry) { 0 <= entry.source < sources.size }
   } by {
-    if not 0 <= entry.source < sources.size {
-      trip_has_source(network, sources, direction, edge.from, entry.source, entry.cost, entry.hops)
-      trip_has_source(network, sources, direction, edge.to, entry.source, entry.cost, entry.hops)
-    }
+    trip = Trip { source: entry.source, cost: entry.cost, hops: entry.hops }
+    trip_has_source(network, sources, direction, edge.from, trip)
+    trip_has_source(network, sources, direction, edge.to, trip)
   }
 }
 
