@@ -1,11 +1,23 @@
 import reach { Arrival, Border, Direction, Edge, Length, Network, Reach, Source }
 import ./model
-import ./worlds { Shape, World, at_nodes, network_of }
+import ./networks { network_of, sources_at }
+import ./worlds { Shape }
 
 // Puts a source at each of these nodes.
 fn borders_of(edges: [Edge], nodes: [Int], budget: Int) -> List<Border> {
-  sources = nodes.map(node => Source { place: :node(node) })
-  reach.grow(Network { node_count: 4, edges }, sources).within(budget, [2]).borders
+  reach.grow(Network { node_count: 4, edges }, sources_at(nodes)).within(budget, [2]).borders
+}
+
+// A one-way edge of length 0.
+fn valve(from: Int, to: Int) -> Edge { Edge { from, to, length: 0, is_one_way: true } }
+
+fn road(from: Int, to: Int) -> Edge { Edge { from, to, length: 10 } }
+
+fn border_at(node: Int, sources: [Int]) -> Border { Border { point: :node(node), sources } }
+
+// Sources at nodes 2 and 3 meet at node 1, which `link` joins to node 0.
+fn fork(link: Edge, direction: Direction = :outward) -> Reach {
+  reach.grow(network_of([link, road(1, 2), road(1, 3)]), sources_at([2, 3]), direction)
 }
 
 test "there's a border inside an edge only once both territories get there" {
@@ -17,7 +29,7 @@ test "there's a border inside an edge only once both territories get there" {
 
 test "three territories can meet at one node" {
   edges = [1, 2, 3].map(from => Edge { from, to: 0, length: 5 })
-  expect borders_of(edges, [3, 1, 2], 5) == [Border { point: :node(0), sources: [0, 1, 2] }]
+  expect borders_of(edges, [3, 1, 2], 5) == [border_at(0, [0, 1, 2])]
 }
 
 test "an edge of length 0 doesn't hide a border" {
@@ -27,12 +39,12 @@ test "an edge of length 0 doesn't hide a border" {
     Edge { from: 2, to: 3, length: 5 },
   ]
 
-  expect borders_of(edges, [0, 3], 5) == [Border { point: :node(1), sources: [0, 1] }]
+  expect borders_of(edges, [0, 3], 5) == [border_at(1, [0, 1])]
 }
 
 test "a source at the end of a one-way edge wins only that node, and is on no border" {
   network = network_of([Edge { from: 0, to: 1, length: 10, is_one_way: true }])
-  grown = reach.grow(network, at_nodes([0, 1]))
+  grown = reach.grow(network, sources_at([0, 1]))
   coverage = grown.within(100)
   expect coverage.territories.map(territory => territory.length) == [Length(10), Length(0)]
   expect coverage.borders.is_empty()
@@ -55,53 +67,39 @@ test "two sources on a loop meet twice, and not at the node that one of them spa
 
 test "the borders are the model's" (seed: u32) {
   world = worlds.world_of(each(Shape.all), seed)
-  coverage =
-    reach.grow(world.network, world.sources, world.direction).within(world.budget, world.limits)
-  expect coverage.borders == model.borders(world)
-}
-
-// A one-way edge of length 0.
-fn valve(from: Int, to: Int) -> Edge { Edge { from, to, length: 0, is_one_way: true } }
-
-fn road(from: Int, to: Int) -> Edge { Edge { from, to, length: 10 } }
-
-fn at_node(node: Int, sources: [Int]) -> Border { Border { point: :node(node), sources } }
-
-// Sources at nodes 2 and 3 meet at node 1, which `link` joins to node 0.
-fn fork(link: Edge, direction: Direction = :outward) -> Reach {
-  reach.grow(network_of([link, road(1, 2), road(1, 3)]), at_nodes([2, 3]), direction)
+  expect world.coverage().borders == model.borders(world)
 }
 
 test "a border is on the side of a valve that the sources reach" {
   grown = fork(valve(0, 1))
-  expect grown.within(100).borders == [at_node(1, [0, 1])]
+  expect grown.within(100).borders == [border_at(1, [0, 1])]
   expect grown.nearest(:node(1)) == Arrival { cost: 10, source: 0 }
   expect grown.nearest(:node(0)) == none
 }
 
 test "which side of a valve is reached depends on the map's direction" {
   inward = fork(valve(0, 1), :inward)
-  expect inward.within(100).borders == [at_node(0, [0, 1])]
+  expect inward.within(100).borders == [border_at(0, [0, 1])]
   expect inward.nearest(:node(0)) == Arrival { cost: 10, source: 0 }
 
-  expect fork(valve(1, 0), :inward).within(100).borders == [at_node(1, [0, 1])]
-  expect fork(valve(1, 0), :outward).within(100).borders == [at_node(0, [0, 1])]
+  expect fork(valve(1, 0), :inward).within(100).borders == [border_at(1, [0, 1])]
+  expect fork(valve(1, 0), :outward).within(100).borders == [border_at(0, [0, 1])]
 
   two_way = Edge { from: 0, to: 1, length: 0 }
-  expect fork(two_way, each(Direction.all)).within(100).borders == [at_node(0, [0, 1])]
+  expect fork(two_way, each(Direction.all)).within(100).borders == [border_at(0, [0, 1])]
 }
 
 test "a border moves to a lower node once the budget gets there" {
   bypass = Edge { from: 2, to: 0, length: 50, is_one_way: true }
-  grown = reach.grow(network_of([valve(0, 1), road(1, 2), road(1, 3), bypass]), at_nodes([2, 3]))
+  grown = reach.grow(network_of([valve(0, 1), road(1, 2), road(1, 3), bypass]), sources_at([2, 3]))
 
   short = grown.within(49)
-  expect short.borders == [at_node(1, [0, 1])]
+  expect short.borders == [border_at(1, [0, 1])]
   expect short.territories.map(territory => territory.length) == [Length(59), Length(10)]
   expect short.unserved_length == Length(1)
 
   enough = grown.within(50)
-  expect enough.borders == [at_node(0, [0, 1])]
+  expect enough.borders == [border_at(0, [0, 1])]
   expect enough.territories.map(territory => territory.length) == [Length(60), Length(10)]
 }
 
@@ -115,20 +113,20 @@ test "a border moves down through all three nodes of its point as the budget ris
     Edge { from: 3, to: 0, length: 50, is_one_way: true },
   ])
 
-  grown = reach.grow(network, at_nodes([3, 4]))
+  grown = reach.grow(network, sources_at([3, 4]))
   expect grown.within(9).borders.is_empty()
   for (budget, node) in [(10, 2), (29, 2), (30, 1), (49, 1), (50, 0)] {
-    expect grown.within(budget).borders == [at_node(node, [0, 1])]
+    expect grown.within(budget).borders == [border_at(node, [0, 1])]
   }
 }
 
 test "borders are in order of the nodes that they're reported at" {
   network = network_of([valve(0, 2), road(2, 3), road(2, 4), road(1, 4), road(1, 5)])
-  expect reach.grow(network, at_nodes([3, 4, 5])).within(100).borders
-    == [at_node(1, [1, 2]), at_node(2, [0, 1])]
+  expect reach.grow(network, sources_at([3, 4, 5])).within(100).borders
+    == [border_at(1, [1, 2]), border_at(2, [0, 1])]
 }
 
 test "a border is at the lowest node that's reached, even if no piece touches that node" {
   network = network_of([valve(0, 1), valve(2, 1), road(2, 3), road(2, 4)])
-  expect reach.grow(network, at_nodes([3, 4])).within(100).borders == [at_node(1, [0, 1])]
+  expect reach.grow(network, sources_at([3, 4])).within(100).borders == [border_at(1, [0, 1])]
 }

@@ -1,15 +1,14 @@
 import random
 import reach { Arrival, Edge, Network, Reach, Source }
 import ./model
-import ./worlds { Shape, World }
+import ./worlds { Shape }
 
 test "the nearest source to every place is the model's" (seed: u32) {
   world = worlds.world_of(each(Shape.all), seed)
-  World { network, sources, direction, .. } = world
-  grown = reach.grow(network, sources, direction)
+  grown = world.grown()
   winners = model.winners(world)
-  for place in worlds.whole_places(network) {
-    winner = winners.get(model.mark_at(network, place))
+  for place in worlds.whole_places(world.network) {
+    winner = winners.get(model.mark_at(world.network, place))
     expect grown.nearest(place)
       == winner.map(it => Arrival { cost: it.scaled_cost / model.scale, source: it.source })
   }

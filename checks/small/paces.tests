@@ -1,7 +1,10 @@
 // Maps by travel time, worked out by hand.
 
 import reach { Arrival, Border, Coverage, Direction, Edge, Length, Source, max_distance }
-import ./worlds { at_nodes, network_of }
+import ./networks {
+  fast_and_slow_roads, grow_on_hill, grow_on_prime_star, halfway_up, hill, network_of, prime_paces,
+  sources_at,
+}
 
 // Each piece's band and end.
 fn bands_on(coverage: Coverage, edge: Int) -> Text {
@@ -18,12 +21,7 @@ fn totals_of(coverage: Coverage) -> Text {
 }
 
 test "a fast road wins ground from a slow one" {
-  network = network_of([
-    Edge { from: 0, to: 1, length: 1000, pace: 60 },
-    Edge { from: 1, to: 2, length: 600, pace: 144 },
-  ])
-
-  grown = reach.grow(network, at_nodes([0, 2]))
+  grown = reach.grow(fast_and_slow_roads(), sources_at([0, 2]))
   coverage = grown.within(120_000)
   expect coverage.pieces.map(pieces => pieces.map(piece => piece.service?.source)) == [[0], [0, 1]]
   expect coverage.borders == [Border { point: :along(1, Length(275, 3)), sources: [0, 1] }]
@@ -32,18 +30,16 @@ test "a fast road wins ground from a slow one" {
 }
 
 test "a hill has a different pace each way" {
-  network = network_of([Edge { from: 0, to: 1, length: 100, pace: 3, backward_pace: 7 }])
-  sources = [Source { place: :along(0, 50) }]
-  outward = reach.grow(network, sources)
+  outward = grow_on_hill()
   expect bands_on(outward.within(100, [30]), 0)
     == "unserved to 250/7, band 1 to 320/7, band 0 to 60.0, band 1 to 250/3, unserved to 100.0"
   expect outward.nearest(:along(0, 40))?.cost == 70
 
-  inward = reach.grow(network, sources, :inward)
+  inward = grow_on_hill(:inward)
   expect bands_on(inward.within(100, [30]), 0)
     == "unserved to 50/3, band 1 to 40.0, band 0 to 380/7, band 1 to 450/7, unserved to 100.0"
   expect inward.nearest(:along(0, 40))?.cost == 30
-  expect inward.network == network and inward.sources == sources
+  expect inward.network == hill and inward.sources == halfway_up
 
   coverage = each(outward, inward).within(100, [30])
   expect totals_of(coverage) == "[1000/21], unserved 1100/21"
@@ -51,9 +47,8 @@ test "a hill has a different pace each way" {
 }
 
 test "a hundred bands on a hill each have their exact share" {
-  network = network_of([Edge { from: 0, to: 1, length: 100, pace: 3, backward_pace: 7 }])
   limits = List.filled_by(99, index => index + 1)
-  coverage = reach.grow(network, [Source { place: :along(0, 50) }]).within(100, limits)
+  coverage = grow_on_hill().within(100, limits)
   expect coverage.pieces[0].size == 201
   expect totals_of(coverage) == "[1000/21], unserved 1100/21"
   expect coverage.territories[0].by_band == List.filled(100, Length(10, 21))
@@ -119,7 +114,7 @@ test "a tie in cost goes to the earlier source, though it's further away" {
     Edge { from: 2, to: 3, length: 10, pace: 7 },
   ])
 
-  grown = reach.grow(network, at_nodes([0, 1]), each(Direction.all))
+  grown = reach.grow(network, sources_at([0, 1]), each(Direction.all))
   coverage = grown.within(32)
   expect grown.nearest(:node(2)) == Arrival { cost: 12, source: 0 }
   expect bands_on(coverage, 2) == "band 0 to 20/7, unserved to 10.0"
@@ -128,10 +123,8 @@ test "a tie in cost goes to the earlier source, though it's further away" {
 }
 
 test "a total stays exact when its fraction outgrows 64 bits" {
-  paces = [9973, 9967, 9949, 9941, 9931, 9929]
-  edges = List.filled_by(6, index => Edge { from: 0, to: index + 1, length: 1, pace: paces[index] })
-  coverage = reach.grow(network_of(edges), at_nodes([0])).within(5000)
-  for edge, pace in paces {
+  coverage = grow_on_prime_star().within(5000)
+  for edge, pace in prime_paces {
     expect bands_on(coverage, edge) == "band 0 to 5000/{pace}, unserved to 1.0"
   }
 
@@ -143,13 +136,13 @@ test "a total stays exact when its fraction outgrows 64 bits" {
 
 test "the dearest network has exact cuts, and one unit more is refused" {
   edge = Edge { from: 0, to: 1, length: 10_000_000_000_000, pace: 10_000, backward_pace: 9999 }
-  coverage = reach.grow(network_of([edge]), at_nodes([0, 1])).within(max_distance)
+  coverage = reach.grow(network_of([edge]), sources_at([0, 1])).within(max_distance)
   expect coverage.borders is [border]
     and border.point is :along(0, offset)
     and "{offset}" == "99990000000000000/19999"
 
   longer = Edge { ..edge, length: edge.length + 1 }
-  expect reach.grow(network_of([longer]), at_nodes([0, 1])) fails :network_too_costly
+  expect reach.grow(network_of([longer]), sources_at([0, 1])) fails :network_too_costly
 
   unused_way = Edge { ..longer, is_one_way: true, pace: 1, backward_pace: 10_000 }
   expect reach.grow(network_of([unused_way]), []) fails :network_too_costly

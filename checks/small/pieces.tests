@@ -1,6 +1,6 @@
-import reach { Coverage, Edge, Length, Network, Piece, Service, Source }
+import reach { Edge, Length, Network, Piece, Service, Source }
 import ./model
-import ./worlds { Shape, World }
+import ./worlds { Shape }
 
 fn street(length: Int, is_one_way: Bool = false) -> Network {
   Network { node_count: 2, edges: [Edge { from: 0, to: 1, length, is_one_way }] }
@@ -89,16 +89,14 @@ test "the largest difference in head starts leaves the late source nothing" {
 
 test "every edge's pieces are the model's" (seed: u32) {
   world = worlds.world_of(each(Shape.all), seed)
-  coverage =
-    reach.grow(world.network, world.sources, world.direction).within(world.budget, world.limits)
-  expect coverage.pieces == model.pieces(world)
+  expect world.coverage().pieces == model.pieces(world)
 }
 
 test "raising the budget keeps every served piece's owner and band" (seed: u32, raise: u8) {
-  World { network, sources, direction, budget, limits } = worlds.world_of(each(Shape.all), seed)
-  grown = reach.grow(network, sources, direction)
-  raised = grown.within(budget + Int(raise), limits)
-  for edge, pieces in grown.within(budget, limits).pieces {
+  world = worlds.world_of(each(Shape.all), seed)
+  grown = world.grown()
+  raised = grown.within(world.budget + Int(raise), world.limits)
+  for edge, pieces in grown.within(world.budget, world.limits).pieces {
     for piece in pieces.filter(piece => piece.service is not none) {
       expect raised.pieces[edge].any(wider => {
         wider.start.compare(piece.start) <= 0

@@ -1,11 +1,11 @@
-import reach { Edge, Length, Network, Service, Source, Stretch, Territory }
+import reach { Edge, Length, Service, Stretch, Territory }
 import ./model
-import ./worlds { Shape, World, at_nodes, network_of }
+import ./networks { network_of, sources_at }
+import ./worlds { Shape }
 
 test "each source has a total, and what's left over is unserved" {
   edges = [Edge { from: 0, to: 1, length: 9 }, Edge { from: 1, to: 2, length: 8 }]
-  sources = [Source { place: :node(0) }, Source { place: :node(1) }, Source { place: :node(1) }]
-  coverage = reach.grow(Network { node_count: 3, edges }, sources).within(5, [2])
+  coverage = reach.grow(network_of(edges), sources_at([0, 1, 1])).within(5, [2])
   expect coverage.territories == [
     Territory { length: Length(9, 2), by_band: [Length(2), Length(5, 2)] },
     Territory { length: Length(19, 2), by_band: [Length(4), Length(11, 2)] },
@@ -22,7 +22,7 @@ test "a total is right when a piece starts at the offset where one on another ed
     Edge { from: 2, to: 0, length: 5, pace: 6 },
   ])
 
-  coverage = reach.grow(network, at_nodes([0])).within(10, [5])
+  coverage = reach.grow(network, sources_at([0])).within(10, [5])
   expect coverage.unserved == [
     Stretch { edge: 0, start: Length(10, 3), end: Length(10) },
     Stretch { edge: 1, start: Length(0), end: Length(10, 3) },
@@ -37,8 +37,7 @@ test "a total is right when a piece starts at the offset where one on another ed
 
 test "the totals and the unserved stretches are the model's" (seed: u32) {
   world = worlds.world_of(each(Shape.all), seed)
-  coverage =
-    reach.grow(world.network, world.sources, world.direction).within(world.budget, world.limits)
+  coverage = world.coverage()
   lengths = model.scaled_lengths(world)
 
   expect coverage.territories == List.filled_by(world.sources.size, source => Territory {

@@ -1,7 +1,8 @@
 import reach {
-  Coverage, Direction, Edge, Length, Source, Territory, WholeTerritory, WholeTotals, max_distance,
+  Coverage, Direction, Edge, Length, Territory, WholeTerritory, WholeTotals, max_distance,
 }
-import ./worlds { Shape, at_nodes, network_of }
+import ./networks { fast_and_slow_roads, grow_on_hill, grow_on_prime_star, network_of, sources_at }
+import ./worlds { Shape }
 
 fn table_of(coverage: Coverage) -> Text {
   totals = coverage.whole_totals()
@@ -10,29 +11,19 @@ fn table_of(coverage: Coverage) -> Text {
 }
 
 test "thirds of a meter are reported in whole meters, and the map keeps them" {
-  network = network_of([
-    Edge { from: 0, to: 1, length: 1000, pace: 60 },
-    Edge { from: 1, to: 2, length: 600, pace: 144 },
-  ])
-
-  coverage = reach.grow(network, at_nodes([0, 2])).within(120_000)
+  coverage = reach.grow(fast_and_slow_roads(), sources_at([0, 2])).within(120_000)
   expect table_of(coverage) == "1092 [1092], 508 [508], unserved 0"
   expect "{coverage.territories.map(territory => territory.length)}" == "[3275/3, 1525/3]"
 }
 
 test "the two hospitals have figures for trips in to them" {
-  network = network_of([
-    Edge { from: 0, to: 1, length: 1000, pace: 60 },
-    Edge { from: 1, to: 2, length: 600, pace: 144, backward_pace: 90 },
-  ])
-
-  coverage = reach.grow(network, at_nodes([0, 2]), :inward).within(120_000)
+  network = fast_and_slow_roads(slow_backward_pace: 90)
+  coverage = reach.grow(network, sources_at([0, 2]), :inward).within(120_000)
   expect table_of(coverage) == "1113 [1113], 487 [487], unserved 0"
 }
 
 test "each band has a figure, in either direction" {
-  network = network_of([Edge { from: 0, to: 1, length: 100, pace: 3, backward_pace: 7 }])
-  grown = reach.grow(network, [Source { place: :along(0, 50) }], each(Direction.all))
+  grown = grow_on_hill(each(Direction.all))
   expect grown.within(100, [40]).whole_totals() == WholeTotals {
     territories: [WholeTerritory { length: 48, by_band: [19, 29] }],
     unserved_length: 52,
@@ -41,27 +32,25 @@ test "each band has a figure, in either direction" {
 
 test "empty territories and bands have figures too" {
   network = network_of([Edge { from: 0, to: 1, length: 10 }])
-  expect table_of(reach.grow(network, at_nodes([0, 0])).within(6, [2, 8]))
+  expect table_of(reach.grow(network, sources_at([0, 0])).within(6, [2, 8]))
     == "6 [2, 4, 0], 0 [0, 0, 0], unserved 4"
   expect table_of(reach.grow(network, []).within(6, [2, 8])) == "unserved 10"
   expect table_of(reach.grow(network_of([]), []).within(6)) == "unserved 0"
 }
 
 test "a total whose fraction outgrows 64 bits has a figure" {
-  paces = [9973, 9967, 9949, 9941, 9931, 9929]
-  edges = List.filled_by(6, index => Edge { from: 0, to: index + 1, length: 1, pace: paces[index] })
-  expect table_of(reach.grow(network_of(edges), at_nodes([0])).within(5000)) == "3 [3], unserved 3"
+  expect table_of(grow_on_prime_star().within(5000)) == "3 [3], unserved 3"
 }
 
 test "a figure is right where a float would be wrong" {
   network = network_of([Edge { from: 0, to: 1, length: 30_000_000_000_000_000, pace: 3 }])
-  expect table_of(reach.grow(network, at_nodes([0])).within(80_000_000_000_000_000))
+  expect table_of(reach.grow(network, sources_at([0])).within(80_000_000_000_000_000))
     == "26666666666666667 [26666666666666667], unserved 3333333333333333"
 }
 
 test "the longest network has figures, and a map that's edited to be longer is refused" {
   network = network_of([Edge { from: 0, to: 1, length: max_distance }])
-  coverage = reach.grow(network, at_nodes([0])).within(max_distance)
+  coverage = reach.grow(network, sources_at([0])).within(max_distance)
   expect table_of(coverage) == "{max_distance} [{max_distance}], unserved 0"
 
   edited = Coverage { ..coverage, unserved_length: Length(max_distance + 1) }
@@ -70,23 +59,24 @@ test "the longest network has figures, and a map that's edited to be longer is r
 
 test "a tie goes to the earlier source, and to any source before the unserved length" {
   network = network_of([Edge { from: 0, to: 1, length: 10, pace: 3 }])
-  expect table_of(reach.grow(network, at_nodes([0, 1])).within(10)) == "4 [4], 3 [3], unserved 3"
+  expect table_of(reach.grow(network, sources_at([0, 1])).within(10)) == "4 [4], 3 [3], unserved 3"
 
   odd = network_of([Edge { from: 0, to: 1, length: 9, pace: 2 }])
-  expect table_of(reach.grow(odd, at_nodes([1, 0])).within(9)) == "5 [5], 4 [4], unserved 0"
-  expect table_of(reach.grow(odd, at_nodes([0])).within(9)) == "5 [5], unserved 4"
+  expect table_of(reach.grow(odd, sources_at([1, 0])).within(9)) == "5 [5], 4 [4], unserved 0"
+  expect table_of(reach.grow(odd, sources_at([0])).within(9)) == "5 [5], unserved 4"
 }
 
 test "bands give way to their territory's figure" {
   // The territory is 1.2, and each band is 0.4.
   network = network_of([Edge { from: 0, to: 1, length: 2, pace: 5 }])
-  expect table_of(reach.grow(network, at_nodes([0])).within(6, [2, 4])) == "1 [1, 0, 0], unserved 1"
+  expect table_of(reach.grow(network, sources_at([0])).within(6, [2, 4]))
+    == "1 [1, 0, 0], unserved 1"
 }
 
 test "bands that are edited so that they don't add up stay within a unit of their lengths" {
   (band, figure) = each((Length(1, 2), 1), (Length(15, 2), 7))
   network = network_of([Edge { from: 0, to: 1, length: 10 }])
-  coverage = reach.grow(network, at_nodes([0])).within(100)
+  coverage = reach.grow(network, sources_at([0])).within(100)
   territory = Territory { length: Length(10), by_band: [band, band] }
   expect table_of(Coverage { ..coverage, territories: [territory] })
     == "10 [{figure}, {figure}], unserved 0"
@@ -94,8 +84,7 @@ test "bands that are edited so that they don't add up stay within a unit of thei
 
 test "a world's figures add up, and are those of a slow model" (seed: u32) {
   world = worlds.world_of(each(Shape.all), seed)
-  coverage =
-    reach.grow(world.network, world.sources, world.direction).within(world.budget, world.limits)
+  coverage = world.coverage()
   totals = coverage.whole_totals()
 
   lengths = coverage.territories.map(territory => territory.length) + [coverage.unserved_length]

@@ -1,7 +1,7 @@
-// Networks for tests, generated or written by hand.
+// Generated networks, each with its sources, a budget and bands.
 
 import random
-import reach { Direction, Edge, Network, Place, Source }
+import reach { Coverage, Direction, Edge, Network, Place, Reach, Source }
 
 pub data World {
   network: Network,
@@ -10,6 +10,10 @@ pub data World {
   budget: Int,
   limits: List<Int>,
 }
+
+pub fn World.grown(self) -> Reach { reach.grow(@network, @sources, @direction) }
+
+pub fn World.coverage(self) -> Coverage { @grown().within(@budget, @limits) }
 
 // The most that a world has of each thing. `span` is how far apart an edge's node numbers can be.
 // - A tiny one is full of ties, loops, parallel edges and sources that share a place.
@@ -64,10 +68,3 @@ pub fn whole_places(network: Network) -> List<Place> {
 
   places
 }
-
-pub fn network_of(take edges: List<Edge>) -> Network {
-  last_node = edges.map(edge => max(edge.from, edge.to)).max() else 0
-  Network { node_count: last_node + 1, edges }
-}
-
-pub fn at_nodes(nodes: [Int]) -> List<Source> { nodes.map(node => Source { place: :node(node) }) }
