@@ -39,5 +39,3 @@ test "a head start has a limit in both directions" {
   beyond = Source { place: :node(0), head_start: limit + limit.sign() }
   expect check_sources(network, [beyond]) fails :head_start_too_large(0)
 }
-
-expect "{Problem.negative_length(3)}" == "edge 3 has a negative length"

@@ -72,11 +72,3 @@ test "nearest is quick and gives the same answers, however a long line is cut in
     }
   }
 }
-
-test "bad input is refused" {
-  lone = Network { node_count: 1, edges: [] }
-  dangling = Network { node_count: 1, edges: [Edge { from: 0, to: 1, length: 1 }] }
-  expect reach.grow(dangling, []) fails :no_such_node(0)
-  expect reach.grow(lone, [Source { place: :node(1) }]) fails :source_off_network(0)
-  expect reach.grow(lone, []).nearest(:along(0, 0)) fails :place_off_network
-}

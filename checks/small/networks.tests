@@ -38,3 +38,12 @@ pub fn grow_on_prime_star() -> Reach {
 
   reach.grow(network_of(edges), sources_at([0]))
 }
+
+// Its length times its greater pace is the most that a network can have.
+pub const dearest_edge = Edge {
+  from: 0,
+  to: 1,
+  length: 10_000_000_000_000,
+  pace: 10_000,
+  backward_pace: 9999,
+}

@@ -2,8 +2,8 @@
 
 import reach { Arrival, Border, Coverage, Direction, Edge, Length, Source, max_distance }
 import ./networks {
-  fast_and_slow_roads, grow_on_hill, grow_on_prime_star, halfway_up, hill, network_of, prime_paces,
-  sources_at,
+  dearest_edge, fast_and_slow_roads, grow_on_hill, grow_on_prime_star, halfway_up, hill, network_of,
+  prime_paces, sources_at,
 }
 
 // Each piece's band and end.
@@ -134,27 +134,9 @@ test "a total stays exact when its fraction outgrows 64 bits" {
   expect "{territory.add(coverage.unserved_length)}" == "6.0"
 }
 
-test "the dearest network has exact cuts, and one unit more is refused" {
-  edge = Edge { from: 0, to: 1, length: 10_000_000_000_000, pace: 10_000, backward_pace: 9999 }
-  coverage = reach.grow(network_of([edge]), sources_at([0, 1])).within(max_distance)
+test "the dearest network has exact cuts" {
+  coverage = reach.grow(network_of([dearest_edge]), sources_at([0, 1])).within(max_distance)
   expect coverage.borders is [border]
     and border.point is :along(0, offset)
     and "{offset}" == "99990000000000000/19999"
-
-  longer = Edge { ..edge, length: edge.length + 1 }
-  expect reach.grow(network_of([longer]), sources_at([0, 1])) fails :network_too_costly
-
-  unused_way = Edge { ..longer, is_one_way: true, pace: 1, backward_pace: 10_000 }
-  expect reach.grow(network_of([unused_way]), []) fails :network_too_costly
-}
-
-test "a pace that's out of range names its edge, even if that's one-way" {
-  good = Edge { from: 0, to: 1, length: 10, is_one_way: each(false, true) }
-  pace = each(0, -1, 10_001)
-  bad = each(
-    Edge { ..good, pace },
-    Edge { ..good, backward_pace: pace },
-    Edge { ..good, pace, backward_pace: 1 },
-  )
-  expect reach.grow(network_of([good, bad]), []) fails :pace_out_of_range(1)
 }

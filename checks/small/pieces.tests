@@ -64,10 +64,6 @@ test "pieces, stretches and points print by their parts" {
   expect "{reach.Point.node(3)} {reach.Point.along(0, end)}" == "node(3) along(0, 4.5)"
 }
 
-test "band limits have to rise" {
-  expect reach.grow(street(9), []).within(5, [1, 3, each(2, 3)]) fails :limit_out_of_order(2)
-}
-
 test "the largest numbers still give exact answers" {
   length = reach.max_distance - 1
   head_start = each(-reach.max_distance, reach.max_distance)

@@ -1,6 +1,82 @@
+// Bad input, and the Problem that each call refuses it with.
+
 import random
-import reach { Edge, Length, Network, Place, Problem, Source, max_distance }
+import reach { Coverage, Edge, Length, Network, Place, Problem, Source, max_distance }
+import ./networks { dearest_edge, network_of, sources_at }
 import ./worlds { World }
+
+test "an edge, a source or a place that's off the network is refused" {
+  lone = Network { node_count: 1, edges: [] }
+  dangling = Network { node_count: 1, edges: [Edge { from: 0, to: 1, length: 1 }] }
+  expect reach.grow(dangling, []) fails :no_such_node(0)
+  expect reach.grow(lone, [Source { place: :node(1) }]) fails :source_off_network(0)
+  expect reach.grow(lone, []).nearest(:along(0, 0)) fails :place_off_network
+}
+
+test "64-bit ids that are used as node numbers are refused, and don't crash the caller" {
+  id = each(1 << 32, 1 << 55)
+  network = Network { node_count: id + 1, edges: [Edge { from: 0, to: id, length: 0 }] }
+  expect reach.grow(network, []) fails :too_many_nodes
+}
+
+test "a pace that's out of range names its edge, even if that's one-way" {
+  good = Edge { from: 0, to: 1, length: 10, is_one_way: each(false, true) }
+  pace = each(0, -1, 10_001)
+  bad = each(
+    Edge { ..good, pace },
+    Edge { ..good, backward_pace: pace },
+    Edge { ..good, pace, backward_pace: 1 },
+  )
+  expect reach.grow(network_of([good, bad]), []) fails :pace_out_of_range(1)
+}
+
+test "one unit more than the dearest network is refused, even at a pace that's never used" {
+  longer = Edge { ..dearest_edge, length: dearest_edge.length + 1 }
+  expect reach.grow(network_of([longer]), sources_at([0, 1])) fails :network_too_costly
+
+  unused_way = Edge { ..longer, is_one_way: true, pace: 1, backward_pace: 10_000 }
+  expect reach.grow(network_of([unused_way]), []) fails :network_too_costly
+}
+
+test "an edge that takes a total over its limit is refused before a later edge is looked at" {
+  costly = Edge { from: 0, to: 1, length: 60_000_000_000_000_000, pace: 2 }
+  dangling = Edge { from: 0, to: 5, length: 1 }
+  expect reach.grow(
+    Network { node_count: 2, edges: [costly, dangling] },
+    [],
+  ) fails :network_too_costly
+
+  long = Edge { ..costly, length: max_distance + 1 }
+  expect reach.grow(Network { node_count: 2, edges: [long, dangling] }, []) fails :network_too_long
+}
+
+test "band limits have to rise" {
+  grown = reach.grow(network_of([Edge { from: 0, to: 1, length: 9 }]), [])
+  expect grown.within(5, [1, 3, each(2, 3)]) fails :limit_out_of_order(2)
+}
+
+test "a map that's edited to be longer than any network has no figures" {
+  network = network_of([Edge { from: 0, to: 1, length: max_distance }])
+  coverage = reach.grow(network, sources_at([0])).within(max_distance)
+  edited = Coverage { ..coverage, unserved_length: Length(max_distance + 1) }
+  expect edited.whole_totals() fails :network_too_long
+}
+
+test "each problem's message names its item" {
+  expect "{Problem.no_such_node(3)}" == "edge 3 ends at a node that isn't in the network"
+  expect "{Problem.negative_length(3)}" == "edge 3 has a negative length"
+  expect "{Problem.network_too_long}" == "the edges' lengths add up to more than 100000000000000000"
+  expect "{Problem.source_off_network(3)}" == "source 3 isn't on the network"
+  expect "{Problem.head_start_too_large(3)}"
+    == "source 3's head start is beyond ±100000000000000000"
+  expect "{Problem.too_many_nodes}" == "the network has more than 4294967296 nodes"
+  expect "{Problem.pace_out_of_range(3)}" == "edge 3 has a pace that isn't from 1 to 10000"
+  expect "{Problem.network_too_costly}"
+    == "the edges' lengths times their greater paces add up to more than 100000000000000000"
+  expect "{Problem.place_off_network}" == "that place isn't on the network"
+  expect "{Problem.limit_out_of_order(3)}"
+    == "the band limit at index 3 isn't greater than the one before it"
+}
 
 // Numbers on both sides of each limit.
 const odd_numbers: List<Int> = [
@@ -102,24 +178,6 @@ test "a damaged world is refused for its first problem, or else mapped in full" 
   }
 }
 
-test "an edge that takes a total over its limit is refused before a later edge is looked at" {
-  costly = Edge { from: 0, to: 1, length: 60_000_000_000_000_000, pace: 2 }
-  dangling = Edge { from: 0, to: 5, length: 1 }
-  expect reach.grow(
-    Network { node_count: 2, edges: [costly, dangling] },
-    [],
-  ) fails :network_too_costly
-
-  long = Edge { ..costly, length: max_distance + 1 }
-  expect reach.grow(Network { node_count: 2, edges: [long, dangling] }, []) fails :network_too_long
-}
-
-test "64-bit ids that are used as node numbers are refused, and don't crash the caller" {
-  id = each(1 << 32, 1 << 55)
-  network = Network { node_count: id + 1, edges: [Edge { from: 0, to: id, length: 0 }] }
-  expect reach.grow(network, []) fails :too_many_nodes
-}
-
 test "nearest refuses just the places that are off the network" (seed: u32) {
   World { network, sources, .. } = worlds.world_of(:tiny, seed)
   grown = reach.grow(network, sources)
@@ -150,19 +208,4 @@ test "within names the first band limit that doesn't rise" (seed: u32) {
   } else {
     expect grown.within(budget, limits) fails :limit_out_of_order(index) and index == rising
   }
-}
-
-test "each problem's message names its item" {
-  expect "{Problem.no_such_node(3)}" == "edge 3 ends at a node that isn't in the network"
-  expect "{Problem.network_too_long}" == "the edges' lengths add up to more than 100000000000000000"
-  expect "{Problem.source_off_network(3)}" == "source 3 isn't on the network"
-  expect "{Problem.head_start_too_large(3)}"
-    == "source 3's head start is beyond ±100000000000000000"
-  expect "{Problem.too_many_nodes}" == "the network has more than 4294967296 nodes"
-  expect "{Problem.pace_out_of_range(3)}" == "edge 3 has a pace that isn't from 1 to 10000"
-  expect "{Problem.network_too_costly}"
-    == "the edges' lengths times their greater paces add up to more than 100000000000000000"
-  expect "{Problem.place_off_network}" == "that place isn't on the network"
-  expect "{Problem.limit_out_of_order(3)}"
-    == "the band limit at index 3 isn't greater than the one before it"
 }

@@ -48,13 +48,10 @@ test "a figure is right where a float would be wrong" {
     == "26666666666666667 [26666666666666667], unserved 3333333333333333"
 }
 
-test "the longest network has figures, and a map that's edited to be longer is refused" {
+test "the longest network has figures" {
   network = network_of([Edge { from: 0, to: 1, length: max_distance }])
   coverage = reach.grow(network, sources_at([0])).within(max_distance)
   expect table_of(coverage) == "{max_distance} [{max_distance}], unserved 0"
-
-  edited = Coverage { ..coverage, unserved_length: Length(max_distance + 1) }
-  expect edited.whole_totals() fails :network_too_long
 }
 
 test "a tie goes to the earlier source, and to any source before the unserved length" {
