@@ -7,8 +7,8 @@ part proofs/origins
 
 import ./input { Direction, Edge, Network, Paces, Source, max_distance, paces_of }
 import ./rules {
-  Entry, Trip, cost_to_go, enters, gets_to_node, holds_off, is_within_limits, is_no_worse, is_sound,
-  may_go, paces_on, starts_on, wins_node, wins_offset,
+  Entry, Trip, cost_to_go, enters, holds_off, is_within_limits, is_no_worse, is_sound, may_go,
+  paces_on, starts_on, wins_node, wins_offset,
 }
 import ./search { Arrival }
 

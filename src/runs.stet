@@ -2,12 +2,12 @@
 
 part proofs/runs
 
-import ./input { Paces, max_distance, max_pace }
-import ./length { in_ticks, ticks_keep_order }
+import ./input { Paces, max_pace }
+import ./length { in_ticks }
 import ./offset { Offset }
 import ./origins { Origin, are_bounded, is_in_order, lie_within }
 import ./rules { cost_to_cover, holds_off, is_no_worse, may_cover }
-import ./search { Arrival, better, max_cost }
+import ./search { Arrival, better }
 
 // A source spreading along an edge in one direction. `base` is the arrival that it would have at
 // offset 0, which makes fronts that move the same way comparable wherever they began.
