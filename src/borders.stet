@@ -127,10 +127,13 @@ fn inside_edges(edges: ProofOnly<List<Edge>>, by_edge: [List<Piece>]) -> List<Bo
   for edge, edge_pieces in by_edge {
     // The borders so far are all on earlier edges, so adding to the end keeps them in order.
     invariant are_in_order(borders) and are_before(borders, edge, 0)
+
+    // Each change of owner on those edges has its border.
     invariant every done in 0..edge {
       lists_changes(borders, done, by_edge[done], by_edge[done].size)
     }
 
+    // The pieces start at rising offsets, and so the borders between them do too.
     proof pieces_are_in_order(edge_pieces, in_ticks(edges[edge].length))
     for index in 1..edge_pieces.size {
       invariant are_in_order(borders)

@@ -91,10 +91,11 @@ fn territory_of(shares: [Share], band_count: Size) -> Territory {
   var in_all = Tally(), span_start = Length(0), span_end = Length(0)
   var by_band = List.filled_by(band_count, _ => Tally())
   for index, share in shares {
+    // The span never runs backward, and it's all that `in_all` still lacks.
     invariant span_start.ticks() <= span_end.ticks()
     invariant in_all.ticks() + span_end.ticks() - span_start.ticks()
       == ticks_shared(shares[..index])
-    invariant by_band.size == band_count
+
     invariant by_band.sum(tally => tally.ticks()) == ticks_shared(shares[..index])
     invariant every band, tally in by_band { tally.ticks() == ticks_in_band(shares[..index], band) }
 
