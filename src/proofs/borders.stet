@@ -62,7 +62,7 @@ proof fn owners_touch(
   require junction_of.size == network.node_count,
     every edge in network.edges { is_sound_edge(network, edge) }
   require every node, junction in junction_of {
-    is_junction_of(network.edges, marks, node, junction)
+    0 <= junction < network.node_count and is_junction_of(network.edges, marks, node, junction)
   }
 
   require owners.lists_ends(network.edges, by_edge, junction_of, network.edges.size)
