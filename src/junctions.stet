@@ -41,7 +41,7 @@ pub fn Junctions.new(network: Network, reached: Reached) -> Junctions {
   var by_lowest = List.filled_by(network.node_count, node => u32(node))
   spec lowest_of = lowest_nodes(groups, network.node_count)
 
-  // Any other node is alone in its group, and there may be far more nodes than edges.
+  // Only these nodes can share a group, and there may be far more nodes than edges.
   ends = zero_length_ends(network)
   for index, node in ends {
     invariant lowest_nodes(groups, network.node_count) == lowest_of
